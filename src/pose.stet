@@ -1,0 +1,70 @@
+// The shapes of the bones, and where each one sits when they're joined.
+import ./geometry { Point, heading, point }
+import ./skeleton { Bone }
+
+pub const limb_length = 4.0
+
+// The angles of a limb's two bones, in radians. 0 hangs down, and more swings away from the body.
+pub data Limb { upper: F64 = 0.0, lower: F64 = 0.0 }
+
+pub fn limb(upper: F64, lower: F64) -> Limb { Limb { upper, lower } }
+
+pub data Pose {
+  // These shift the skull, the ribs and the pelvis from where they rest.
+  head: Point = Point {},
+  chest: Point = Point {},
+  hips: Point = Point {},
+  left_arm: Limb = Limb { upper: 0.4, lower: 0.0 },
+  right_arm: Limb = Limb { upper: 0.4, lower: 0.0 },
+  left_leg: Limb = Limb {},
+  right_leg: Limb = Limb {},
+}
+
+// A bone's middle, and the way that it points.
+pub data Placement { center: Point, angle: F64 = 0.0 }
+
+// Returns the bone's place, measured from where the skull rests.
+pub fn Pose.place(self, bone: Bone) -> Placement {
+  chest = @chest.plus(point(0.0, 6.0))
+  hips = @hips.plus(point(0.0, 11.0))
+  left_shoulder = chest.plus(point(-4.0, -2.5))
+  right_shoulder = chest.plus(point(4.0, -2.5))
+  left_hip = hips.plus(point(-2.0, 0.5))
+  right_hip = hips.plus(point(2.0, 0.5))
+  match bone {
+    :skull => Placement { center: @head }
+    :ribs => Placement { center: chest }
+    :pelvis => Placement { center: hips }
+    :left_arm => @left_arm.mirrored().upper_bone(left_shoulder)
+    :left_hand => @left_arm.mirrored().lower_bone(left_shoulder)
+    :right_arm => @right_arm.upper_bone(right_shoulder)
+    :right_hand => @right_arm.lower_bone(right_shoulder)
+    :left_thigh => @left_leg.mirrored().upper_bone(left_hip)
+    :left_shin => @left_leg.mirrored().lower_bone(left_hip)
+    :right_thigh => @right_leg.upper_bone(right_hip)
+    :right_shin => @right_leg.lower_bone(right_hip)
+  }
+}
+
+fn Limb.mirrored(self) -> Limb { limb(-@upper, -@lower) }
+
+fn Limb.upper_bone(self, joint: Point) -> Placement { bone_from(joint, @upper) }
+
+fn Limb.lower_bone(self, joint: Point) -> Placement {
+  bone_from(joint.plus(heading(@upper).times(limb_length)), @lower)
+}
+
+fn bone_from(joint: Point, angle: F64) -> Placement {
+  Placement { center: joint.plus(heading(angle).times(limb_length / 2.0)), angle }
+}
+
+test "at rest, the left side mirrors the right" {
+  (left, right) = each((Bone.left_hand, Bone.right_hand), (Bone.left_shin, Bone.right_shin))
+  center = Pose {}.place(right).center
+  expect center.x > 0.0 and Pose {}.place(left).center == point(-center.x, center.y)
+}
+
+test "a raised arm carries its hand" {
+  pose = Pose { right_arm: limb(3.0, 3.0) }
+  expect pose.place(:right_hand).center.y < pose.place(:right_arm).center.y
+}
