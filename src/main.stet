@@ -6,7 +6,7 @@ import io
 import screen_io { ScreenIo }
 import terminal
 import extra/term_ui as ui
-import ./pose { Pose }
+import ./puppet { Puppet }
 import ./view
 
 // Bones on Strings: slip a skeleton marionette through the scenery, and dance with what's left.
@@ -16,10 +16,10 @@ data Options is cli.Cli {}
 const time_to_stop = 5s
 
 // Takes over the terminal, runs the view until it ends, and then puts the terminal back.
-fn run_on_screen(edit pose: Pose) -> ui.Ending {
+fn run_on_screen(edit puppet: Puppet) -> ui.Ending {
   (ending, received) = terminal.full_screen(time_to_stop, screen => with ScreenIo = screen.io() {
-    ui.run(edit pose, (edit draft, edit provider) => with ui.View = edit provider {
-      view.show(draft)
+    ui.run(edit puppet, (edit draft, edit provider) => with ui.View = edit provider {
+      view.show(edit draft)
     })
   })
 
@@ -30,8 +30,8 @@ fn run_on_screen(edit pose: Pose) -> ui.Ending {
 
 fn main() -> u8 {
   _ = cli.read<Options>("bones") catch e { return cli.report(e) }
-  var pose = Pose {}
-  ending = run_on_screen(edit pose) catch e {
+  var puppet = Puppet.new()
+  ending = run_on_screen(edit puppet) catch e {
     return io.report(1, "bones: can't use the terminal: {e}")
   }
 

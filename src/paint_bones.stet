@@ -1,17 +1,58 @@
 // Draws the marionette.
-import ./geometry { heading, point }
+import ./geometry { heading, nearest, point }
 import ./picture { Ink, Picture }
-import ./pose { Placement }
+import ./pose { Placement, extent }
+import ./puppet { Puppet, spread_offset }
 import ./skeleton { Bone }
 
 const socket_ink: Ink = 16
+const string_ink: Ink = 241
+const bar_ink: Ink = 137
 
 const skull_sprite = [".#####.", "#######", "#oo#oo#", "###o###", ".#####.", ".#o#o#."]
 const ribs_sprite = ["...#...", "#######", "...#...", ".#####.", "...#...", "..###..", "...#..."]
 const pelvis_sprite = ["#####", "##.##"]
 
+pub fn paint_puppet(edit picture: Picture, puppet: Puppet) {
+  paint_strings(edit picture, puppet)
+  for bone in Bone.all {
+    body = puppet.body(bone)
+    (ink, shade) = inks(puppet, bone)
+    paint_bone(edit picture, bone, Placement { center: body.at, angle: body.angle }, ink, shade)
+  }
+}
+
+// A bone's color tells its state. One that dangles is grayed if it has nothing to rejoin.
+fn inks(puppet: Puppet, bone: Bone) -> (Ink, Ink) {
+  match puppet.skeleton.state(bone) {
+    :attached => (231, 187)
+    :dangling => if puppet.skeleton.can_gather(bone) { (159, 116) } else { (103, 60) }
+    :snagged => (203, 167)
+  }
+}
+
+fn paint_strings(edit picture: Picture, puppet: Puppet) {
+  width = if puppet.grip is :wide { 1.0 } else { 0.35 }
+  for x in nearest(-18.0 * width)..=nearest(16.0 * width) {
+    picture.pixel(nearest(puppet.aim.x) + x, 0, bar_ink)
+  }
+
+  for bone in Bone.all {
+    // The strings of joined bones go slack, apart from those that carry the puppet.
+    is_taut = match puppet.skeleton.state(bone) {
+      :attached => bone is :skull | :left_hand | :right_hand
+      :dangling => true
+      :snagged => false
+    }
+
+    if not is_taut { continue }
+    peg = point(puppet.aim.x + spread_offset(bone).x * width, 0.0)
+    picture.thread(peg, puppet.body(bone).at.minus(point(0.0, extent(bone).y)), string_ink)
+  }
+}
+
 // `shade` is for the upper bone of a limb, so that the elbows and knees show.
-pub fn paint_bone(edit picture: Picture, bone: Bone, at: Placement, ink: Ink, shade: Ink) {
+fn paint_bone(edit picture: Picture, bone: Bone, at: Placement, ink: Ink, shade: Ink) {
   along = heading(at.angle)
   across = point(along.y, -along.x)
   tip = at.center.plus(along.times(1.5))

@@ -4,6 +4,14 @@ import ./skeleton { Bone }
 
 pub const limb_length = 4.0
 
+// How far a bone reaches from its middle, across and up or down.
+pub table extent(bone: Bone) -> Point {
+  :skull  => point(3.0, 2.5)
+  :ribs   => point(3.0, 3.0)
+  :pelvis => point(2.0, 1.0)
+  else    => point(1.0, 1.5)
+}
+
 // The angles of a limb's two bones, in radians. 0 hangs down, and more swings away from the body.
 pub data Limb { upper: F64 = 0.0, lower: F64 = 0.0 }
 
@@ -18,6 +26,18 @@ pub data Pose {
   right_arm: Limb = Limb { upper: 0.4, lower: 0.0 },
   left_leg: Limb = Limb {},
   right_leg: Limb = Limb {},
+}
+
+pub fn marching(seconds: F64) -> Pose {
+  beat = (seconds * 9.0).sin()
+  left_lift = max(beat, 0.0)
+  right_lift = max(-beat, 0.0)
+  Pose {
+    left_arm: limb(0.3, 0.5 * right_lift),
+    right_arm: limb(0.3, 0.5 * left_lift),
+    left_leg: limb(0.7 * left_lift, -0.5 * left_lift),
+    right_leg: limb(0.7 * right_lift, -0.5 * right_lift),
+  }
 }
 
 // A bone's middle, and the way that it points.

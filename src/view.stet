@@ -1,25 +1,35 @@
 // What the screen shows, and what each key does.
 import extra/term_ui as ui
-import ./geometry { point }
-import ./paint_bones { paint_bone }
+import extra/tui
+import ./paint_bones { paint_puppet }
 import ./picture { Picture }
-import ./pose { Placement, Pose }
-import ./skeleton { Bone }
+import ./puppet { Direction, Puppet, ticks_per_second }
 
-pub fn show(pose: Pose) {
+table keys_for(direction: Direction) -> [tui.Key; 3] {
+  :left  => [:left, :char('a'), :char('h')]
+  :right => [:right, :char('d'), :char('l')]
+  :up    => [:up, :char('w'), :char('k')]
+  :down  => [:down, :char('s'), :char('j')]
+}
+
+// This runs again after every key or timer, so it changes the state only inside a handler.
+pub fn show(edit puppet: Puppet) {
   if ui.is_pressed(:char('q')) { ui.quit() }
-
-  var picture = Picture.new((_, _) => 233)
-  for bone in Bone.all {
-    at = pose.place(bone)
-    paint_bone(
-      edit picture,
-      bone,
-      Placement { ..at, center: at.center.plus(point(40.0, 20.0)) },
-      231,
-      187,
-    )
+  if ui.is_pressed(:char(' ')) { puppet.toggle() }
+  for direction in Direction.all {
+    for key in keys_for(direction) {
+      if ui.is_pressed(key) { puppet.steer(direction) }
+    }
   }
 
-  ui.canvas((edit frame) => picture.put_on(edit frame, 1))
+  if ui.every("tick", 1s / ticks_per_second) {
+    puppet.swing()
+    puppet.snap_joint()
+  }
+
+  ui.canvas((edit frame) => {
+    var picture = Picture.new((_, _) => 233)
+    paint_puppet(edit picture, puppet)
+    picture.put_on(edit frame, 1)
+  })
 }

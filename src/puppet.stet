@@ -1,0 +1,194 @@
+// The marionette: how its strings move its bones, and when they snap together.
+import ./geometry { Point, floor_y, point }
+import ./pose { Placement, Pose, extent }
+import ./skeleton { Bone, Skeleton, bone_count }
+
+pub const ticks_per_second = 30
+pub const tick_seconds = 1.0 / F64(ticks_per_second)
+
+// Each key moves the control bar by one step, and it holds the skull within these bounds.
+pub const step = 4.0
+pub const highest_aim = 8.0
+pub const lowest_aim = 32.0
+const leftmost_aim = 20.0
+const rightmost_aim = 56.0
+const home_x = 24.0
+
+const gravity = 53.0
+const rising_speed = 60.0
+
+// Any faster, and a bone could pass through a piece of scenery between two ticks.
+const top_speed = 90.0
+
+// A joint snaps shut when its bone is this near to its place.
+const snap_reach = 2.5
+
+pub type Grip = wide | drawn_in
+
+pub data Body { at: Point, velocity: Point = Point {}, angle: F64 = 0.0, spin: F64 = 0.0 }
+
+pub data Puppet {
+  skeleton: Skeleton,
+  bodies: [Body; bone_count],
+  grip: Grip = :drawn_in,
+  // Where the control bar holds the skull. Its height only counts while the strings are wide.
+  aim: Point,
+  seconds: F64 = 0.0,
+}
+
+// Where each bone hangs while the strings are wide. The bones that matter least are on the outside.
+pub table spread_offset(bone: Bone) -> Point {
+  :skull       => point(0.0, 0.0)
+  :ribs        => point(-8.0, 0.0)
+  :pelvis      => point(7.0, 3.0)
+  :left_arm    => point(-14.0, -3.0)
+  :left_thigh  => point(-13.0, 3.0)
+  :left_hand   => point(-18.0, -3.0)
+  :left_shin   => point(-18.0, 3.0)
+  :right_arm   => point(9.0, -3.0)
+  :right_thigh => point(12.0, 3.0)
+  :right_hand  => point(14.0, -3.0)
+  :right_shin  => point(16.0, 3.0)
+}
+
+pub fn Puppet.new() -> Puppet {
+  whole = Skeleton.whole()
+  aim = point(home_x, standing_y(whole))
+  var puppet = Puppet { skeleton: whole, bodies: [Body { at: aim }; bone_count], aim }
+  puppet.strike(Pose {})
+  puppet
+}
+
+pub fn Puppet.body(self, bone: Bone) -> edit Body { @bodies[Int(bone)] }
+
+// The skull's height when the bones that can be gathered stand on the boards.
+fn standing_y(skeleton: Skeleton) -> F64 {
+  var lowest = 0.0
+  for bone in Bone.all {
+    if skeleton.can_gather(bone) {
+      lowest = max(lowest, Pose {}.place(bone).center.y + extent(bone).y)
+    }
+  }
+
+  floor_y - lowest.floor()
+}
+
+pub fn Puppet.spread(edit self) {
+  @grip = :wide
+  @skeleton.scatter()
+
+  // The bar stays on a whole step, so that it can always line up with a gap.
+  @aim.y = ((@body(:skull).at.y / step).round() * step).clamp(highest_aim, lowest_aim)
+}
+
+pub fn Puppet.toggle(edit self) {
+  match @grip {
+    :wide => @grip = :drawn_in
+    :drawn_in => @spread()
+  }
+}
+
+pub type Direction = left | right | up | down
+
+pub fn Puppet.steer(edit self, direction: Direction) {
+  match direction {
+    :left => @aim.x = max(@aim.x - step, leftmost_aim)
+    :right => @aim.x = min(@aim.x + step, rightmost_aim)
+    :up => @aim.y = max(@aim.y - step, highest_aim)
+    :down => @aim.y = min(@aim.y + step, lowest_aim)
+  }
+}
+
+fn Puppet.pose(self) -> Pose { pose.marching(@seconds) }
+
+// Returns the place where the bone belongs in this pose.
+fn Puppet.socket(self, bone: Bone, held: Pose) -> Placement {
+  place = held.place(bone)
+  Placement { ..place, center: place.center.plus(@body(:skull).at) }
+}
+
+// Puts the attached bones in this pose, around the skull.
+pub fn Puppet.strike(edit self, held: Pose) {
+  for bone in Bone.all {
+    if bone is :skull or not @skeleton.has(bone) { continue }
+    socket = @socket(bone, held)
+    @body(bone) = Body { at: socket.center, velocity: @body(:skull).velocity, angle: socket.angle }
+  }
+}
+
+// Moves the bones on by one tick.
+pub fn Puppet.swing(edit self) {
+  @seconds += tick_seconds
+  @move_skull()
+  @strike(@pose())
+  for bone in Bone.all {
+    if @skeleton.state(bone) is :dangling { @dangle(bone) }
+  }
+}
+
+fn Puppet.move_skull(edit self) {
+  standing = standing_y(@skeleton)
+  edit skull = @bodies[Int(Bone.skull)]
+  pull = @aim.minus(skull.at).times(110.0).minus(skull.velocity.times(18.0))
+  skull.accelerate(if @grip is :wide { pull } else { point(pull.x, gravity) })
+
+  // Drawn in near the boards, it rises to make room for the bones below it.
+  if @grip is :drawn_in and skull.at.y >= standing {
+    skull.velocity.y = 0.0
+    skull.at.y = max(standing, skull.at.y - rising_speed * tick_seconds)
+  }
+}
+
+fn Puppet.dangle(edit self, bone: Bone) {
+  target = @resting_place(bone)
+
+  // Wide strings are slacker towards the ends of the bar, so the bones follow it in a wave.
+  (stiffness, damping, carried) = match @grip {
+    :wide => (80.0 - 1.5 * spread_offset(bone).x.abs(), 10.0, Point {})
+    :drawn_in => (130.0, 17.0, @body(:skull).velocity)
+  }
+
+  draft = 14.0 * (@seconds * 3.0 + F64(Int(bone)) * 1.9).sin()
+  edit body = @body(bone)
+  pull = target.minus(body.at).times(stiffness).minus(body.velocity.minus(carried).times(damping))
+  body.accelerate(pull)
+  body.at.y = min(body.at.y, floor_y - extent(bone).y)
+  body.spin += (draft - 40.0 * body.angle - 3.0 * body.spin - body.velocity.x) * tick_seconds
+  body.angle += body.spin * tick_seconds
+}
+
+// Returns where the string would bring a dangling bone to rest.
+fn Puppet.resting_place(self, bone: Bone) -> Point {
+  sway = point((@seconds * 2.6 + F64(Int(bone)) * 1.3).sin(), 0.0)
+  if @grip is :wide { return @aim.plus(spread_offset(bone)).plus(sway) }
+  socket = @socket(bone, @pose()).center
+  if @skeleton.can_gather(bone) { return socket }
+
+  // With nothing to join, it hangs off to one side.
+  socket.plus(point(spread_offset(bone).x / 2.5, -1.0)).plus(sway)
+}
+
+fn Body.accelerate(edit self, pull: Point) {
+  @velocity = @velocity.plus(pull.times(tick_seconds))
+  speed = @velocity.distance(Point {})
+  if speed > top_speed { @velocity = @velocity.times(top_speed / speed) }
+  @at = @at.plus(@velocity.times(tick_seconds))
+}
+
+// Joins a bone that has come near enough to its place. They join one to a tick, in a ripple.
+pub fn Puppet.snap_joint(edit self) {
+  // No bone joins while the strings are wide, and none is ever parted or freed by this.
+  claim every bone: Bone {
+    before = (old @skeleton).state(bone)
+    @skeleton.state(bone) == before
+      or (@grip is :drawn_in and before is :dangling and @skeleton.has(bone))
+  }
+
+  if @grip is :wide { return }
+  held = @pose()
+  near = Bone.all.first_where(bone => {
+    @skeleton.can_rejoin(bone) and @body(bone).at.distance(@socket(bone, held).center) <= snap_reach
+  })
+
+  if near is some(bone) { _ = @skeleton.rejoin(bone) }
+}

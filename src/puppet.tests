@@ -1,0 +1,68 @@
+fn Puppet.wait(edit self, ticks: Int) {
+  for _ in 0..ticks {
+    @swing()
+    @snap_joint()
+  }
+}
+
+fn Puppet.height(self) -> F64 {
+  var top = floor_y, bottom = 0.0
+  for bone in Bone.all {
+    top = min(top, @body(bone).at.y - extent(bone).y)
+    bottom = max(bottom, @body(bone).at.y + extent(bone).y)
+  }
+
+  bottom - top
+}
+
+fn spread_puppet() -> Puppet {
+  var puppet = Puppet.new()
+  puppet.toggle()
+  puppet.wait(2 * ticks_per_second)
+  puppet
+}
+
+test "wide strings part every joint, and make the skeleton less than half as tall" {
+  puppet = spread_puppet()
+  expect Bone.all.filter(bone => puppet.skeleton.has(bone)) == [:skull]
+  expect puppet.height() < 10.0 and Puppet.new().height() > 21.0
+}
+
+test "a joint doesn't snap shut until its bone is near" {
+  var puppet = spread_puppet()
+  puppet.toggle()
+  puppet.wait(1)
+  expect not puppet.skeleton.has(:ribs)
+}
+
+test "drawing in gathers all that's left within a second" (
+  lost: List<Bone>,
+  keys: List<Direction>,
+) {
+  var puppet = spread_puppet()
+  for bone in lost.first_items(4) { _ = puppet.skeleton.snag(bone) }
+  for direction in keys {
+    puppet.steer(direction)
+    puppet.wait(1)
+  }
+
+  puppet.toggle()
+  puppet.wait(ticks_per_second)
+  expect puppet.skeleton.is_gathered()
+}
+
+test "a skull with no body sinks to the boards" {
+  var puppet = spread_puppet()
+  expect puppet.skeleton.snag(:ribs)
+  puppet.toggle()
+  puppet.wait(2 * ticks_per_second)
+  expect puppet.body(:skull).at.y == floor_y - 2.0
+}
+
+test "the bar can't be steered off the stage" {
+  var puppet = spread_puppet()
+  direction = each(Direction.all)
+  for _ in 0..50 { puppet.steer(direction) }
+  puppet.wait(2 * ticks_per_second)
+  expect puppet.bodies.all(body => 0.0 < body.at.x < 80.0 and 0.0 < body.at.y < floor_y)
+}
