@@ -40,6 +40,13 @@ pub fn marching(seconds: F64) -> Pose {
   }
 }
 
+pub const tucked = Pose {
+  left_arm: Limb { upper: 1.2, lower: 2.4 },
+  right_arm: Limb { upper: 1.2, lower: 2.4 },
+  left_leg: Limb { upper: 0.9, lower: -0.6 },
+  right_leg: Limb { upper: 0.9, lower: -0.6 },
+}
+
 // A bone's middle, and the way that it points.
 pub data Placement { center: Point, angle: F64 = 0.0 }
 

@@ -1,5 +1,6 @@
 // The marionette: how its strings move its bones, and when they snap together.
 import ./geometry { Point, floor_y, point }
+import ./moves { Jump, best_jump, midair_jump }
 import ./pose { Placement, Pose, extent }
 import ./skeleton { Bone, Skeleton, bone_count }
 
@@ -13,6 +14,7 @@ pub const lowest_aim = 32.0
 const leftmost_aim = 20.0
 const rightmost_aim = 56.0
 const home_x = 24.0
+const ceiling_y = 4.0
 
 const gravity = 53.0
 const rising_speed = 60.0
@@ -33,6 +35,7 @@ pub data Puppet {
   grip: Grip = :drawn_in,
   // Where the control bar holds the skull. Its height only counts while the strings are wide.
   aim: Point,
+  has_jumped_in_midair: Bool = false,
   seconds: F64 = 0.0,
 }
 
@@ -94,12 +97,34 @@ pub fn Puppet.steer(edit self, direction: Direction) {
   match direction {
     :left => @aim.x = max(@aim.x - step, leftmost_aim)
     :right => @aim.x = min(@aim.x + step, rightmost_aim)
+    :up if @grip is :drawn_in => _ = @jump()
     :up => @aim.y = max(@aim.y - step, highest_aim)
     :down => @aim.y = min(@aim.y + step, lowest_aim)
   }
 }
 
-fn Puppet.pose(self) -> Pose { pose.marching(@seconds) }
+pub fn Puppet.is_standing(self) -> Bool { @body(:skull).at.y >= standing_y(@skeleton) }
+
+// Makes the best jump that the connected bones allow, if there is one, and returns it.
+fn Puppet.jump(edit self) -> Jump? {
+  claim if result is some(made) { made.is_open_to(@skeleton) } else { identical(self, old self) }
+  claim if (old self).is_standing() { result == best_jump(@skeleton) }
+
+  is_midair = not @is_standing()
+  if is_midair and @has_jumped_in_midair { return none }
+  jump = try if is_midair { midair_jump(@skeleton) } else { best_jump(@skeleton) }
+  launch = -(2.0 * gravity * jump.height).sqrt()
+
+  // A key that's held repeats, and mustn't trade a strong jump for a weak one.
+  if is_midair and @body(:skull).velocity.y < launch { return none }
+  @body(:skull).velocity.y = launch
+  @has_jumped_in_midair = is_midair
+  jump
+}
+
+fn Puppet.pose(self) -> Pose {
+  if @is_standing() { pose.marching(@seconds) } else { pose.tucked }
+}
 
 // Returns the place where the bone belongs in this pose.
 fn Puppet.socket(self, bone: Bone, held: Pose) -> Placement {
@@ -131,9 +156,11 @@ fn Puppet.move_skull(edit self) {
   edit skull = @bodies[Int(Bone.skull)]
   pull = @aim.minus(skull.at).times(110.0).minus(skull.velocity.times(18.0))
   skull.accelerate(if @grip is :wide { pull } else { point(pull.x, gravity) })
+  if skull.at.y < ceiling_y { (skull.at.y, skull.velocity.y) = (ceiling_y, 0.0) }
 
   // Drawn in near the boards, it rises to make room for the bones below it.
-  if @grip is :drawn_in and skull.at.y >= standing {
+  if @grip is :drawn_in and skull.at.y >= standing and skull.velocity.y >= 0.0 {
+    @has_jumped_in_midair = false
     skull.velocity.y = 0.0
     skull.at.y = max(standing, skull.at.y - rising_speed * tick_seconds)
   }

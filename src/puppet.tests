@@ -66,3 +66,43 @@ test "the bar can't be steered off the stage" {
   puppet.wait(2 * ticks_per_second)
   expect puppet.bodies.all(body => 0.0 < body.at.x < 80.0 and 0.0 < body.at.y < floor_y)
 }
+
+fn gathered_without(lost: [Bone]) -> Puppet {
+  var puppet = spread_puppet()
+  for bone in lost { _ = puppet.skeleton.snag(bone) }
+  puppet.toggle()
+  puppet.wait(2 * ticks_per_second)
+  puppet
+}
+
+// Presses Up at each of these ticks, and returns how many pixels the skull rose.
+fn rise_without(lost: [Bone], presses: [Int]) -> Int {
+  var puppet = gathered_without(lost)
+  start = puppet.body(:skull).at.y
+  var highest = start
+  for tick in 0..3 * ticks_per_second {
+    if presses.has(tick) { puppet.steer(:up) }
+    puppet.wait(1)
+    highest = min(highest, puppet.body(:skull).at.y)
+  }
+
+  expect puppet.is_standing()
+  geometry.nearest(start - highest)
+}
+
+test "a jump is as high as the legs that are left allow" {
+  expect rise_without([], [0]) == 14
+  expect rise_without([:left_shin], [0]) == 10
+  expect rise_without([:left_thigh, :right_thigh], [0]) == 6
+  expect rise_without([:ribs], [0]) == 0
+}
+
+test "two hands flap once in midair, and one hand doesn't" {
+  expect rise_without([:left_shin], [0, 19]) == 15
+  expect rise_without([:left_shin], [0, 19, 32]) == 15
+  expect rise_without([:left_shin, :left_hand], [0, 19]) == 10
+}
+
+test "pressing again too soon doesn't cut a leap short" { expect rise_without([], [0, 1, 2]) == 14 }
+
+test "a leap and a flap stop at the top of the stage" { expect rise_without([], [0, 22]) == 16 }
