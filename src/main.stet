@@ -6,7 +6,8 @@ import io
 import screen_io { ScreenIo }
 import terminal
 import extra/term_ui as ui
-import ./puppet { Puppet }
+import ./scenery { Scenery, window }
+import ./stage { Stage }
 import ./view
 
 // Bones on Strings: slip a skeleton marionette through the scenery, and dance with what's left.
@@ -16,9 +17,9 @@ data Options is cli.Cli {}
 const time_to_stop = 5s
 
 // Takes over the terminal, runs the view until it ends, and then puts the terminal back.
-fn run_on_screen(edit puppet: Puppet) -> ui.Ending {
+fn run_on_screen(edit stage: Stage) -> ui.Ending {
   (ending, received) = terminal.full_screen(time_to_stop, screen => with ScreenIo = screen.io() {
-    ui.run(edit puppet, (edit draft, edit provider) => with ui.View = edit provider {
+    ui.run(edit stage, (edit draft, edit provider) => with ui.View = edit provider {
       view.show(edit draft)
     })
   })
@@ -30,8 +31,8 @@ fn run_on_screen(edit puppet: Puppet) -> ui.Ending {
 
 fn main() -> u8 {
   _ = cli.read<Options>("bones") catch e { return cli.report(e) }
-  var puppet = Puppet.new()
-  ending = run_on_screen(edit puppet) catch e {
+  var stage = Stage.new(Scenery { flats: [window(:hedge, 100.0, 20.0, 7.0)] }, 18.0)
+  ending = run_on_screen(edit stage) catch e {
     return io.report(1, "bones: can't use the terminal: {e}")
   }
 

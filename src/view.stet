@@ -2,8 +2,10 @@
 import extra/term_ui as ui
 import extra/tui
 import ./paint_bones { paint_puppet }
+import ./paint_scenery { paint_scenery }
 import ./picture { Picture }
-import ./puppet { Direction, Puppet, ticks_per_second }
+import ./puppet { Direction, ticks_per_second }
+import ./stage { Stage }
 
 table keys_for(direction: Direction) -> [tui.Key; 3] {
   :left  => [:left, :char('a'), :char('h')]
@@ -13,23 +15,21 @@ table keys_for(direction: Direction) -> [tui.Key; 3] {
 }
 
 // This runs again after every key or timer, so it changes the state only inside a handler.
-pub fn show(edit puppet: Puppet) {
+pub fn show(edit stage: Stage) {
   if ui.is_pressed(:char('q')) { ui.quit() }
-  if ui.is_pressed(:char(' ')) { puppet.toggle() }
+  if ui.is_pressed(:char(' ')) { stage.toggle() }
   for direction in Direction.all {
     for key in keys_for(direction) {
-      if ui.is_pressed(key) { puppet.steer(direction) }
+      if ui.is_pressed(key) { stage.steer(direction) }
     }
   }
 
-  if ui.every("tick", 1s / ticks_per_second) {
-    puppet.swing()
-    puppet.snap_joint()
-  }
+  if ui.every("tick", 1s / ticks_per_second) { stage.tick() }
 
   ui.canvas((edit frame) => {
     var picture = Picture.new((_, _) => 233)
-    paint_puppet(edit picture, puppet)
+    paint_scenery(edit picture, stage.scenery)
+    paint_puppet(edit picture, stage.puppet)
     picture.put_on(edit frame, 1)
   })
 }

@@ -1,17 +1,18 @@
 // A Session runs the view with no terminal.
+import ./scenery { Scenery }
 
-fn render(edit session: ui.Session, edit puppet: Puppet) -> Text {
-  session.render((edit provider) => with ui.View = edit provider { show(edit puppet) }).text()
+fn render(edit session: ui.Session, edit stage: Stage) -> Text {
+  session.render((edit provider) => with ui.View = edit provider { show(edit stage) }).text()
 }
 
 test "the skeleton stands on the stage" {
-  var session = ui.Session.new((80, 24)), puppet = Puppet.new()
-  expect render(edit session, edit puppet).contains("▀▀▀█▀▀▀")
+  var session = ui.Session.new((80, 24)), stage = Stage.new(Scenery {}, 20.0)
+  expect render(edit session, edit stage).contains("▀▀▀█▀▀▀")
 }
 
 test "Space spreads the strings, and an arrow or a letter steers" {
-  var session = ui.Session.new((80, 24)), puppet = Puppet.new()
+  var session = ui.Session.new((80, 24)), stage = Stage.new(Scenery {}, 20.0)
   session.send_keys(" " + each("\x1b[A", "w", "k"))
-  _ = render(edit session, edit puppet)
-  expect puppet.grip is :wide and puppet.aim.y == 16.0
+  _ = render(edit session, edit stage)
+  expect stage.puppet.grip is :wide and stage.puppet.aim.y == 16.0
 }

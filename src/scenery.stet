@@ -1,0 +1,61 @@
+// The things that roll across the stage, from right to left.
+import ./geometry { Point, floor_y }
+
+pub type Material = hedge | brick | books | planks | bells | gravestone
+
+// A flat is a panel as tall as the stage, solid everywhere but at its gap.
+pub data Flat {
+  material: Material,
+  x: F64,
+  half_width: F64 = 3.0,
+  // The first and last open pixels. A gap may run past the top or the bottom of the stage.
+  gap_top: F64,
+  gap_bottom: F64,
+  // How far the gap rises and sinks as the flat rolls.
+  sway: F64 = 0.0,
+  // How many more dangling bones can snag on it. The rest get dragged through the gap.
+  nails: Size = 2,
+}
+
+pub fn window(material: Material, x: F64, center_y: F64, half_gap: F64) -> Flat {
+  Flat { material, x, gap_top: center_y - half_gap, gap_bottom: center_y + half_gap }
+}
+
+pub fn gravestone(x: F64) -> Flat {
+  Flat { material: :gravestone, x, half_width: 2.0, gap_top: -floor_y, gap_bottom: floor_y - 5.0 }
+}
+
+// Returns the first and last open pixels, as they are now.
+pub fn Flat.gap(self) -> (F64, F64) {
+  lift = @sway * (@x / 14.0).sin()
+  (@gap_top + lift, @gap_bottom + lift)
+}
+
+// Returns how far a box would have to move to get clear of the flat, either by going across or by
+// going up or down into the gap. It's none if the box is clear already.
+pub fn Flat.way_out(self, center: Point, extent: Point) -> Point? {
+  depth = @half_width + extent.x + 0.5 - (center.x - @x).abs()
+  (top, bottom) = @gap()
+  too_high = top - (center.y - extent.y)
+  too_low = min(center.y + extent.y, floor_y) - bottom
+  if depth <= 0.0 or (too_high <= 0.0 and too_low <= 0.0) { return none }
+  Point {
+    x: if center.x < @x { -depth } else { depth },
+    y: if too_high > 0.0 { too_high } else { -too_low },
+  }
+}
+
+pub data Scenery { flats: List<Flat> = [] }
+
+pub fn Scenery.roll(edit self, distance: F64) {
+  for edit flat in @flats { flat.x -= distance }
+}
+
+test "a box is clear of a flat beside it or inside its gap" {
+  flat = window(:brick, 40.0, 20.0, 7.0)
+  extent = Point { x: 1.0, y: 2.0 }
+  expect flat.way_out(Point { x: 35.5, y: 5.0 }, extent) is none
+  expect flat.way_out(Point { x: 40.0, y: 25.0 }, extent) is none
+  expect flat.way_out(Point { x: 36.0, y: 5.0 }, extent) == Point { x: -0.5, y: 10.0 }
+  expect flat.way_out(Point { x: 43.0, y: 26.0 }, extent) == Point { x: 1.5, y: -1.0 }
+}

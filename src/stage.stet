@@ -1,0 +1,115 @@
+// One run across the stage: what happens when the puppet and the scenery meet.
+import ./geometry { Point }
+import ./pose { extent }
+import ./puppet { Direction, Puppet, tick_seconds, ticks_per_second }
+import ./scenery { Scenery }
+import ./skeleton { Bone, bone_count }
+
+// A bone that overlaps the edge of a gap by this much still slips in.
+const slack = 2.5
+
+// A joined bone may graze a flat by this much without crashing.
+const graze = 1.0
+
+// A bone that's pressed against a flat for this long snags on it, or is dragged through.
+const ticks_to_snag = 18
+const drag_per_tick = 2.5
+
+// After a crash, the Space that came a moment too late mustn't draw the strings straight back in.
+const ticks_stunned = ticks_per_second / 2
+
+pub type Mishap = crashed(Bone) | snagged(Bone)
+
+pub data News { mishap: Mishap, tick: Int }
+
+pub data Stage {
+  puppet: Puppet,
+  scenery: Scenery,
+  // In pixels a second.
+  speed: F64,
+  rolled: F64 = 0.0,
+  ticks: Int = 0,
+  stunned_until: Int = 0,
+  ticks_pressed: [Int; bone_count] = [0; bone_count],
+  news: News? = none,
+}
+
+pub fn Stage.new(take rolling: Scenery, speed: F64) -> Stage {
+  Stage { puppet: Puppet.new(), scenery: rolling, speed }
+}
+
+pub fn Stage.toggle(edit self) {
+  if @ticks >= @stunned_until { @puppet.toggle() }
+}
+
+pub fn Stage.steer(edit self, direction: Direction) { @puppet.steer(direction) }
+
+pub fn Stage.tick(edit self) {
+  @ticks += 1
+  @roll()
+  @puppet.swing()
+  @crash()
+  for bone in Bone.all { @press_on_flats(bone) }
+  @puppet.snap_joint()
+}
+
+fn Stage.report(edit self, mishap: Mishap) { @news = News { mishap, tick: @ticks } }
+
+// The scenery carries off whatever is snagged on it.
+fn Stage.roll(edit self) {
+  distance = @speed * tick_seconds
+  @rolled += distance
+  @scenery.roll(distance)
+  for bone in Bone.all {
+    if @puppet.skeleton.state(bone) is :snagged { @puppet.body(bone).at.x -= distance }
+  }
+}
+
+// A joined skeleton that runs into a flat flies apart, and leaves behind the bone that hit.
+fn Stage.crash(edit self) {
+  if @puppet.grip is :wide { return }
+  struck = Bone.all.last_where(bone => @puppet.skeleton.has(bone) and @is_in_flat(bone))
+  bone = struck else return
+  @puppet.spread()
+  _ = @puppet.skeleton.snag(bone)
+  @stunned_until = @ticks + ticks_stunned
+  @report(:crashed(bone))
+}
+
+fn Stage.is_in_flat(self, bone: Bone) -> Bool {
+  core = extent(bone).minus(Point { x: graze, y: graze })
+  @scenery.flats.any(flat => flat.way_out(@puppet.body(bone).at, core) is not none)
+}
+
+// Keeps a bone that hangs on its own string out of the flats.
+fn Stage.press_on_flats(edit self, bone: Bone) {
+  is_loose = @puppet.skeleton.state(bone) is :dangling or (bone is :skull and @puppet.grip is :wide)
+  pressed = replace(edit @ticks_pressed[Int(bone)], 0) + 1
+  if not is_loose { return }
+
+  for edit flat in @scenery.flats {
+    edit body = @puppet.bodies[Int(bone)]
+    way_out = flat.way_out(body.at, extent(bone)) else continue
+    if way_out.y.abs() <= max(slack, way_out.x.abs()) {
+      body.at.y += way_out.y
+      body.velocity.y = 0.0
+      continue
+    }
+
+    body.at.x += way_out.x
+    body.velocity.x = 0.0
+    body.spin += way_out.x
+    @ticks_pressed[Int(bone)] = pressed
+    if pressed < ticks_to_snag { continue }
+
+    if flat.nails > 0 and @puppet.skeleton.snag(bone) {
+      flat.nails -= 1
+      @news = News { mishap: :snagged(bone), tick: @ticks }
+    } else {
+      // This undoes the string's pull, which is towards the wrong height.
+      body.at.y -= body.velocity.y * tick_seconds
+      body.at.y += way_out.y.clamp(-drag_per_tick, drag_per_tick)
+      body.velocity.y = 0.0
+    }
+  }
+}

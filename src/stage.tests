@@ -1,0 +1,76 @@
+import ./scenery { Flat, gravestone, window }
+
+fn stage_with(flat: Flat) -> Stage { Stage.new(Scenery { flats: [flat] }, 20.0) }
+
+fn Stage.wait(edit self, seconds: F64) {
+  for _ in 0..geometry.nearest(seconds / tick_seconds) { @tick() }
+}
+
+fn Stage.lost(self) -> List<Bone> {
+  Bone.all.filter(bone => @puppet.skeleton.state(bone) is :snagged)
+}
+
+test "scattered bones slip through a gap, and gather beyond it" {
+  var stage = stage_with(window(:brick, 80.0, 12.0, 6.0))
+  stage.toggle()
+  for _ in 0..2 { stage.steer(:up) }
+  stage.wait(4.5)
+  stage.toggle()
+  stage.wait(1.0)
+  expect Bone.all.all(bone => stage.puppet.skeleton.has(bone))
+}
+
+test "a joined skeleton crashes at the same gap, and loses the bone that hit" {
+  var stage = stage_with(window(:brick, 80.0, 20.0, 6.0))
+  stage.wait(4.5)
+  expect stage.lost() == [:right_hand] and stage.puppet.grip is :wide
+}
+
+test "a Space just after a crash is ignored" {
+  var stage = stage_with(window(:brick, 80.0, 20.0, 6.0))
+  while stage.news is none { stage.tick() }
+  stage.toggle()
+  expect stage.puppet.grip is :wide
+  stage.wait(0.5)
+  stage.toggle()
+  expect stage.puppet.grip is :drawn_in
+}
+
+test "missing a gap costs the two bones in front, and the rest are dragged through" {
+  (gap_y, direction) = each((8.0, Direction.down), (32.0, Direction.up))
+  var stage = stage_with(window(:brick, 80.0, gap_y, 6.0))
+  stage.toggle()
+  for _ in 0..each(0, 3) { stage.steer(direction) }
+  stage.wait(7.0)
+  expect stage.lost() == [:right_hand, :right_shin]
+  expect Bone.all.all(bone => stage.lost().has(bone) == (stage.puppet.body(bone).at.x < 0.0))
+}
+
+test "bones that bump a flat are saved by steering in time" {
+  var stage = stage_with(window(:brick, 80.0, 28.0, 6.0))
+  stage.toggle()
+  while stage.ticks_pressed.sum() == 0 { stage.tick() }
+  stage.wait(0.2)
+  for _ in 0..2 { stage.steer(:down) }
+  stage.wait(4.0)
+  expect stage.lost().is_empty()
+}
+
+test "drawing in too soon snags a bone that's still behind" {
+  var stage = stage_with(window(:brick, 80.0, 8.0, 6.0))
+  stage.toggle()
+  for _ in 0..3 { stage.steer(:up) }
+  while stage.scenery.flats[0].x > 20.0 { stage.tick() }
+  stage.toggle()
+  stage.wait(2.0)
+  expect not stage.lost().is_empty()
+}
+
+test "a gravestone trips a walker, and a leap clears it" {
+  var walker = stage_with(gravestone(40.0)), leaper = stage_with(gravestone(40.0))
+  leaper.steer(:up)
+  walker.wait(3.0)
+  leaper.wait(3.0)
+  expect walker.lost() == [:right_shin]
+  expect leaper.news is none
+}
