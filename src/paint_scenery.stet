@@ -1,18 +1,33 @@
 // Draws the scenery.
 import ./geometry { nearest, point, stage_height, stage_width }
 import ./picture { Ink, Picture }
-import ./scenery { Flat, Material, Scenery }
+import ./scenery { Flat, Hook, Material, Scenery }
 
 const trim_ink: Ink = 222
+const hook_ink: Ink = 196
+const barb_ink: Ink = 217
+const hook_line_ink: Ink = 131
+
+const hook_sprite = ["..#", "..#", "o.#", "###"]
 const gravestone_sprite = [".###.", "##o##", "#ooo#", "##o##", "#####"]
 
 pub fn paint_scenery(edit picture: Picture, scenery: Scenery) {
   for flat in scenery.flats {
     if is_near_stage(flat.x) { paint_flat(edit picture, flat) }
   }
+
+  for hook in scenery.hooks {
+    if is_near_stage(hook.x) { paint_hook(edit picture, hook) }
+  }
 }
 
 fn is_near_stage(x: F64) -> Bool { -10.0 < x < F64(stage_width) + 10.0 }
+
+fn paint_hook(edit picture: Picture, hook: Hook) {
+  barb = hook.barb()
+  picture.thread(point(barb.x + 1.0, 0.0), point(barb.x + 1.0, barb.y - 2.0), hook_line_ink)
+  picture.stamp(barb, hook_sprite, hook_ink, barb_ink)
+}
 
 fn paint_flat(edit picture: Picture, flat: Flat) {
   if flat.material is :gravestone {

@@ -64,6 +64,12 @@ pub fn Puppet.new() -> Puppet {
 
 pub fn Puppet.body(self, bone: Bone) -> edit Body { @bodies[Int(bone)] }
 
+// Returns whether the bone overlaps the box that reaches this far from `center`.
+pub fn Puppet.touches(self, bone: Bone, center: Point, reach: Point) -> Bool {
+  apart = @body(bone).at.minus(center)
+  apart.x.abs() <= extent(bone).x + reach.x and apart.y.abs() <= extent(bone).y + reach.y
+}
+
 // The skull's height when the bones that can be gathered stand on the boards.
 fn standing_y(skeleton: Skeleton) -> F64 {
   var lowest = 0.0

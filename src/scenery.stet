@@ -1,5 +1,5 @@
 // The things that roll across the stage, from right to left.
-import ./geometry { Point, floor_y }
+import ./geometry { Point, floor_y, point }
 
 pub type Material = hedge | brick | books | planks | bells | gravestone
 
@@ -45,10 +45,23 @@ pub fn Flat.way_out(self, center: Point, extent: Point) -> Point? {
   }
 }
 
-pub data Scenery { flats: List<Flat> = [] }
+// A hook hangs from above the stage, and holds one bone. `bob` is how far it rises and sinks.
+pub data Hook { x: F64, y: F64, bob: F64 = 0.0, is_full: Bool = false }
+
+pub const hook_extent = Point { x: 1.0, y: 2.0 }
+
+pub fn Hook.barb(self) -> Point { point(@x, @y + @bob * (@x / 9.0).sin()) }
+
+// A row of hooks so close that scattered bones can't pass it at any height.
+pub fn rake(x: F64) -> List<Hook> {
+  List.filled_by(4, at => Hook { x: x - 6.0 + 4.0 * F64(at), y: 8.0 + 8.0 * F64(at) })
+}
+
+pub data Scenery { flats: List<Flat> = [], hooks: List<Hook> = [] }
 
 pub fn Scenery.roll(edit self, distance: F64) {
   for edit flat in @flats { flat.x -= distance }
+  for edit hook in @hooks { hook.x -= distance }
 }
 
 test "a box is clear of a flat beside it or inside its gap" {

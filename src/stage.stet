@@ -1,8 +1,8 @@
 // One run across the stage: what happens when the puppet and the scenery meet.
 import ./geometry { Point }
 import ./pose { extent }
-import ./puppet { Direction, Puppet, tick_seconds, ticks_per_second }
-import ./scenery { Scenery }
+import ./puppet { Body, Direction, Puppet, tick_seconds, ticks_per_second }
+import ./scenery { Hook, Scenery, hook_extent }
 import ./skeleton { Bone, bone_count }
 
 // A bone that overlaps the edge of a gap by this much still slips in.
@@ -18,7 +18,7 @@ const drag_per_tick = 2.5
 // After a crash, the Space that came a moment too late mustn't draw the strings straight back in.
 const ticks_stunned = ticks_per_second / 2
 
-pub type Mishap = crashed(Bone) | snagged(Bone)
+pub type Mishap = crashed(Bone) | snagged(Bone) | stolen(Bone)
 
 pub data News { mishap: Mishap, tick: Int }
 
@@ -51,6 +51,7 @@ pub fn Stage.tick(edit self) {
   @crash()
   for bone in Bone.all { @press_on_flats(bone) }
   @puppet.snap_joint()
+  @pass_hooks()
 }
 
 fn Stage.report(edit self, mishap: Mishap) { @news = News { mishap, tick: @ticks } }
@@ -112,4 +113,35 @@ fn Stage.press_on_flats(edit self, bone: Bone) {
       body.velocity.y = 0.0
     }
   }
+}
+
+fn Stage.pass_hooks(edit self) {
+  for edit hook in @scenery.hooks {
+    if steal(edit hook, edit @puppet) is some(bone) {
+      @news = News { mishap: :stolen(bone), tick: @ticks }
+    }
+  }
+}
+
+// Lets the hook take a dangling bone that it touches, and returns that bone.
+fn steal(edit hook: Hook, edit from: Puppet) -> Bone? {
+  // A hook never takes a joined bone, nor a second one.
+  claim every bone: Bone { from.skeleton.has(bone) == (old from).skeleton.has(bone) }
+  claim every bone: Bone {
+    from.skeleton.state(bone)
+      == if result == bone { :snagged } else { (old from).skeleton.state(bone) }
+  }
+
+  claim if result is not none { hook.is_full and not (old hook).is_full }
+
+  if hook.is_full { return none }
+  barb = hook.barb()
+  bone = try Bone.all.last_where(bone => {
+    from.skeleton.state(bone) is :dangling and from.touches(bone, barb, hook_extent)
+  })
+
+  _ = from.skeleton.snag(bone)
+  from.body(bone) = Body { at: barb.plus(Point { y: extent(bone).y + 1.0 }) }
+  hook = Hook { x: barb.x, y: barb.y, is_full: true }
+  bone
 }

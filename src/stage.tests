@@ -1,4 +1,4 @@
-import ./scenery { Flat, gravestone, window }
+import ./scenery { Flat, gravestone, rake, window }
 
 fn stage_with(flat: Flat) -> Stage { Stage.new(Scenery { flats: [flat] }, 20.0) }
 
@@ -73,4 +73,44 @@ test "a gravestone trips a walker, and a leap clears it" {
   leaper.wait(3.0)
   expect walker.lost() == [:right_shin]
   expect leaper.news is none
+}
+
+fn stage_with_hooks(take hooks: List<Hook>) -> Stage { Stage.new(Scenery { hooks }, 20.0) }
+
+test "a hook steals one bone and carries it off, and the bone beyond can't rejoin" {
+  // This hook is already behind the hand when the strings have spread.
+  var stage = stage_with_hooks([])
+  stage.toggle()
+  stage.wait(2.0)
+  stage.scenery.hooks.push(Hook { x: 34.0, y: 16.0 })
+  stage.wait(3.0)
+  stage.toggle()
+  stage.wait(2.0)
+  expect stage.lost() == [:right_arm] and stage.puppet.body(:right_arm).at.x < 0.0
+  expect stage.puppet.skeleton.state(:right_hand) is :dangling
+  expect stage.puppet.skeleton.is_gathered()
+}
+
+test "two steps are enough to steer around a hook" {
+  var stage = stage_with_hooks([Hook { x: 80.0, y: 20.0 }])
+  stage.toggle()
+  direction = each(Direction.up, Direction.down)
+  for _ in 0..2 { stage.steer(direction) }
+  stage.wait(5.0)
+  expect stage.lost().is_empty()
+}
+
+test "a rake robs scattered bones at every height" {
+  var stage = stage_with_hooks(rake(80.0))
+  stage.toggle()
+  direction = each(Direction.up, Direction.down)
+  for _ in 0..each(0..=3) { stage.steer(direction) }
+  stage.wait(5.0)
+  expect 1 <= stage.lost().size <= 2
+}
+
+test "a joined skeleton walks through a rake" {
+  var stage = stage_with_hooks(rake(80.0))
+  stage.wait(5.0)
+  expect stage.lost().is_empty()
 }
