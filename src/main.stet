@@ -6,7 +6,7 @@ import io
 import screen_io { ScreenIo }
 import terminal
 import extra/term_ui as ui
-import ./scenery { Scenery, rake, window }
+import ./acts { Act }
 import ./stage { Stage }
 import ./view
 
@@ -31,8 +31,7 @@ fn run_on_screen(edit stage: Stage) -> ui.Ending {
 
 fn main() -> u8 {
   _ = cli.read<Options>("bones") catch e { return cli.report(e) }
-  var stage =
-    Stage.new(Scenery { flats: [window(:hedge, 100.0, 20.0, 7.0)], hooks: rake(180.0) }, 18.0)
+  var stage = Act.churchyard.stage(1)
   ending = run_on_screen(edit stage) catch e {
     return io.report(1, "bones: can't use the terminal: {e}")
   }

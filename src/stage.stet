@@ -27,6 +27,8 @@ pub data Stage {
   scenery: Scenery,
   // In pixels a second.
   speed: F64,
+  // How far the scenery has to roll before the last of it has gone by.
+  length: F64,
   rolled: F64 = 0.0,
   ticks: Int = 0,
   stunned_until: Int = 0,
@@ -34,9 +36,11 @@ pub data Stage {
   news: News? = none,
 }
 
-pub fn Stage.new(take rolling: Scenery, speed: F64) -> Stage {
-  Stage { puppet: Puppet.new(), scenery: rolling, speed }
+pub fn Stage.new(take rolling: Scenery, speed: F64, length: F64) -> Stage {
+  Stage { puppet: Puppet.new(), scenery: rolling, speed, length }
 }
+
+pub fn Stage.has_rolled_by(self) -> Bool { @rolled >= @length }
 
 pub fn Stage.toggle(edit self) {
   if @ticks >= @stunned_until { @puppet.toggle() }

@@ -1,6 +1,6 @@
 import ./scenery { Flat, gravestone, rake, window }
 
-fn stage_with(flat: Flat) -> Stage { Stage.new(Scenery { flats: [flat] }, 20.0) }
+fn stage_with(flat: Flat) -> Stage { Stage.new(Scenery { flats: [flat] }, 20.0, length: 200.0) }
 
 fn Stage.wait(edit self, seconds: F64) {
   for _ in 0..geometry.nearest(seconds / tick_seconds) { @tick() }
@@ -75,7 +75,9 @@ test "a gravestone trips a walker, and a leap clears it" {
   expect leaper.news is none
 }
 
-fn stage_with_hooks(take hooks: List<Hook>) -> Stage { Stage.new(Scenery { hooks }, 20.0) }
+fn stage_with_hooks(take hooks: List<Hook>) -> Stage {
+  Stage.new(Scenery { hooks }, 20.0, length: 200.0)
+}
 
 test "a hook steals one bone and carries it off, and the bone beyond can't rejoin" {
   // This hook is already behind the hand when the strings have spread.

@@ -1,0 +1,31 @@
+import ./autopilot { fly }
+import ./skeleton { Bone }
+
+fn lost(played: Stage) -> List<Bone> {
+  Bone.all.filter(bone => played.puppet.skeleton.state(bone) is :snagged)
+}
+
+test "every act can be played without a mishap" {
+  set_time_limit(120s)
+  var played = each(Act.all).stage(u64(each(0..20)))
+  fly(edit played)
+  expect played.news is none
+}
+
+test "most gaps are too small for the whole skeleton" {
+  flats = each(Act.all).stage(1).scenery.flats
+  narrow = flats.count(flat => flat.gap_bottom - flat.gap_top < 22.0)
+  expect 2 * narrow > flats.size
+}
+
+test "a player who never steers loses most of the limbs" {
+  var played = each(Act.all).stage(u64(each(0..3)))
+  if each(false, true) { played.toggle() }
+  while not played.has_rolled_by() { played.tick() }
+  expect lost(played).size >= 5
+}
+
+test "the seed decides the layout" {
+  expect Act.crypt.stage(1).scenery == Act.crypt.stage(1).scenery
+  expect Act.crypt.stage(1).scenery != Act.crypt.stage(2).scenery
+}

@@ -1,0 +1,55 @@
+// A stand-in for a good player. It sees only what's on the screen, and presses five keys a second.
+import ./geometry { floor_y, stage_width }
+import ./puppet { Direction, highest_aim, step }
+import ./scenery { Flat, Hook }
+import ./stage { Stage }
+
+const ticks_per_key = 6
+
+pub type Press = toggle | steer(Direction)
+
+pub fn next_press(stage: Stage) -> Press? {
+  if stage.ticks % ticks_per_key != 0 { return none }
+  held = stage.puppet
+  tail = held.aim.x - if held.grip is :wide { 23.0 } else { 12.0 }
+  xs = stage.scenery.flats.map(flat => flat.x) + stage.scenery.hooks.map(hook => hook.x)
+  nearest = xs.filter(x => tail < x < F64(stage_width)).min_by(x => x) else return draw_in(stage)
+  flat = stage.scenery.flats.first_where(flat => tail < flat.x < nearest + 16.0)
+  hooks = stage.scenery.hooks.filter(hook => tail < hook.x < nearest + 16.0)
+
+  if flat is some(stone) and stone.material is :gravestone {
+    seconds_away = (stone.x - held.aim.x) / stage.speed
+    is_time = 0.4 < seconds_away < 0.85 and held.is_standing()
+    return draw_in(stage) else if is_time { :steer(:up) } else { none }
+  }
+
+  height = safe_height(flat, hooks, held.aim.y) else return draw_in(stage)
+  if held.grip is :drawn_in { return :toggle }
+  if height < held.aim.y { :steer(:up) } else if height > held.aim.y { :steer(:down) } else { none }
+}
+
+fn draw_in(stage: Stage) -> Press? {
+  if stage.puppet.grip is :wide { :toggle } else { none }
+}
+
+// Returns the height at which to pass scattered, or none if it's better to walk.
+fn safe_height(flat: Flat?, hooks: [Hook], now: F64) -> F64? {
+  if flat is some(arch) and arch.gap_bottom >= floor_y { return none }
+  if flat is none and (hooks.size > 2 or hooks.any(hook => hook.bob == 0.0)) { return none }
+  wanted = if flat is some(wall) { (wall.gap_top + wall.gap_bottom) / 2.0 } else { now }
+  heights = List.filled_by(7, at => highest_aim + step * F64(at))
+  clear = heights.filter(y => hooks.all(hook => (hook.y - y).abs() > 7.0 + hook.bob))
+  clear.min_by(y => (y - wanted).abs())
+}
+
+pub fn fly(edit stage: Stage) {
+  while not stage.has_rolled_by() {
+    match next_press(stage) {
+      some(:toggle) => stage.toggle()
+      some(:steer(direction)) => stage.steer(direction)
+      none => {}
+    }
+
+    stage.tick()
+  }
+}
