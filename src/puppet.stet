@@ -135,11 +135,11 @@ fn Puppet.pose(self) -> Pose {
 // Returns the place where the bone belongs in this pose.
 fn Puppet.socket(self, bone: Bone, held: Pose) -> Placement {
   place = held.place(bone)
-  Placement { ..place, center: place.center.plus(@body(:skull).at) }
+  Placement { ..place, center: place.center.minus(held.head).plus(@body(:skull).at) }
 }
 
 // Puts the attached bones in this pose, around the skull.
-pub fn Puppet.strike(edit self, held: Pose) {
+fn Puppet.strike(edit self, held: Pose) {
   for bone in Bone.all {
     if bone is :skull or not @skeleton.has(bone) { continue }
     socket = @socket(bone, held)
@@ -151,7 +151,19 @@ pub fn Puppet.strike(edit self, held: Pose) {
 pub fn Puppet.swing(edit self) {
   @seconds += tick_seconds
   @move_skull()
-  @strike(@pose())
+  @follow_skull(@pose())
+}
+
+// Moves the bones on by one tick of a dance, while the puppet drifts back to its mark.
+pub fn Puppet.perform(edit self, held: Pose) {
+  @seconds += tick_seconds
+  @aim.x += (home_x - @aim.x).clamp(-1.0, 1.0)
+  @body(:skull) = Body { at: point(@aim.x, standing_y(@skeleton)).plus(held.head) }
+  @follow_skull(held)
+}
+
+fn Puppet.follow_skull(edit self, held: Pose) {
+  @strike(held)
   for bone in Bone.all {
     if @skeleton.state(bone) is :dangling { @dangle(bone) }
   }

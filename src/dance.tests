@@ -1,0 +1,38 @@
+import ./helpers { without }
+import ./puppet { Puppet }
+import ./skeleton { Bone }
+
+test "each move is paid as it ends" {
+  var routine = Dance.of(without([:pelvis, :left_arm]))
+  for (move, earned) in [(Move.nod, 0), (Move.rattle, 2), (Move.wave, 7)] {
+    for _ in 0..ticks_per_move {
+      expect routine.current() == move and routine.earned() == earned
+      routine.tick()
+    }
+  }
+
+  expect routine.current() is none and routine.earned() == 17
+}
+
+test "skipping the dance doesn't change its pay" (lost: List<Bone>) {
+  dancer = without(lost.first_items(3))
+  var routine = Dance.of(dancer)
+  routine.skip()
+  expect routine.earned() == moves.pay(dancer)
+}
+
+test "every move visibly moves a bone, and stays on the stage" {
+  move = each(Move.all)
+  var dancer = Puppet.new(), furthest = 0.0
+  dancer.perform(choreography(move, 0.0))
+  start = dancer.bodies
+  for tick in 0..ticks_per_move {
+    dancer.perform(choreography(move, F64(tick) / F64(ticks_per_move)))
+    for at, body in dancer.bodies {
+      furthest = max(furthest, body.at.distance(start[at].at))
+      expect 2.0 < body.at.y < geometry.floor_y
+    }
+  }
+
+  expect furthest > 1.5
+}
