@@ -3,7 +3,7 @@
 ## Open questions
 - The spec doesn't say whether the skull can be lost. Here it can't: it always counts as attached, so there's always something to rejoin.
 - It doesn't say whether hooks can steal a joined bone. Here they take only dangling ones, which is the reason to draw the strings in.
-- It doesn't say whether losses last beyond an act, or how a show is lost. Here each act starts with a whole skeleton, and has to earn its rent.
+- It doesn't say whether losses last beyond an act, or how a show is lost. Here each act starts with a whole skeleton, and has to earn a target, or be played again.
 
 ## Rules that must always hold
 1. Every bone is attached, dangling or snagged, and just one of those.

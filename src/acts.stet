@@ -5,14 +5,17 @@ import ./puppet { highest_aim, lowest_aim, step }
 import ./scenery { Flat, Hook, Material, Scenery, gravestone, rake, window }
 import ./stage { Stage }
 
-// The speed is in pixels a second. A gap reaches `half_gap` pixels each way from its middle.
-pub table Act | title: Str            | material: Material | speed: F64 | half_gap: F64 {
-  churchyard  | "The Churchyard"      | :hedge             | 16.0       | 8.0
-  crypt       | "The Crypt"           | :brick             | 19.0       | 7.0
-  library     | "The Haunted Library" | :books             | 22.0       | 7.0
-  ship        | "The Ghost Ship"      | :planks            | 24.0       | 6.0
-  belfry      | "The Belfry"          | :bells             | 27.0       | 6.0
+// The speed is in pixels a second. A gap reaches `half_gap` pixels each way from its middle. The
+// dance has to earn the target for the show to go on.
+pub table Act | title: Str            | material: Material | speed: F64 | half_gap: F64 | target: Size {
+  churchyard  | "The Churchyard"      | :hedge             | 16.0       | 8.0           | 25
+  crypt       | "The Crypt"           | :brick             | 19.0       | 7.0           | 35
+  library     | "The Haunted Library" | :books             | 22.0       | 7.0           | 45
+  ship        | "The Ghost Ship"      | :planks            | 24.0       | 6.0           | 50
+  belfry      | "The Belfry"          | :bells             | 27.0       | 6.0           | 60
 }
+
+pub fn Act.next(self) -> Act? { Act.all.get(Int(self) + 1) }
 
 pub type Piece =
   | window   // a flat with a low gap

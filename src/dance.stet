@@ -31,8 +31,6 @@ pub fn Dance.tick(edit self) {
   if @current() is not none { @ticks += 1 }
 }
 
-pub fn Dance.skip(edit self) { @ticks = @routine.size * ticks_per_move }
-
 pub fn Dance.pose(self) -> Pose {
   move = @current() else return Pose {}
   choreography(move, F64(@ticks % ticks_per_move) / F64(ticks_per_move))

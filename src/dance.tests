@@ -14,10 +14,10 @@ test "each move is paid as it ends" {
   expect routine.current() is none and routine.earned() == 17
 }
 
-test "skipping the dance doesn't change its pay" (lost: List<Bone>) {
+test "a dance earns the skeleton's pay by its end" (lost: List<Bone>) {
   dancer = without(lost.first_items(3))
   var routine = Dance.of(dancer)
-  routine.skip()
+  while routine.current() is not none { routine.tick() }
   expect routine.earned() == moves.pay(dancer)
 }
 

@@ -6,8 +6,7 @@ import io
 import screen_io { ScreenIo }
 import terminal
 import extra/term_ui as ui
-import ./acts { Act }
-import ./stage { Stage }
+import ./game { Game }
 import ./view
 
 // Bones on Strings: slip a skeleton marionette through the scenery, and dance with what's left.
@@ -17,9 +16,9 @@ data Options is cli.Cli {}
 const time_to_stop = 5s
 
 // Takes over the terminal, runs the view until it ends, and then puts the terminal back.
-fn run_on_screen(edit stage: Stage) -> ui.Ending {
+fn run_on_screen(edit game: Game) -> ui.Ending {
   (ending, received) = terminal.full_screen(time_to_stop, screen => with ScreenIo = screen.io() {
-    ui.run(edit stage, (edit draft, edit provider) => with ui.View = edit provider {
+    ui.run(edit game, (edit draft, edit provider) => with ui.View = edit provider {
       view.show(edit draft)
     })
   })
@@ -31,8 +30,8 @@ fn run_on_screen(edit stage: Stage) -> ui.Ending {
 
 fn main() -> u8 {
   _ = cli.read<Options>("bones") catch e { return cli.report(e) }
-  var stage = Act.churchyard.stage(1)
-  ending = run_on_screen(edit stage) catch e {
+  var game = Game.new(u64(Random.below(Int.max_value())))
+  ending = run_on_screen(edit game) catch e {
     return io.report(1, "bones: can't use the terminal: {e}")
   }
 

@@ -40,6 +40,15 @@ pub fn marching(seconds: F64) -> Pose {
   }
 }
 
+pub fn curtain_call(is_cheered: Bool, seconds: F64) -> Pose {
+  if not is_cheered {
+    return Pose { head: point(-1.0, 2.0), chest: point(0.0, 1.0) }
+  }
+
+  arm = limb(2.0, 2.7 + 0.4 * (seconds * 5.0).sin())
+  Pose { left_arm: arm, right_arm: arm }
+}
+
 pub const tucked = Pose {
   left_arm: Limb { upper: 1.2, lower: 2.4 },
   right_arm: Limb { upper: 1.2, lower: 2.4 },

@@ -42,11 +42,24 @@ pub fn Stage.new(take rolling: Scenery, speed: F64, length: F64) -> Stage {
 
 pub fn Stage.has_rolled_by(self) -> Bool { @rolled >= @length }
 
+pub fn Stage.is_ready_to_dance(self) -> Bool {
+  @has_rolled_by()
+    and @puppet.grip is :drawn_in
+    and @puppet.is_standing()
+    and @puppet.skeleton.is_gathered()
+}
+
 pub fn Stage.toggle(edit self) {
   if @ticks >= @stunned_until { @puppet.toggle() }
 }
 
 pub fn Stage.steer(edit self, direction: Direction) { @puppet.steer(direction) }
+
+// Moves the puppet on by one tick, and leaves the scenery in the wings.
+pub fn Stage.rehearse(edit self) {
+  @puppet.swing()
+  @puppet.snap_joint()
+}
 
 pub fn Stage.tick(edit self) {
   @ticks += 1

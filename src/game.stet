@@ -1,0 +1,96 @@
+// The whole show: each act's playbill, its run and its dance, and the takings.
+import random
+import ./acts { Act }
+import ./dance { Dance }
+import ./moves { pay }
+import ./pose
+import ./puppet { Direction }
+import ./stage { Stage }
+
+// The scenery stands still during the playbill, so that the player can try the strings.
+pub type Phase = playbill | rolling | paused | dancing(Dance) | verdict
+
+pub type Game {
+  pub readonly act: Act,
+  pub readonly stage: Stage,
+  pub readonly phase: Phase = :playbill,
+  // The pay for the acts before this one.
+  pub readonly takings: Size = 0,
+  rng: random.Rng,
+}
+  // Nobody is judged while a bone that could rejoin still dangles.
+  claim if @phase is :dancing(_) | :verdict { @stage.puppet.skeleton.is_gathered() }
+
+  // No act is paid twice.
+  claim @takings <= 100 * Int(@act)
+
+pub fn Game.new(seed: u64) -> Game {
+  var rng = random.new(seed)
+  Game { act: :churchyard, stage: Act.churchyard.stage(rng.next()), rng }
+}
+
+pub fn Game.act_pay(self) -> Size { pay(@stage.puppet.skeleton) }
+
+pub fn Game.has_met_target(self) -> Bool { @act_pay() >= @act.target }
+
+pub fn Game.toggle(edit self) {
+  if @phase is :playbill | :rolling { @stage.toggle() }
+}
+
+pub fn Game.steer(edit self, direction: Direction) {
+  if @phase is :playbill | :rolling { @stage.steer(direction) }
+}
+
+pub fn Game.pause(edit self) {
+  if @phase is :rolling { @phase = :paused }
+}
+
+pub fn Game.tick(edit self) {
+  claim @takings == old @takings and @act == old @act
+
+  match edit @phase {
+    :playbill => @stage.rehearse()
+    :rolling => {
+      @stage.tick()
+      if @stage.is_ready_to_dance() { @phase = :dancing(Dance.of(@stage.puppet.skeleton)) }
+    }
+    :dancing(routine) => {
+      routine.tick()
+      @stage.puppet.perform(routine.pose())
+      if routine.current() is none { @phase = :verdict }
+    }
+    :verdict => @stage.puppet.perform(pose.curtain_call(@has_met_target(), @stage.puppet.seconds))
+    :paused => {}
+  }
+}
+
+// Goes on to whatever comes next. After the last act, that's a new show.
+pub fn Game.proceed(edit self) {
+  // An act that meets its target adds its pay to the takings, and any other is played again.
+  claim if (old @phase) is :verdict and pay(old @stage.puppet.skeleton) >= (old @act).target {
+    if (old @act) is :belfry {
+      @act is :churchyard and @takings == 0
+    } else {
+      Int(@act) == Int(old @act) + 1 and @takings == old @takings + pay(old @stage.puppet.skeleton)
+    }
+  } else {
+    @act == old @act and @takings == old @takings
+  }
+
+  match @phase {
+    :playbill | :paused => @phase = :rolling
+    :rolling => {}
+    :dancing(_) => @phase = :verdict
+    :verdict => {
+      if @has_met_target() {
+        (@act, @takings) = match @act.next() {
+          some(next) => (next, @takings + @act_pay())
+          none => (Act.churchyard, 0)
+        }
+      }
+
+      @stage = @act.stage(@rng.next())
+      @phase = :playbill
+    }
+  }
+}

@@ -1,0 +1,94 @@
+import ./autopilot { next_press }
+
+const longest_act = 90 * puppet.ticks_per_second
+
+// Plays from the playbill to the verdict.
+pub fn play_well(edit show: Game) {
+  show.proceed()
+  for _ in 0..longest_act {
+    match next_press(show.stage) {
+      some(:toggle) => show.toggle()
+      some(:steer(direction)) => show.steer(direction)
+      none => {}
+    }
+
+    show.tick()
+    if show.phase is :verdict { return }
+  }
+
+  panic("the act didn't end")
+}
+
+// Leaves the strings wide until all of the scenery has gone by.
+pub fn drift(edit show: Game) {
+  show.toggle()
+  show.proceed()
+  while not show.stage.has_rolled_by() { show.tick() }
+}
+
+fn Game.wait(edit self, seconds: Int) {
+  for _ in 0..seconds * puppet.ticks_per_second { @tick() }
+}
+
+test "a faultless show earns 100 an act, and then starts again" {
+  var show = Game.new(7)
+  for number, act in Act.all {
+    expect show.act == act and show.takings == 100 * number
+    play_well(edit show)
+    expect show.act_pay() == 100
+    show.proceed()
+  }
+
+  expect show.act is :churchyard and show.takings == 0
+}
+
+test "the dance waits for the strings, and a flop is played again with a whole skeleton" {
+  var show = Game.new(7)
+  drift(edit show)
+  show.wait(5)
+  expect show.phase is :rolling
+  show.toggle()
+  show.wait(1)
+  expect show.phase is :dancing(_) and show.act_pay() == 2
+  show.wait(15)
+  expect show.phase is :verdict and not show.has_met_target()
+  show.proceed()
+  expect show.act is :churchyard and show.takings == 0 and show.act_pay() == 100
+}
+
+test "the scenery waits during the playbill, and everything waits during a pause" {
+  var show = Game.new(7)
+  show.toggle()
+  show.wait(2)
+  expect show.stage.rolled == 0.0 and show.stage.puppet.grip is :wide
+  show.proceed()
+  show.pause()
+  before = show.stage
+  show.toggle()
+  show.steer(:up)
+  show.wait(2)
+  expect show.stage == before
+}
+
+type Fumble = toggle | steer(Direction)
+
+test "however it's played, an act ends in a dance" (seed: u64, fumbles: List<Fumble>, pace: u8) {
+  var show = Game.new(seed)
+  show.proceed()
+  while not show.stage.has_rolled_by() {
+    ticks_per_key = Int(pace) % 20 + 1
+    if not fumbles.is_empty() and show.stage.ticks % ticks_per_key == 0 {
+      match fumbles[show.stage.ticks / ticks_per_key % fumbles.size] {
+        :toggle => show.toggle()
+        :steer(direction) => show.steer(direction)
+      }
+    }
+
+    show.tick()
+  }
+
+  show.wait(1)
+  if show.stage.puppet.grip is :wide { show.toggle() }
+  show.wait(3)
+  expect show.phase is :dancing(_) | :verdict
+}
