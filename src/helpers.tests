@@ -5,6 +5,5 @@ pub fn without(lost: [Bone]) -> Skeleton {
   var skeleton = Skeleton.whole()
   skeleton.scatter()
   for bone in lost { _ = skeleton.snag(bone) }
-  for bone in Bone.all { _ = skeleton.rejoin(bone) }
-  skeleton
+  skeleton.gathered()
 }

@@ -103,6 +103,15 @@ pub fn Skeleton.rejoin(edit self, bone: Bone) -> Bool {
   true
 }
 
+// Returns the skeleton as it would be if the strings were drawn in.
+pub fn Skeleton.gathered(self) -> Skeleton {
+  claim every bone: Bone { result.has(bone) == @can_gather(bone) }
+
+  var gathering = self
+  for bone in Bone.all { _ = gathering.rejoin(bone) }
+  gathering
+}
+
 // Parts every joint.
 pub fn Skeleton.scatter(edit self) {
   claim every bone: Bone {

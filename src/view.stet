@@ -1,7 +1,9 @@
 // What the screen shows, and what each key does.
 import extra/term_ui as ui
-import extra/tui
+import extra/tui { Frame }
+import ./captions { put_captions, screen_rows, stage_top }
 import ./game { Game }
+import ./geometry { stage_width }
 import ./paint_bones { paint_puppet }
 import ./paint_scenery { paint_scenery }
 import ./picture { Picture }
@@ -17,8 +19,26 @@ table keys_for(direction: Direction) -> [tui.Key; 3] {
 // This runs again after every key or timer, so it changes the state only inside a handler.
 pub fn show(edit game: Game) {
   if ui.is_pressed(:char('q')) { ui.quit() }
+  ui.with_size((columns, rows) => {
+    if columns < stage_width or rows < screen_rows {
+      // Without its timer and its keys, the show stands still.
+      ui.text("The stage needs a window of {stage_width} by {screen_rows}. Enlarge it, or press q.")
+    } else {
+      handle_events(edit game)
+      ui.canvas((edit frame) => {
+        frame.put_frame((columns - stage_width) / 2, (rows - screen_rows) / 2, theater(game))
+      })
+    }
+  })
+}
+
+fn handle_events(edit game: Game) {
   if ui.is_pressed(:char(' ')) { game.toggle() }
   if ui.is_pressed(:enter) { game.proceed() }
+  if ui.is_pressed(:char('p')) {
+    if game.phase is :paused { game.proceed() } else { game.pause() }
+  }
+
   for direction in Direction.all {
     for key in keys_for(direction) {
       if ui.is_pressed(key) { game.steer(direction) }
@@ -26,11 +46,15 @@ pub fn show(edit game: Game) {
   }
 
   if ui.every("tick", 1s / ticks_per_second) { game.tick() }
+}
 
-  ui.canvas((edit frame) => {
-    var picture = Picture.new((_, _) => 233)
-    paint_scenery(edit picture, game.stage.scenery)
-    paint_puppet(edit picture, game.stage.puppet)
-    picture.put_on(edit frame, 1)
-  })
+fn theater(game: Game) -> Frame {
+  var picture = Picture.new((_, _) => 233)
+  paint_scenery(edit picture, game.stage.scenery)
+  paint_puppet(edit picture, game.stage.puppet)
+
+  var frame = Frame.new((stage_width, screen_rows))
+  picture.put_on(edit frame, stage_top)
+  put_captions(edit frame, game)
+  frame
 }

@@ -1,0 +1,134 @@
+// The lines of text above and below the stage.
+import extra/tui { Frame, Run, Style }
+import ./acts { Act }
+import ./game { Game }
+import ./geometry { stage_width }
+import ./moves { Move, best_jump, midair_jump, pay }
+import ./picture { Ink, stage_rows }
+import ./puppet { ticks_per_second }
+import ./skeleton { Skeleton }
+import ./stage { Mishap, Stage }
+
+pub const stage_top = 1
+const boards_row = stage_top + stage_rows
+const moves_row = boards_row + 1
+const keys_row = moves_row + 1
+pub const screen_rows = keys_row + 1
+
+const velvet: Ink = 52
+const wood: Ink = 94
+const black: Ink = 16
+pub const gold: Ink = 220
+pub const ivory: Ink = 230
+pub const gray: Ink = 246
+pub const rust: Ink = 167
+
+const progress_width = 12
+const news_ticks = 3 * ticks_per_second
+
+pub fn inked(ink: Ink, behind: Ink, bold: Bool = false) -> Style {
+  Style { color: :numbered(ink), background: :numbered(behind), bold }
+}
+
+pub fn put_captions(edit frame: Frame, show: Game) {
+  put_header(edit frame, show)
+  put_boards(edit frame, show)
+  put_moves(edit frame, show.stage.puppet.skeleton)
+  put_line(edit frame, keys_row, key_help(show), inked(gray, black))
+}
+
+fn put_line(edit frame: Frame, row: Int, text: Str, style: Style) {
+  frame.put(0, row, " ".repeat(stage_width), style)
+  put_centered(edit frame, row, text, style)
+}
+
+fn put_centered(edit frame: Frame, row: Int, text: Str, style: Style) {
+  frame.put((stage_width - text.char_count()) / 2, row, text, style)
+}
+
+fn put_header(edit frame: Frame, show: Game) {
+  title = " Act {Int(show.act) + 1}/{Act.all.size} {show.act.title}"
+  frame.put(0, 0, title.pad_end(stage_width), inked(gold, velvet, bold: true))
+
+  // The scenery rolls on after its last piece, until the strings are drawn in.
+  done =
+    (show.stage.rolled / show.stage.length * F64(progress_width)).to_int_clamped(0, progress_width)
+  frame.put(29, 0, "━".repeat(done) + "·".repeat(progress_width - done), inked(gold, velvet))
+
+  worth = pay(show.stage.puppet.skeleton.gathered())
+  money = "Dance {worth}  Target {show.act.target}  Takings {show.takings} "
+  ink = if worth >= show.act.target { ivory } else { rust }
+  frame.put(stage_width - money.size, 0, money, inked(ink, velvet))
+}
+
+fn put_boards(edit frame: Frame, show: Game) {
+  shift = geometry.nearest(show.stage.rolled)
+  for column in 0..stage_width {
+    plank = if (column + shift) % 10 == 0 { "│" } else { " " }
+    frame.put(column, boards_row, plank, inked(black, wood))
+  }
+
+  if show.phase is :rolling and announcement(show.stage) is some(text) {
+    put_centered(edit frame, boards_row, " {text} ", inked(black, gold, bold: true))
+  }
+}
+
+fn announcement(now: Stage) -> Text? {
+  if now.has_rolled_by() and now.puppet.grip is :wide { return "Draw the strings in to dance!" }
+  news = try now.news
+  if now.ticks - news.tick < news_ticks { describe(news.mishap) } else { none }
+}
+
+fn describe(mishap: Mishap) -> Text {
+  match mishap {
+    :crashed(:skull) => "Bonk! The strings fly wide."
+    :crashed(bone) => "Crash! There goes the {bone.title}."
+    :snagged(bone) => "The scenery snags the {bone.title}!"
+    :stolen(bone) => "A hook steals the {bone.title}!"
+  }
+}
+
+// A move is bright if it can be done now, gray if it could be once the bones were gathered, and
+// struck out if it's lost.
+fn move_style(is_open: Bool, would_be_open: Bool) -> Style {
+  if is_open { return inked(ivory, black, bold: true) }
+  if would_be_open { inked(gray, black) } else { Style { ..inked(rust, black), strike: true } }
+}
+
+fn put_moves(edit frame: Frame, now: Skeleton) {
+  gathered = now.gathered()
+  plain = inked(gray, black)
+  frame.put(0, moves_row, " ".repeat(stage_width), plain)
+
+  jumps = jump_titles(gathered)
+  can_jump = best_jump(gathered) is not none
+  frame.put(1, moves_row, jumps, move_style(can_jump and jump_titles(now) == jumps, can_jump))
+
+  var runs: List<Run> = [Run { text: "│", style: plain }]
+  for move in Move.all {
+    style = move_style(move.is_open_to(now), move.is_open_to(gathered))
+    runs.extend([Run { text: " ", style: plain }, Run { text: move.title, style }])
+  }
+
+  frame.put_row(13, moves_row, runs)
+}
+
+fn jump_titles(jumper: Skeleton) -> Text {
+  first = best_jump(jumper) else return "Jump"
+  if midair_jump(jumper) is some(second) { "{first.title}+{second.title}" } else { first.title }
+}
+
+fn key_help(show: Game) -> Text {
+  strings = match show.stage.puppet.grip {
+    :wide => "Space draw in   ←→↑↓ steer"
+    :drawn_in => "Space scatter   ←→ walk   ↑ jump"
+  }
+
+  match show.phase {
+    :playbill => "{strings}   Enter begin   q quit"
+    :rolling => "{strings}   p pause   q quit"
+    :paused => "p or Enter go on   q quit"
+    :dancing(_) => "Enter skip   q quit"
+    :verdict => "Enter go on   q quit"
+  }
+}
