@@ -1,14 +1,16 @@
 // A stand-in for a good player. It sees only what's on the screen, and presses five keys a second.
+import ./game { Game }
 import ./geometry { floor_y, stage_width }
-import ./puppet { Direction, highest_aim, step }
+import ./puppet { Direction, highest_aim, step, ticks_per_second }
 import ./scenery { Flat, Hook }
 import ./stage { Stage }
 
 const ticks_per_key = 6
+const longest_act = 90 * ticks_per_second
 
-pub type Press = toggle | steer(Direction)
+type Press = toggle | steer(Direction)
 
-pub fn next_press(stage: Stage) -> Press? {
+fn next_press(stage: Stage) -> Press? {
   if stage.ticks % ticks_per_key != 0 { return none }
   held = stage.puppet
   tail = held.aim.x - if held.grip is :wide { 23.0 } else { 12.0 }
@@ -52,4 +54,28 @@ pub fn fly(edit stage: Stage) {
 
     stage.tick()
   }
+}
+
+// Plays from the playbill to the verdict.
+pub fn play_well(edit show: Game) {
+  show.proceed()
+  for _ in 0..longest_act {
+    match next_press(show.stage) {
+      some(:toggle) => show.toggle()
+      some(:steer(direction)) => show.steer(direction)
+      none => {}
+    }
+
+    show.tick()
+    if show.phase is :verdict { return }
+  }
+
+  panic("the act didn't end")
+}
+
+// Leaves the strings wide until all of the scenery has gone by.
+pub fn drift(edit show: Game) {
+  show.toggle()
+  show.proceed()
+  while not show.stage.has_rolled_by() { show.tick() }
 }

@@ -1,30 +1,4 @@
-import ./autopilot { next_press }
-
-const longest_act = 90 * puppet.ticks_per_second
-
-// Plays from the playbill to the verdict.
-pub fn play_well(edit show: Game) {
-  show.proceed()
-  for _ in 0..longest_act {
-    match next_press(show.stage) {
-      some(:toggle) => show.toggle()
-      some(:steer(direction)) => show.steer(direction)
-      none => {}
-    }
-
-    show.tick()
-    if show.phase is :verdict { return }
-  }
-
-  panic("the act didn't end")
-}
-
-// Leaves the strings wide until all of the scenery has gone by.
-pub fn drift(edit show: Game) {
-  show.toggle()
-  show.proceed()
-  while not show.stage.has_rolled_by() { show.tick() }
-}
+import ./autopilot { drift, play_well }
 
 fn Game.wait(edit self, seconds: Int) {
   for _ in 0..seconds * puppet.ticks_per_second { @tick() }

@@ -65,7 +65,7 @@ pub fn Move.is_open_to(self, skeleton: Skeleton) -> Bool {
     :kick => skeleton.has(:left_shin) or skeleton.has(:right_shin)
     :jazz_hands => skeleton.has(:left_hand) and skeleton.has(:right_hand)
     :can_can => skeleton.has(:left_shin) and skeleton.has(:right_shin)
-    :macabre => Bone.all.all(bone => skeleton.has(bone))
+    :macabre => skeleton.is_whole()
   }
 }
 

@@ -44,6 +44,8 @@ pub fn Skeleton.has(self, bone: Bone) -> Bool {
   @state(bone) is :attached
 }
 
+pub fn Skeleton.is_whole(self) -> Bool { Bone.all.all(bone => @has(bone)) }
+
 // The anatomy again, written out apart from the `neighbor` column so that each checks the other.
 pub spec fn way_to_skull(bone: Bone) -> [Bone] {
   match bone {

@@ -2,6 +2,7 @@
 import extra/term_ui as ui
 import extra/tui { Frame }
 import ./captions { put_captions, screen_rows, stage_top }
+import ./cards { put_card }
 import ./game { Game }
 import ./geometry { stage_width }
 import ./paint_bones { paint_puppet }
@@ -56,5 +57,6 @@ fn theater(game: Game) -> Frame {
   var frame = Frame.new((stage_width, screen_rows))
   picture.put_on(edit frame, stage_top)
   put_captions(edit frame, game)
+  put_card(edit frame, game)
   frame
 }

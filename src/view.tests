@@ -1,4 +1,5 @@
 // A Session runs the view with no terminal.
+import ./autopilot { drift, play_well }
 
 type Seat { session: ui.Session, game: Game }
 
@@ -74,4 +75,35 @@ test "the show waits while the window is too small, and q still quits" {
 test "the theater is centered in a large window" {
   var seat = Seat((100, 30))
   expect seat.screen().lines()[3].starts_with(" ".repeat(11) + "Act 1/5")
+}
+
+test "the playbill gives way to the scenery" {
+  var seat = Seat()
+  expect seat.screen().contains("Earn 25 coins to go on.")
+  expect not seat.press("\r").contains("Earn 25")
+}
+
+test "a flop's card lists the moves that were lost" {
+  var seat = Seat()
+  drift(edit seat.game)
+  expect seat.screen().contains("Draw the strings in to dance!")
+  _ = seat.press(" ")
+  expect seat.wait(30).contains("│ Coins                        0 │")
+  screen = seat.press("\r")
+  expect screen.contains("│ Nod                          2 │")
+    and screen.count("no bones for it") == 9
+  expect screen.contains("│ Coins                        2 │")
+  expect screen.contains("Boo! The house wanted 25.")
+}
+
+test "the last card adds up the takings" {
+  var seat = Seat()
+  for _ in 0..4 {
+    play_well(edit seat.game)
+    expect seat.screen().contains("A standing ovation!") and seat.screen().contains("Next: The")
+    _ = seat.press("\r")
+  }
+
+  play_well(edit seat.game)
+  expect seat.screen().contains("The End. Takings: 500 coins")
 }

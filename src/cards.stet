@@ -1,0 +1,108 @@
+// The card that stands beside the puppet whenever the scenery isn't rolling.
+import extra/tui { Frame, Style }
+import ./acts { Act }
+import ./captions { gold, gray, inked, ivory, rust, stage_top }
+import ./game { Game }
+import ./moves { Move }
+import ./picture { Ink, stage_rows }
+
+const card_left = 44
+const text_width = 30
+const card_ink: Ink = 16
+
+type Line { text: Text, style: Style }
+
+fn heading(text: Str) -> Line { Line { text, style: inked(gold, card_ink, bold: true) } }
+
+fn line(text: Str, ink: Ink = ivory) -> Line { Line { text, style: inked(ink, card_ink) } }
+
+fn priced(name: Str, coins: Str) -> Text { name + coins.pad_start(text_width - name.size) }
+
+table advice(act: Act) -> Str {
+  :churchyard => "Scatter to slip through gaps.\nDraw in to rejoin the bones.\nHooks steal only loose ones.\nWhatever's left has to dance."
+  :crypt      => "Some gaps hide a hook.\nLeap the gravestones, and\npress ↑ again to flap."
+  :library    => "The shelves won't keep still.\nLet the last bone through\nbefore you draw in."
+  :ship       => "The gaps are tighter at sea.\nLose an arm, and its hand\nhas nothing to rejoin."
+  :belfry     => "The last act is the fastest.\nBreak a leg!"
+}
+
+pub fn put_card(edit frame: Frame, show: Game) {
+  lines = match show.phase {
+    :rolling => return
+    :playbill => playbill(show.act)
+    :paused => [heading("Intermission"), line("The audience will wait.")]
+    :dancing(routine) => tally(show, routine.danced(), routine.current(), routine.earned())
+    :verdict => tally(show, Move.all, none, show.act_pay()) + verdict(show)
+  }
+
+  // A tally starts at the top, so that it stays put when the verdict is added.
+  is_tally = show.phase is :dancing(_) | :verdict
+  top = stage_top + if is_tally { 1 } else { (stage_rows - lines.size) / 2 - 1 }
+  border = inked(gold, card_ink)
+  rule = "─".repeat(text_width + 2)
+  frame.put(card_left, top, "╭{rule}╮", border)
+  for at, each_line in lines {
+    frame.put(card_left, top + 1 + at, "│{" ".repeat(text_width + 2)}│", border)
+    indent = (text_width - each_line.text.char_count()) / 2
+    frame.put(card_left + 2 + indent, top + 1 + at, each_line.text, each_line.style)
+  }
+
+  frame.put(card_left, top + 1 + lines.size, "╰{rule}╯", border)
+}
+
+fn playbill(act: Act) -> List<Line> {
+  var lines: List<Line> = [heading("B O N E S   on   S T R I N G S"), line("")]
+  lines.extend([heading("Act {Int(act) + 1}: {act.title}"), line("")])
+  lines.append(advice(act).lines().map(text => line(text)))
+  lines.extend([line(""), line("Earn {act.target} coins to go on.", gold), line("")])
+  lines.extend([line("Try the strings, and then", gray), line("press Enter to begin.", gray)])
+  lines
+}
+
+fn tally(show: Game, danced: [Move], current: Move?, earned: Int) -> List<Line> {
+  var lines: List<Line> = [heading("The Dance")]
+  for move in Move.all {
+    price = priced(move.title, "{move.coins}")
+    lines.push(
+      if not move.is_open_to(show.stage.puppet.skeleton) {
+        line(priced(move.title, "no bones for it"), rust)
+      } else if move == current {
+        Line { text: price, style: Style { ..heading("").style, reverse: true } }
+      } else if danced.has(move) {
+        line(price)
+      } else {
+        line(priced(move.title, ""), gray)
+      }
+    )
+  }
+
+  lines.push(heading(priced("Coins", "{earned}")))
+  lines
+}
+
+fn verdict(show: Game) -> List<Line> {
+  if not show.has_met_target() {
+    return [
+      line(""),
+      line("Boo! The house wanted {show.act.target}.", rust),
+      line("Enter plays the act again.", gray),
+    ]
+  }
+
+  cheer = if show.stage.puppet.skeleton.is_whole() { "A standing ovation!" } else { "Bravo!" }
+  if show.act.next() is some(next) {
+    return [line(""), heading(cheer), line("Next: {next.title}", gray)]
+  }
+
+  total = show.takings + show.act_pay()
+  [
+    line(""),
+    heading(cheer),
+    heading("The End. Takings: {total} coins"),
+    line("Enter starts a new show.", gray),
+  ]
+}
+
+test "the advice fits on the card" {
+  expect advice(each(Act.all)).lines().all(text => text.char_count() <= text_width)
+}
