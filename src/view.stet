@@ -1,13 +1,13 @@
 // What the screen shows, and what each key does.
 import extra/term_ui as ui
 import extra/tui { Frame }
+import ./backdrop { backdrop }
 import ./captions { put_captions, screen_rows, stage_top }
 import ./cards { put_card }
 import ./game { Game }
 import ./geometry { stage_width }
 import ./paint_bones { paint_puppet }
 import ./paint_scenery { paint_scenery }
-import ./picture { Picture }
 import ./puppet { Direction, ticks_per_second }
 
 table keys_for(direction: Direction) -> [tui.Key; 3] {
@@ -50,7 +50,7 @@ fn handle_events(edit game: Game) {
 }
 
 fn theater(game: Game) -> Frame {
-  var picture = Picture.new((_, _) => 233)
+  var picture = backdrop(game.act, game.stage.rolled)
   paint_scenery(edit picture, game.stage.scenery)
   paint_puppet(edit picture, game.stage.puppet)
 
