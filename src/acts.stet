@@ -2,7 +2,7 @@
 import random
 import ./geometry { floor_y, stage_width }
 import ./puppet { highest_aim, lowest_aim, step }
-import ./scenery { Flat, Hook, Material, Scenery, gravestone, rake, window }
+import ./scenery { Flat, Hook, Material, Scenery, gravestone, lost_property, rake, window }
 import ./stage { Stage }
 
 // The speed is in pixels a second. A gap reaches `half_gap` pixels each way from its middle. The
@@ -25,13 +25,14 @@ pub type Piece =
   | rake     // hooks at every height
   | arch     // a gap that the whole skeleton fits, with hooks all the way down it
   | grave    // a gravestone under a rake, so that it has to be jumped
+  | ribbons  // three chances to win back a bone
 
 pub table running_order(act: Act) -> List<Piece> {
-  :churchyard => [:window, :window, :arch, :window, :hooks, :window, :rake, :window]
-  :crypt      => [:window, :baited, :rake, :grave, :window, :hooks, :baited, :arch, :window, :window]
-  :library    => [:baited, :window, :grave, :swaying, :hooks, :baited, :rake, :window, :swaying, :grave, :baited]
-  :ship       => [:swaying, :swaying, :rake, :baited, :grave, :swaying, :hooks, :baited, :arch, :swaying, :grave, :window, :baited]
-  :belfry     => [:window, :grave, :baited, :swaying, :rake, :baited, :grave, :swaying, :hooks, :baited, :arch, :window, :grave, :baited, :swaying]
+  :churchyard => [:window, :window, :arch, :window, :ribbons, :hooks, :window, :rake, :ribbons, :window]
+  :crypt      => [:window, :baited, :rake, :grave, :ribbons, :window, :hooks, :baited, :arch, :ribbons, :window, :window]
+  :library    => [:baited, :window, :grave, :swaying, :hooks, :ribbons, :baited, :rake, :window, :swaying, :ribbons, :grave, :baited]
+  :ship       => [:swaying, :swaying, :rake, :baited, :grave, :ribbons, :swaying, :hooks, :baited, :arch, :swaying, :ribbons, :grave, :window, :baited]
+  :belfry     => [:window, :grave, :baited, :swaying, :rake, :baited, :ribbons, :grave, :swaying, :hooks, :baited, :arch, :window, :ribbons, :grave, :baited, :swaying]
 }
 
 // The scattered bones take up this much of the room between two pieces, with the pieces' own width.
@@ -76,6 +77,7 @@ fn Act.lay(self, piece: Piece, x: F64, height: F64, edit laid: Scenery) {
     :hooks => for side in [-1.0, 1.0] {
       laid.hooks.push(Hook { x: x + 3.0 * side, y: height + 10.0 * side, bob: 2.5 })
     }
+    :ribbons => laid.ribbons.append(lost_property(x))
     :rake => laid.hooks.append(rake(x))
     :arch => {
       laid.flats.push(Flat { material: @material, x, gap_top: arch_top, gap_bottom: floor_y })

@@ -7,7 +7,7 @@ import ./moves { Move, best_jump, midair_jump, pay }
 import ./picture { Ink, stage_rows }
 import ./puppet { ticks_per_second }
 import ./skeleton { Skeleton }
-import ./stage { Mishap, Stage }
+import ./stage { Event, Stage }
 
 pub const stage_top = 1
 const boards_row = stage_top + stage_rows
@@ -76,15 +76,16 @@ fn put_boards(edit frame: Frame, show: Game) {
 fn announcement(now: Stage) -> Text? {
   if now.has_rolled_by() and now.puppet.grip is :wide { return "Draw the strings in to dance!" }
   news = try now.news
-  if now.ticks - news.tick < news_ticks { describe(news.mishap) } else { none }
+  if now.ticks - news.tick < news_ticks { describe(news.event) } else { none }
 }
 
-fn describe(mishap: Mishap) -> Text {
-  match mishap {
+fn describe(event: Event) -> Text {
+  match event {
     :crashed(:skull) => "Bonk! The strings fly wide."
     :crashed(bone) => "Crash! There goes the {bone.title}."
     :snagged(bone) => "The scenery snags the {bone.title}!"
     :stolen(bone) => "A hook steals the {bone.title}!"
+    :rescued(bone) => "You win back the {bone.title}!"
   }
 }
 

@@ -19,7 +19,7 @@ fn line(text: Str, ink: Ink = ivory) -> Line { Line { text, style: inked(ink, ca
 fn priced(name: Str, coins: Str) -> Text { name + coins.pad_start(text_width - name.size) }
 
 table advice(act: Act) -> Str {
-  :churchyard => "Scatter to slip through gaps.\nDraw in to rejoin the bones.\nHooks steal only loose ones.\nWhatever's left has to dance."
+  :churchyard => "Scatter to slip through gaps.\nDraw in to rejoin the bones.\nHooks steal only loose ones.\nWhatever's left has to dance.\nGreen bones can be won back."
   :crypt      => "Some gaps hide a hook.\nLeap the gravestones, and\npress ↑ again to flap."
   :library    => "The shelves won't keep still.\nLet the last bone through\nbefore you draw in."
   :ship       => "The gaps are tighter at sea.\nLose an arm, and its hand\nhas nothing to rejoin."

@@ -3,11 +3,14 @@ import ./geometry { heading, nearest, point }
 import ./picture { Ink, Picture }
 import ./pose { Placement, extent }
 import ./puppet { Puppet, spread_offset }
+import ./scenery { Ribbon }
 import ./skeleton { Bone }
 
 const socket_ink: Ink = 16
 const string_ink: Ink = 241
 const bar_ink: Ink = 137
+const ribbon_ink: Ink = 120
+const ribbon_shade: Ink = 77
 
 const skull_sprite = [".#####.", "#######", "#oo#oo#", "###o###", ".#####.", ".#o#o#."]
 const ribs_sprite = ["...#...", "#######", "...#...", ".#####.", "...#...", "..###..", "...#..."]
@@ -19,6 +22,15 @@ pub fn paint_puppet(edit picture: Picture, puppet: Puppet) {
     body = puppet.body(bone)
     (ink, shade) = inks(puppet, bone)
     paint_bone(edit picture, bone, Placement { center: body.at, angle: body.angle }, ink, shade)
+  }
+}
+
+// This goes over the puppet, to paint the bones that can be won back in the ribbons' color.
+pub fn paint_ribbons(edit picture: Picture, ribbons: [Ribbon]) {
+  for ribbon in ribbons {
+    bone = ribbon.bone else continue
+    picture.thread(point(ribbon.end.x, 0.0), ribbon.end, ribbon_shade)
+    paint_bone(edit picture, bone, Placement { center: ribbon.end }, ribbon_ink, ribbon_shade)
   }
 }
 

@@ -1,5 +1,6 @@
 // The things that roll across the stage, from right to left.
 import ./geometry { Point, floor_y, point }
+import ./skeleton { Bone }
 
 pub type Material = hedge | brick | books | planks | bells | gravestone
 
@@ -57,11 +58,22 @@ pub fn rake(x: F64) -> List<Hook> {
   List.filled_by(4, at => Hook { x: x - 6.0 + 4.0 * F64(at), y: 8.0 + 8.0 * F64(at) })
 }
 
-pub data Scenery { flats: List<Flat> = [], hooks: List<Hook> = [] }
+// The stagehands hang lost bones on ribbons, which gives the player a chance to get them back.
+pub data Ribbon { end: Point, bone: Bone? = none }
+
+pub const ribbon_extent = Point { x: 2.0, y: 3.0 }
+
+// The first hangs low enough for a bare skull, and the others take a jump or a lift of the bar.
+pub fn lost_property(x: F64) -> List<Ribbon> {
+  [point(x - 16.0, 33.0), point(x + 4.0, 11.0), point(x + 14.0, 7.0)].map(end => Ribbon { end })
+}
+
+pub data Scenery { flats: List<Flat> = [], hooks: List<Hook> = [], ribbons: List<Ribbon> = [] }
 
 pub fn Scenery.roll(edit self, distance: F64) {
   for edit flat in @flats { flat.x -= distance }
   for edit hook in @hooks { hook.x -= distance }
+  for edit ribbon in @ribbons { ribbon.end.x -= distance }
 }
 
 test "a box is clear of a flat beside it or inside its gap" {

@@ -137,3 +137,13 @@ pub fn Skeleton.snag(edit self, bone: Bone) -> Bool {
   @states[Int(bone)] = :snagged
   true
 }
+
+// A bone that's freed dangles, and still has to rejoin like any other.
+pub fn Skeleton.free(edit self, bone: Bone) {
+  claim every other: Bone {
+    before = (old self).state(other)
+    @state(other) == if other == bone and before is :snagged { :dangling } else { before }
+  }
+
+  if @state(bone) is :snagged { @states[Int(bone)] = :dangling }
+}

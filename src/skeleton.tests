@@ -1,4 +1,4 @@
-type Step = scatter | snag(Bone) | rejoin(Bone)
+type Step = scatter | snag(Bone) | free(Bone) | rejoin(Bone)
 
 fn scattered() -> Skeleton {
   var skeleton = Skeleton.whole()
@@ -36,6 +36,7 @@ test "after any mishaps, one pass from the skull outward gathers all it can" (st
     match step {
       :scatter => skeleton.scatter()
       :snag(bone) => _ = skeleton.snag(bone)
+      :free(bone) => skeleton.free(bone)
       :rejoin(bone) => _ = skeleton.rejoin(bone)
     }
   }

@@ -1,8 +1,8 @@
 // One run across the stage: what happens when the puppet and the scenery meet.
-import ./geometry { Point }
+import ./geometry { Point, stage_width }
 import ./pose { extent }
 import ./puppet { Body, Direction, Puppet, tick_seconds, ticks_per_second }
-import ./scenery { Hook, Scenery, hook_extent }
+import ./scenery { Hook, Scenery, hook_extent, ribbon_extent }
 import ./skeleton { Bone, bone_count }
 
 // A bone that overlaps the edge of a gap by this much still slips in.
@@ -18,9 +18,12 @@ const drag_per_tick = 2.5
 // After a crash, the Space that came a moment too late mustn't draw the strings straight back in.
 const ticks_stunned = ticks_per_second / 2
 
-pub type Mishap = crashed(Bone) | snagged(Bone) | stolen(Bone)
+// A bone this far beyond an edge of the stage is out of sight.
+const wing_depth = 4.0
 
-pub data News { mishap: Mishap, tick: Int }
+pub type Event = crashed(Bone) | snagged(Bone) | stolen(Bone) | rescued(Bone)
+
+pub data News { event: Event, tick: Int }
 
 pub data Stage {
   puppet: Puppet,
@@ -69,9 +72,11 @@ pub fn Stage.tick(edit self) {
   for bone in Bone.all { @press_on_flats(bone) }
   @puppet.snap_joint()
   @pass_hooks()
+  @hang_lost_bones()
+  @pass_ribbons()
 }
 
-fn Stage.report(edit self, mishap: Mishap) { @news = News { mishap, tick: @ticks } }
+fn Stage.report(edit self, event: Event) { @news = News { event, tick: @ticks } }
 
 // The scenery carries off whatever is snagged on it.
 fn Stage.roll(edit self) {
@@ -122,7 +127,7 @@ fn Stage.press_on_flats(edit self, bone: Bone) {
 
     if flat.nails > 0 and @puppet.skeleton.snag(bone) {
       flat.nails -= 1
-      @news = News { mishap: :snagged(bone), tick: @ticks }
+      @news = News { event: :snagged(bone), tick: @ticks }
     } else {
       // This undoes the string's pull, which is towards the wrong height.
       body.at.y -= body.velocity.y * tick_seconds
@@ -135,7 +140,7 @@ fn Stage.press_on_flats(edit self, bone: Bone) {
 fn Stage.pass_hooks(edit self) {
   for edit hook in @scenery.hooks {
     if steal(edit hook, edit @puppet) is some(bone) {
-      @news = News { mishap: :stolen(bone), tick: @ticks }
+      @news = News { event: :stolen(bone), tick: @ticks }
     }
   }
 }
@@ -161,4 +166,32 @@ fn steal(edit hook: Hook, edit from: Puppet) -> Bone? {
   from.body(bone) = Body { at: barb.plus(Point { y: extent(bone).y + 1.0 }) }
   hook = Hook { x: barb.x, y: barb.y, is_full: true }
   bone
+}
+
+// As a ribbon is about to roll on, it gets the lost bone that's nearest to the skull.
+fn Stage.hang_lost_bones(edit self) {
+  for edit ribbon in @scenery.ribbons {
+    is_next_on = wing_depth < ribbon.end.x - F64(stage_width) < 2.0 * wing_depth
+    if not is_next_on or ribbon.bone is not none { continue }
+    ribbon.bone = Bone.all.first_where(bone => {
+      @puppet.skeleton.state(bone) is :snagged and @puppet.body(bone).at.x < -wing_depth
+    })
+
+    if ribbon.bone is some(bone) { @puppet.body(bone) = Body { at: ribbon.end } }
+  }
+}
+
+// It takes a connected bone to untie a ribbon.
+fn Stage.pass_ribbons(edit self) {
+  for edit ribbon in @scenery.ribbons {
+    tied = ribbon.bone else continue
+    is_reached = Bone.all.any(bone => {
+      @puppet.skeleton.has(bone) and @puppet.touches(bone, ribbon.end, ribbon_extent)
+    })
+
+    if not is_reached { continue }
+    @puppet.skeleton.free(tied)
+    ribbon.bone = none
+    @news = News { event: :rescued(tied), tick: @ticks }
+  }
 }

@@ -1,4 +1,4 @@
-import ./scenery { Flat, gravestone, rake, window }
+import ./scenery { Flat, gravestone, lost_property, rake, window }
 
 fn stage_with(flat: Flat) -> Stage { Stage.new(Scenery { flats: [flat] }, 20.0, length: 200.0) }
 
@@ -115,4 +115,49 @@ test "a joined skeleton walks through a rake" {
   var stage = stage_with_hooks(rake(80.0))
   stage.wait(5.0)
   expect stage.lost().is_empty()
+}
+
+// The lost bones have left the stage by the time that the ribbons come on.
+fn stage_with_ribbons(lost: [Bone]) -> Stage {
+  var stage = Stage.new(Scenery { ribbons: lost_property(170.0) }, 20.0, length: 200.0)
+  stage.toggle()
+  for bone in lost { _ = stage.puppet.skeleton.snag(bone) }
+  stage.toggle()
+  stage
+}
+
+test "the low ribbon gives back the bone nearest the skull, and what's beyond it rejoins" {
+  var stage = stage_with_ribbons([:left_hand, :ribs])
+  stage.wait(7.5)
+  expect stage.puppet.skeleton.has(:right_shin)
+  stage.wait(4.0)
+  expect stage.lost() == [:left_hand]
+}
+
+test "one hop reaches both high ribbons, and a fourth bone stays lost" {
+  var stage = stage_with_ribbons([:right_shin, :right_hand, :left_hand, :right_thigh])
+  stage.wait(7.2)
+  stage.steer(:up)
+  stage.wait(4.0)
+  expect stage.lost() == [:right_shin]
+}
+
+test "a bone that's missed comes round again" {
+  var stage = stage_with_ribbons([:left_hand, :right_hand])
+  stage.scenery.ribbons.append(lost_property(320.0))
+  stage.wait(10.0)
+  expect stage.lost() == [:right_hand]
+  stage.wait(8.0)
+  expect stage.puppet.skeleton.is_whole()
+}
+
+test "a dangling bone can't untie a ribbon, but the skull can" {
+  var stage = stage_with_ribbons([:left_hand])
+  stage.wait(2.0)
+  stage.toggle()
+  for _ in 0..3 { stage.steer(:down) }
+  while stage.scenery.ribbons[0].end.x > 31.0 { stage.tick() }
+  expect stage.lost() == [:left_hand]
+  stage.wait(1.0)
+  expect stage.lost().is_empty() and stage.puppet.skeleton.state(:left_hand) is :dangling
 }

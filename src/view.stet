@@ -6,7 +6,7 @@ import ./captions { put_captions, screen_rows, stage_top }
 import ./cards { put_card }
 import ./game { Game }
 import ./geometry { stage_width }
-import ./paint_bones { paint_puppet }
+import ./paint_bones { paint_puppet, paint_ribbons }
 import ./paint_scenery { paint_scenery }
 import ./puppet { Direction, ticks_per_second }
 
@@ -53,6 +53,7 @@ fn theater(game: Game) -> Frame {
   var picture = backdrop(game.act, game.stage.rolled)
   paint_scenery(edit picture, game.stage.scenery)
   paint_puppet(edit picture, game.stage.puppet)
+  paint_ribbons(edit picture, game.stage.scenery.ribbons)
 
   var frame = Frame.new((stage_width, screen_rows))
   picture.put_on(edit frame, stage_top)
