@@ -56,7 +56,7 @@ fn put_header(edit frame: Frame, show: Game) {
   frame.put(29, 0, "━".repeat(done) + "·".repeat(progress_width - done), inked(gold, velvet))
 
   worth = pay(show.stage.puppet.skeleton.gathered())
-  money = "Dance {worth}  Target {show.act.target}  Takings {show.takings} "
+  money = "Dance {worth}  Target {show.act.target}  Takings {show.total()} "
   ink = if worth >= show.act.target { ivory } else { rust }
   frame.put(stage_width - money.size, 0, money, inked(ink, velvet))
 }

@@ -94,11 +94,10 @@ fn verdict(show: Game) -> List<Line> {
     return [line(""), heading(cheer), line("Next: {next.title}", gray)]
   }
 
-  total = show.takings + show.act_pay()
   [
     line(""),
     heading(cheer),
-    heading("The End. Takings: {total} coins"),
+    heading("The End. Takings: {show.total()} coins"),
     line("Enter starts a new show.", gray),
   ]
 }

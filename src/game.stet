@@ -33,6 +33,11 @@ pub fn Game.act_pay(self) -> Size { pay(@stage.puppet.skeleton) }
 
 pub fn Game.has_met_target(self) -> Bool { @act_pay() >= @act.target }
 
+// The takings, with this act's pay as soon as the audience has accepted it.
+pub fn Game.total(self) -> Size {
+  if @phase is :verdict and @has_met_target() { @takings + @act_pay() } else { @takings }
+}
+
 pub fn Game.toggle(edit self) {
   if @phase is :playbill | :rolling { @stage.toggle() }
 }
@@ -84,7 +89,7 @@ pub fn Game.proceed(edit self) {
     :verdict => {
       if @has_met_target() {
         (@act, @takings) = match @act.next() {
-          some(next) => (next, @takings + @act_pay())
+          some(next) => (next, @total())
           none => (Act.churchyard, 0)
         }
       }

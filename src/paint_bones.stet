@@ -45,8 +45,8 @@ fn inks(puppet: Puppet, bone: Bone) -> (Ink, Ink) {
 
 fn paint_strings(edit picture: Picture, puppet: Puppet) {
   width = if puppet.grip is :wide { 1.0 } else { 0.35 }
-  for x in nearest(-18.0 * width)..=nearest(16.0 * width) {
-    picture.pixel(nearest(puppet.aim.x) + x, 0, bar_ink)
+  for x in nearest(-19.0 * width)..=nearest(17.0 * width) {
+    picture.pixel(nearest(puppet.aim.x) + x, 1, bar_ink)
   }
 
   for bone in Bone.all {

@@ -57,7 +57,7 @@ fn texture(material: Material, x: Int, y: Int) -> Ink {
       speckle([131, 95], x / 4 + y / 3)
     }
     :books if y % 5 == 0 or x == 0 or x == 6 => 94
-    :books => speckle([124, 25, 136, 29, 96, 235], x * 5 + y / 5 * x + y / 5)
+    :books => speckle([124, 25, 136, 29, 96, 235], x + y / 5 * 4)
     :planks => if y % 4 == 0 { 58 } else if y % 4 == 2 and x % 4 == 1 { 250 } else { 130 }
     :bells if y % 8 == 3 and x == 3 => 214
     :bells if y % 8 is 4 | 5 and 2 <= x <= 4 => 214

@@ -106,4 +106,5 @@ test "the last card adds up the takings" {
 
   play_well(edit seat.game)
   expect seat.screen().contains("The End. Takings: 500 coins")
+  expect seat.screen().contains("Target 60  Takings 500")
 }
