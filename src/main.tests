@@ -35,3 +35,13 @@ test "it says so if there's no terminal" {
   Terminal.attached = false
   expect main() == 1 and Log.lines.any(line => line.contains("can't use the terminal"))
 }
+
+test "an act runs on the clock, from the playbill to the verdict" {
+  run_as_written()
+  set_time_limit(120s)
+  Stdin.after(1s, " \r")
+  Stdin.after(50s, " ")
+  Stdin.after(65s, "q")
+  expect main() == 0
+  expect Stdout.out.contains("Draw the strings in to dance!") and Stdout.out.contains("Boo!")
+}

@@ -29,7 +29,15 @@ fn main() {
   :started(child) = exec.start(program, options) else panic("it didn't start")
   terminal = Exec.stream(child, :input) else panic("it has no terminal")
   var screen = tui.Pane.new(80, 24, 0)
-  wait_for(terminal, edit screen, "█")
+  wait_for(terminal, edit screen, "press Enter to begin")
+
+  terminal.add(" ".bytes)
+  wait_for(terminal, edit screen, "Space draw in")
+
+  terminal.add(" \r".bytes)
+  wait_for(terminal, edit screen, "p pause")
+  terminal.add("p".bytes)
+  wait_for(terminal, edit screen, "Intermission")
   terminal.add("q".bytes)
 
   // Read to the end, since it can't end while the terminal's buffer is full.
