@@ -13,3 +13,15 @@
 5. The dance pays once for each move that I can still do, and for no other. Losing a bone never earns me more.
 6. A hook never takes a joined bone.
 7. I can get through every act without losing a bone, though most gaps are too small for the whole skeleton.
+
+## Other rules
+- A flat snags at most two dangling bones, each after it has been pressed there for 0.6 seconds. The others, and the skull, are dragged through the gap.
+- A crash throws the strings wide, and Space is ignored for half a second after it. If only the skull hit, no bone is lost by the crash itself.
+- Landing on a gravestone is a crash.
+- A hook holds one bone. It can take a bone that dangles with nothing to rejoin, even while the strings are drawn in.
+- A skeleton stands on the lowest bone that it can gather, so one without legs is shorter.
+- Up makes the highest jump that's available. There's one flap for each time in the air, and it's ignored while the skeleton is already rising faster.
+- Ribbons come in threes, twice in an act, and carry the lost bones that are nearest to the skull. A bone that's missed can come round again.
+- When the scenery has gone by, the dance waits until the player draws the strings in. Skipping the dance doesn't change its pay.
+- An act's pieces come in a fixed order, and their heights are new at each try. There's no limit on tries, and a failed one pays nothing.
+- The show stands still while the window is too small. Nothing is saved between runs.
