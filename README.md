@@ -44,15 +44,16 @@ Enter begins an act or goes on, `p` pauses and `q` quits.
 - Each bone is attached, dangling or snagged, and every attached bone has an unbroken chain to the
   skull. A bone rejoins only if it dangles and its own neighbor is connected.
 - The dance never starts while a bone that could rejoin is left out.
-- Which jump is made from the boards, and which moves are danced, follow the table above. A jump in
-  midair is always one that the connected bones allow.
+- Which jump is chosen on the boards, and which moves are in the dance, follow the table above. A
+  jump in midair is always one that the connected bones allow.
 - An act's pay is the sum of those moves. Fewer connected bones never pay more, and only a whole
-  skeleton earns 100. The pay is added to the takings once, and only if it meets the target.
+  skeleton earns 100. An act that meets its target carries its pay into the next act's takings,
+  once, and any other pays nothing.
 - When a hook steals, it takes one dangling bone, and every joined bone stays joined.
 
 ## What's only tested
 All that depends on where things are: swinging, the heights of jumps, what touches what, ribbons,
-and that drawing in gathers the bones within a second. So are the keys and the screen. An autopilot
-that presses five keys a second plays 20 layouts of each act without losing a bone, but it isn't
-proved that every layout can be played that way. Indexes and arithmetic are checked at run time
-where they aren't proved.
+and that drawing in gathers the bones within a second. So are the keys and the screen, including the
+final total. An autopilot that presses five keys a second plays 20 layouts of each act without
+losing a bone, but it isn't proved that every layout can be played that way. Indexes and arithmetic
+are checked at run time where they aren't proved.

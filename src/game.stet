@@ -2,7 +2,7 @@
 import random
 import ./acts { Act }
 import ./dance { Dance }
-import ./moves { pay }
+import ./moves { Move, pay }
 import ./pose
 import ./puppet { Direction }
 import ./stage { Stage }
@@ -21,7 +21,17 @@ pub type Game {
   // Nobody is judged while a bone that could rejoin still dangles.
   claim if @phase is :dancing(_) | :verdict { @stage.puppet.skeleton.is_gathered() }
 
-  // No act is paid twice.
+  // The dance that's shown is the one that this skeleton can do.
+  claim if @phase is :dancing(shown) {
+    every move: Move {
+      shown.routine.has(move) == move.is_open_to(@stage.puppet.skeleton)
+    }
+  }
+
+  // No act is paid twice, or before its verdict.
+  claim every method {
+    @takings == old @takings or ((old @phase) is :verdict and @phase is :playbill)
+  }
   claim @takings <= 100 * Int(@act)
 
 pub fn Game.new(seed: u64) -> Game {

@@ -155,6 +155,7 @@ fn steal(edit hook: Hook, edit from: Puppet) -> Bone? {
   }
 
   claim if result is not none { hook.is_full and not (old hook).is_full }
+  claim if result is some(bone) { (old from).skeleton.state(bone) is :dangling }
 
   if hook.is_full { return none }
   barb = hook.barb()
