@@ -29,15 +29,19 @@ pub type Grip = wide | drawn_in
 
 pub data Body { at: Point, velocity: Point = Point {}, angle: F64 = 0.0, spin: F64 = 0.0 }
 
-pub data Puppet {
-  skeleton: Skeleton,
-  bodies: [Body; bone_count],
-  grip: Grip = :drawn_in,
+pub type Puppet {
+  pub readonly skeleton: Skeleton,
+  pub bodies: [Body; bone_count],
+  pub readonly grip: Grip = :drawn_in,
   // Where the control bar holds the skull. Its height only counts while the strings are wide.
-  aim: Point,
+  pub readonly aim: Point,
   has_jumped_in_midair: Bool = false,
-  seconds: F64 = 0.0,
+  pub readonly seconds: F64 = 0.0,
 }
+  // Only the skull is attached while the strings are wide.
+  claim if @grip is :wide {
+    every bone: Bone { (@skeleton.state(bone) is :attached) == (bone is :skull) }
+  }
 
 // Where each bone hangs while the strings are wide. The bones that matter least are on the outside.
 pub table spread_offset(bone: Bone) -> Point {
@@ -96,6 +100,11 @@ pub fn Puppet.toggle(edit self) {
     :drawn_in => @spread()
   }
 }
+
+// Returns whether the bone was dangling, and so could be snagged.
+pub fn Puppet.snag(edit self, bone: Bone) -> Bool { @skeleton.snag(bone) }
+
+pub fn Puppet.free(edit self, bone: Bone) { @skeleton.free(bone) }
 
 pub type Direction = left | right | up | down
 

@@ -40,7 +40,7 @@ test "drawing in gathers all that's left within a second" (
   keys: List<Direction>,
 ) {
   var puppet = spread_puppet()
-  for bone in lost.first_items(4) { _ = puppet.skeleton.snag(bone) }
+  for bone in lost.first_items(4) { _ = puppet.snag(bone) }
   for direction in keys {
     puppet.steer(direction)
     puppet.wait(1)
@@ -53,7 +53,7 @@ test "drawing in gathers all that's left within a second" (
 
 test "a skull with no body sinks to the boards" {
   var puppet = spread_puppet()
-  expect puppet.skeleton.snag(:ribs)
+  expect puppet.snag(:ribs)
   puppet.toggle()
   puppet.wait(2 * ticks_per_second)
   expect puppet.body(:skull).at.y == floor_y - 2.0
@@ -69,7 +69,7 @@ test "the bar can't be steered off the stage" {
 
 fn gathered_without(lost: [Bone]) -> Puppet {
   var puppet = spread_puppet()
-  for bone in lost { _ = puppet.skeleton.snag(bone) }
+  for bone in lost { _ = puppet.snag(bone) }
   puppet.toggle()
   puppet.wait(2 * ticks_per_second)
   puppet

@@ -94,7 +94,7 @@ fn Stage.crash(edit self) {
   struck = Bone.all.last_where(bone => @puppet.skeleton.has(bone) and @is_in_flat(bone))
   bone = struck else return
   @puppet.spread()
-  _ = @puppet.skeleton.snag(bone)
+  _ = @puppet.snag(bone)
   @stunned_until = @ticks + ticks_stunned
   @report(:crashed(bone))
 }
@@ -125,14 +125,15 @@ fn Stage.press_on_flats(edit self, bone: Bone) {
     @ticks_pressed[Int(bone)] = pressed
     if pressed < ticks_to_snag { continue }
 
-    if flat.nails > 0 and @puppet.skeleton.snag(bone) {
+    if flat.nails > 0 and @puppet.snag(bone) {
       flat.nails -= 1
       @news = News { event: :snagged(bone), tick: @ticks }
     } else {
       // This undoes the string's pull, which is towards the wrong height.
-      body.at.y -= body.velocity.y * tick_seconds
-      body.at.y += way_out.y.clamp(-drag_per_tick, drag_per_tick)
-      body.velocity.y = 0.0
+      edit dragged = @puppet.bodies[Int(bone)]
+      dragged.at.y -= dragged.velocity.y * tick_seconds
+      dragged.at.y += way_out.y.clamp(-drag_per_tick, drag_per_tick)
+      dragged.velocity.y = 0.0
     }
   }
 }
@@ -163,7 +164,7 @@ fn steal(edit hook: Hook, edit from: Puppet) -> Bone? {
     from.skeleton.state(bone) is :dangling and from.touches(bone, barb, hook_extent)
   })
 
-  _ = from.skeleton.snag(bone)
+  _ = from.snag(bone)
   from.body(bone) = Body { at: barb.plus(Point { y: extent(bone).y + 1.0 }) }
   hook = Hook { x: barb.x, y: barb.y, is_full: true }
   bone
@@ -191,7 +192,7 @@ fn Stage.pass_ribbons(edit self) {
     })
 
     if not is_reached { continue }
-    @puppet.skeleton.free(tied)
+    @puppet.free(tied)
     ribbon.bone = none
     @news = News { event: :rescued(tied), tick: @ticks }
   }

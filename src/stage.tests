@@ -121,7 +121,7 @@ test "a joined skeleton walks through a rake" {
 fn stage_with_ribbons(lost: [Bone]) -> Stage {
   var stage = Stage.new(Scenery { ribbons: lost_property(170.0) }, 20.0, length: 200.0)
   stage.toggle()
-  for bone in lost { _ = stage.puppet.skeleton.snag(bone) }
+  for bone in lost { _ = stage.puppet.snag(bone) }
   stage.toggle()
   stage
 }
