@@ -5,7 +5,8 @@ import ./dance { Dance }
 import ./moves { Move, pay }
 import ./pose
 import ./puppet { Direction }
-import ./stage { Stage }
+import ./skeleton { Bone }
+import ./stage { Stage, was_untied }
 
 // The scenery stands still during the playbill, so that the player can try the strings.
 pub type Phase = playbill | rolling | paused | dancing(Dance) | verdict
@@ -25,6 +26,16 @@ pub type Game {
   claim if @phase is :dancing(shown) {
     every move: Move {
       shown.routine.has(move) == move.is_open_to(@stage.puppet.skeleton)
+    }
+  }
+
+  // Until the next try, no key or tick gives back a snagged bone, except by a ribbon.
+  claim every method {
+    every bone: Bone {
+      if (old @stage).state(bone) is :snagged and @stage.state(bone) is not :snagged {
+        ((old @phase) is :rolling and was_untied(bone, old @stage, @stage))
+          or ((old @phase) is :verdict and @phase is :playbill)
+      }
     }
   }
 

@@ -3,7 +3,7 @@ import ./geometry { Point, stage_width }
 import ./pose { extent }
 import ./puppet { Body, Direction, Puppet, tick_seconds, ticks_per_second }
 import ./scenery { Hook, Scenery, hook_extent, ribbon_extent }
-import ./skeleton { Bone, bone_count }
+import ./skeleton { Bone, Skeleton, State, bone_count }
 
 // A bone that overlaps the edge of a gap by this much still slips in.
 const slack = 2.5
@@ -43,6 +43,8 @@ pub fn Stage.new(take rolling: Scenery, speed: F64, length: F64) -> Stage {
   Stage { puppet: Puppet.new(), scenery: rolling, speed, length }
 }
 
+pub fn Stage.state(self, bone: Bone) -> State { @puppet.skeleton.state(bone) }
+
 pub fn Stage.has_rolled_by(self) -> Bool { @rolled >= @length }
 
 pub fn Stage.is_ready_to_dance(self) -> Bool {
@@ -65,6 +67,13 @@ pub fn Stage.rehearse(edit self) {
 }
 
 pub fn Stage.tick(edit self) {
+  // A snagged bone comes back only by a ribbon, and then still has to rejoin.
+  claim every bone: Bone {
+    if (old self).state(bone) is :snagged and @state(bone) is not :snagged {
+      @state(bone) is :dangling and was_untied(bone, old self, self)
+    }
+  }
+
   @ticks += 1
   @roll()
   @puppet.swing()
@@ -72,14 +81,41 @@ pub fn Stage.tick(edit self) {
   for bone in Bone.all { @press_on_flats(bone) }
   @puppet.snap_joint()
   @pass_hooks()
-  @hang_lost_bones()
   @pass_ribbons()
+  @hang_lost_bones()
+}
+
+// The bone was on a ribbon, which a connected bone now touches.
+pub spec fn was_untied(bone: Bone, before: Stage, after: Stage) -> Bool {
+  any at, ribbon in before.scenery.ribbons {
+    ribbon.bone == bone
+      and at < after.scenery.ribbons.size
+      and is_in_reach(after.puppet, after.scenery.ribbons[at].end)
+  }
+}
+
+spec fn is_in_reach(reacher: Puppet, end: Point) -> Bool {
+  any bone: Bone {
+    reacher.skeleton.state(bone) is :attached and reacher.touches(bone, end, ribbon_extent)
+  }
+}
+
+// Nothing has changed, except that dangling bones may have been snagged.
+spec fn only_snags(before: Skeleton, after: Skeleton) -> Bool {
+  every bone: Bone {
+    after.state(bone) == before.state(bone)
+      or (before.state(bone) is :dangling and after.state(bone) is :snagged)
+  }
 }
 
 fn Stage.report(edit self, event: Event) { @news = News { event, tick: @ticks } }
 
 // The scenery carries off whatever is snagged on it.
 fn Stage.roll(edit self) {
+  claim @puppet.skeleton == old @puppet.skeleton
+  claim @scenery.ribbons.size == old @scenery.ribbons.size
+  claim every at, ribbon in @scenery.ribbons { ribbon.bone == (old @scenery.ribbons)[at].bone }
+
   distance = @speed * tick_seconds
   @rolled += distance
   @scenery.roll(distance)
@@ -106,6 +142,8 @@ fn Stage.is_in_flat(self, bone: Bone) -> Bool {
 
 // Keeps a bone that hangs on its own string out of the flats.
 fn Stage.press_on_flats(edit self, bone: Bone) {
+  claim only_snags(old @puppet.skeleton, @puppet.skeleton)
+
   is_loose = @puppet.skeleton.state(bone) is :dangling or (bone is :skull and @puppet.grip is :wide)
   pressed = replace(edit @ticks_pressed[Int(bone)], 0) + 1
   if not is_loose { return }
@@ -139,6 +177,8 @@ fn Stage.press_on_flats(edit self, bone: Bone) {
 }
 
 fn Stage.pass_hooks(edit self) {
+  claim only_snags(old @puppet.skeleton, @puppet.skeleton)
+
   for edit hook in @scenery.hooks {
     if steal(edit hook, edit @puppet) is some(bone) {
       @news = News { event: :stolen(bone), tick: @ticks }
@@ -172,6 +212,16 @@ fn steal(edit hook: Hook, edit from: Puppet) -> Bone? {
 
 // As a ribbon is about to roll on, it gets the lost bone that's nearest to the skull.
 fn Stage.hang_lost_bones(edit self) {
+  claim @puppet.skeleton == old @puppet.skeleton
+  claim every bone: Bone {
+    if @state(bone) is not :snagged { identical(@puppet.body(bone), (old @puppet).body(bone)) }
+  }
+
+  claim @scenery.ribbons.size == old @scenery.ribbons.size
+  claim every at, ribbon in @scenery.ribbons {
+    identical(ribbon.end, (old @scenery.ribbons)[at].end)
+  }
+
   for edit ribbon in @scenery.ribbons {
     is_next_on = wing_depth < ribbon.end.x - F64(stage_width) < 2.0 * wing_depth
     if not is_next_on or ribbon.bone is not none { continue }
@@ -185,6 +235,12 @@ fn Stage.hang_lost_bones(edit self) {
 
 // It takes a connected bone to untie a ribbon.
 fn Stage.pass_ribbons(edit self) {
+  claim every bone: Bone {
+    before = (old self).state(bone)
+    @state(bone) == before
+      or (before is :snagged and @state(bone) is :dangling and was_untied(bone, old self, self))
+  }
+
   for edit ribbon in @scenery.ribbons {
     tied = ribbon.bone else continue
     is_reached = Bone.all.any(bone => {
