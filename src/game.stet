@@ -39,6 +39,22 @@ pub type Game {
     }
   }
 
+  // No key or tick parts a joint and leaves the strings drawn in.
+  claim every method {
+    every bone: Bone {
+      if (old @stage).state(bone) is :attached and @stage.puppet.grip is :drawn_in {
+        @stage.state(bone) is :attached
+      }
+    }
+  }
+
+  // Every try begins with a whole skeleton.
+  claim every method {
+    if (old @phase) is :verdict and @phase is not :verdict {
+      @phase is :playbill and @stage.puppet.skeleton.is_whole()
+    }
+  }
+
   // No act is paid twice, or before its verdict.
   claim every method {
     @takings == old @takings or ((old @phase) is :verdict and @phase is :playbill)

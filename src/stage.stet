@@ -3,7 +3,7 @@ import ./geometry { Point, stage_width }
 import ./pose { extent }
 import ./puppet { Body, Direction, Puppet, tick_seconds, ticks_per_second }
 import ./scenery { Hook, Scenery, hook_extent, ribbon_extent }
-import ./skeleton { Bone, Skeleton, State, bone_count }
+import ./skeleton { Bone, Skeleton, State, bone_count, is_connected, way_to_skull }
 
 // A bone that overlaps the edge of a gap by this much still slips in.
 const slack = 2.5
@@ -74,11 +74,29 @@ pub fn Stage.tick(edit self) {
     }
   }
 
+  // Only a crash parts a joint, so no hook ever takes a joined bone.
+  claim if (old @puppet.grip) is :wide or (old @scenery.flats).is_empty() {
+    @puppet.grip == old @puppet.grip
+  }
+
+  claim every bone: Bone {
+    if (old self).state(bone) is :attached and @state(bone) is not :attached {
+      @puppet.grip is :wide and @stunned_until == @ticks + ticks_stunned
+    }
+  }
+
+  // A bone rejoins only a neighbor that was connected already.
+  claim every bone: Bone {
+    if (old self).state(bone) is not :attached and @state(bone) is :attached {
+      is_connected(old @puppet.skeleton, way_to_skull(bone)[1])
+    }
+  }
+
   @ticks += 1
   @roll()
   @puppet.swing()
   @crash()
-  for bone in Bone.all { @press_on_flats(bone) }
+  @pass_flats()
   @puppet.snap_joint()
   @pass_hooks()
   @pass_ribbons()
@@ -95,6 +113,7 @@ pub spec fn was_untied(bone: Bone, before: Stage, after: Stage) -> Bool {
 }
 
 spec fn is_in_reach(reacher: Puppet, end: Point) -> Bool {
+  opaque
   any bone: Bone {
     reacher.skeleton.state(bone) is :attached and reacher.touches(bone, end, ribbon_extent)
   }
@@ -126,6 +145,19 @@ fn Stage.roll(edit self) {
 
 // A joined skeleton that runs into a flat flies apart, and leaves behind the bone that hit.
 fn Stage.crash(edit self) {
+  claim if (old @puppet.grip) is :drawn_in and (old self).is_striking_flat() {
+    @puppet.grip is :wide and @stunned_until == @ticks + ticks_stunned
+  } else {
+    identical(self, old self)
+  }
+
+  // It costs one bone at most, and none that was clear of the flats.
+  claim every bone: Bone {
+    if @state(bone) is :snagged and (old self).state(bone) is not :snagged {
+      (old self).is_in_flat(bone) and @news is some(news) and news.event == :crashed(bone)
+    }
+  }
+
   if @puppet.grip is :wide { return }
   struck = Bone.all.last_where(bone => @puppet.skeleton.has(bone) and @is_in_flat(bone))
   bone = struck else return
@@ -135,9 +167,19 @@ fn Stage.crash(edit self) {
   @report(:crashed(bone))
 }
 
+spec fn Stage.is_striking_flat(self) -> Bool {
+  any bone: Bone { @state(bone) is :attached and @is_in_flat(bone) }
+}
+
 fn Stage.is_in_flat(self, bone: Bone) -> Bool {
   core = extent(bone).minus(Point { x: graze, y: graze })
   @scenery.flats.any(flat => flat.way_out(@puppet.body(bone).at, core) is not none)
+}
+
+fn Stage.pass_flats(edit self) {
+  claim only_snags(old @puppet.skeleton, @puppet.skeleton)
+
+  for bone in Bone.all { @press_on_flats(bone) }
 }
 
 // Keeps a bone that hangs on its own string out of the flats.
@@ -213,13 +255,9 @@ fn steal(edit hook: Hook, edit from: Puppet) -> Bone? {
 // As a ribbon is about to roll on, it gets the lost bone that's nearest to the skull.
 fn Stage.hang_lost_bones(edit self) {
   claim @puppet.skeleton == old @puppet.skeleton
-  claim every bone: Bone {
-    if @state(bone) is not :snagged { identical(@puppet.body(bone), (old @puppet).body(bone)) }
-  }
-
   claim @scenery.ribbons.size == old @scenery.ribbons.size
-  claim every at, ribbon in @scenery.ribbons {
-    identical(ribbon.end, (old @scenery.ribbons)[at].end)
+  claim every at, ribbon in old @scenery.ribbons {
+    if is_in_reach(old @puppet, ribbon.end) { is_in_reach(@puppet, @scenery.ribbons[at].end) }
   }
 
   for edit ribbon in @scenery.ribbons {
