@@ -68,10 +68,22 @@ pub fn Game.new(seed: u64) -> Game {
 
 pub fn Game.act_pay(self) -> Size { pay(@stage.puppet.skeleton) }
 
-pub fn Game.has_met_target(self) -> Bool { @act_pay() >= @act.target }
+pub fn Game.has_met_target(self) -> Bool {
+  claim result == (pay(@stage.puppet.skeleton) >= @act.target)
+
+  @act_pay() >= @act.target
+}
 
 // The takings, with this act's pay as soon as the audience has accepted it.
 pub fn Game.total(self) -> Size {
+  claim result
+    == @takings
+      + if @phase is :verdict and pay(@stage.puppet.skeleton) >= @act.target {
+        pay(@stage.puppet.skeleton)
+      } else {
+        0
+      }
+
   if @phase is :verdict and @has_met_target() { @takings + @act_pay() } else { @takings }
 }
 
@@ -118,6 +130,9 @@ pub fn Game.proceed(edit self) {
   } else {
     @act == old @act and @takings == old @takings
   }
+
+  // Coins that the player has been shown are never taken back, until a new show starts.
+  claim @total() >= (old self).total() or ((old @act) is :belfry and @act is :churchyard)
 
   match @phase {
     :playbill | :paused => @phase = :rolling

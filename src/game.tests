@@ -25,7 +25,7 @@ test "the dance waits for the strings, and a flop is played again with a whole s
   show.wait(1)
   expect show.phase is :dancing(_) and show.act_pay() == 2
   show.wait(15)
-  expect show.phase is :verdict and not show.has_met_target()
+  expect show.phase is :verdict and not show.has_met_target() and show.total() == 0
   show.proceed()
   expect show.act is :churchyard and show.takings == 0 and show.act_pay() == 100
 }

@@ -10,6 +10,13 @@ pub table Jump | title: Str | height: F64 {
 }
 
 pub fn Jump.is_open_to(self, skeleton: Skeleton) -> Bool {
+  claim result == match self {
+    :leap => whole_legs(skeleton) == 2
+    :hop => whole_legs(skeleton) >= 1
+    :bounce => has_all(skeleton, [:skull, :ribs, :pelvis])
+    :flap => whole_arms(skeleton) == 2
+  }
+
   match self {
     :leap => skeleton.has(:left_shin) and skeleton.has(:right_shin)
     :hop => skeleton.has(:left_shin) or skeleton.has(:right_shin)
@@ -52,6 +59,8 @@ pub table Move | title: Str   | coins: Size {
   macabre      | "Macabre"    | 20
 }
 
+claim every move: Move { move.coins == listed_coins(move) }
+
 pub fn Move.is_open_to(self, skeleton: Skeleton) -> Bool {
   claim result == has_bones_for(skeleton, self)
 
@@ -71,7 +80,8 @@ pub fn Move.is_open_to(self, skeleton: Skeleton) -> Bool {
 
 // Returns what the skeleton's dance earns.
 pub fn pay(skeleton: Skeleton) -> Size {
-  claim result == Move.all.sum(move => if has_bones_for(skeleton, move) { move.coins } else { 0 })
+  claim result
+    == Move.all.sum(move => if has_bones_for(skeleton, move) { listed_coins(move) } else { 0 })
 
   // Only a whole skeleton earns the full 100, and even a bare skull earns something.
   claim 0 < result <= 100
@@ -86,6 +96,18 @@ pub proof fn losing_bones_never_pays(fewer: Skeleton, more: Skeleton) {
   }
 
   claim pay(fewer) <= pay(more)
+}
+
+// The prices in README.md, written out apart from the `coins` column so that each checks the other.
+spec fn listed_coins(move: Move) -> Int {
+  match move {
+    :nod => 2
+    :rattle | :shrug => 5
+    :sway => 8
+    :wave | :knock | :kick => 10
+    :jazz_hands | :can_can => 15
+    :macabre => 20
+  }
 }
 
 // The claims name every bone that a move needs, all the way from the skull.
