@@ -1,5 +1,6 @@
 // A Session runs the view with no terminal.
 import ./autopilot { drift, play_well }
+import ./geometry { Point, point }
 
 type Seat { session: ui.Session, game: Game }
 
@@ -35,10 +36,39 @@ test "the skeleton stands on the stage, with its act and its moves" {
   expect screen.contains("Leap+Flap   │ Nod Rattle") and screen.contains("Can-can Macabre")
 }
 
-test "Space spreads the strings, and an arrow or a letter steers" {
+fn Seat.skull(self) -> Point { @game.stage.puppet.body(:skull).at }
+
+test "Space spreads the strings, and an arrow or a letter steers the skull a step that way" {
+  (keys, place) = each(
+    (["\x1b[D", "a", "h"], point(20.0, 20.0)),
+    (["\x1b[C", "d", "l"], point(28.0, 20.0)),
+    (["\x1b[A", "w", "k"], point(24.0, 16.0)),
+    (["\x1b[B", "s", "j"], point(24.0, 24.0)),
+  )
+
   var seat = Seat()
-  expect seat.press(" " + each("\x1b[A", "w", "k")).contains("Space draw in")
-  expect seat.game.stage.puppet.aim.y == 16.0
+  expect seat.press(" " + each(keys)).contains("Space draw in")
+  expect seat.game.stage.puppet.aim == place
+  for _ in 0..ticks_per_second { seat.game.tick() }
+  expect seat.skull().distance(place) < 0.1
+}
+
+test "with the strings drawn in, Left and Right walk, and Down does nothing" {
+  (key, across) = each(("a", -4.0), ("d", 4.0), ("s", 0.0))
+  var seat = Seat()
+  start = seat.skull()
+  _ = seat.press(key)
+  for _ in 0..ticks_per_second { seat.game.tick() }
+  expect seat.skull().distance(start.plus(point(across, 0.0))) < 0.1
+  expect seat.game.stage.puppet.skeleton.is_whole()
+}
+
+test "with the strings drawn in, Up jumps" {
+  var seat = Seat()
+  start = seat.skull()
+  _ = seat.press("w")
+  for _ in 0..ticks_per_second / 2 { seat.game.tick() }
+  expect seat.skull().y < start.y - 10.0 and seat.skull().x == start.x
 }
 
 test "a crash is announced, and lowers the dance's worth" {
