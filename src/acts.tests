@@ -29,3 +29,11 @@ test "the seed decides the layout" {
   expect Act.crypt.stage(1).scenery == Act.crypt.stage(1).scenery
   expect Act.crypt.stage(1).scenery != Act.crypt.stage(2).scenery
 }
+
+test "the seed changes the heights, and not the pieces or their order" (act: Act, seed: u64) {
+  (laid, other) = (act.stage(seed).scenery, act.stage(0).scenery)
+  expect laid.flats.map(flat => (flat.x, flat.material, flat.sway))
+    == other.flats.map(flat => (flat.x, flat.material, flat.sway))
+  expect laid.hooks.map(hook => hook.x) == other.hooks.map(hook => hook.x)
+  expect laid.ribbons == other.ribbons
+}

@@ -1,4 +1,5 @@
 import ./autopilot { drift, play_well }
+import ./scenery { Scenery }
 
 fn Game.wait(edit self, seconds: Int) {
   for _ in 0..seconds * puppet.ticks_per_second { @tick() }
@@ -28,6 +29,33 @@ test "the dance waits for the strings, and a flop is played again with a whole s
   expect show.phase is :verdict and not show.has_met_target() and show.total() == 0
   show.proceed()
   expect show.act is :churchyard and show.takings == 0 and show.act_pay() == 100
+}
+
+test "every try at an act has heights of its own" {
+  var layouts = List<Scenery>()
+  for seed in [u64(7), 8] {
+    var show = Game.new(seed)
+    for _ in 0..3 {
+      expect show.act is :churchyard and not layouts.has(show.stage.scenery)
+      layouts.push(show.stage.scenery)
+      drift(edit show)
+      show.toggle()
+      show.wait(5)
+      show.proceed()
+    }
+  }
+}
+
+test "two shows have different heights in the next act too" {
+  layouts = [u64(7), 8].map(seed => {
+    var show = Game.new(seed)
+    play_well(edit show)
+    show.proceed()
+    expect show.act is :crypt
+    show.stage.scenery
+  })
+
+  expect layouts[0] != layouts[1]
 }
 
 test "the scenery waits during the playbill, and everything waits during a pause" {

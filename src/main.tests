@@ -45,3 +45,24 @@ test "an act runs on the clock, from the playbill to the verdict" {
   expect main() == 0
   expect Stdout.out.contains("Draw the strings in to dance!") and Stdout.out.contains("Boo!")
 }
+
+// Returns all that's drawn in a run that lasts until the first gap is on the stage.
+fn opening() -> List<u8> {
+  start = Stdout.out.size
+  Stdin.after(1s, "\r")
+  Stdin.after(3s, "q")
+  expect main() == 0
+  copy Stdout.out[start..]
+}
+
+test "each run lays out its scenery from a random seed" {
+  run_as_written()
+
+  // The first gap has just two possible heights, and seeds 1 and 6 choose different ones.
+  openings = [1, 1, 6].map(seed => {
+    Random.below.answer_next(seed)
+    opening()
+  })
+
+  expect openings[0] == openings[1] and openings[0] != openings[2]
+}
