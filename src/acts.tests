@@ -37,3 +37,26 @@ test "the seed changes the heights, and not the pieces or their order" (act: Act
   expect laid.hooks.map(hook => hook.x) == other.hooks.map(hook => hook.x)
   expect laid.ribbons == other.ribbons
 }
+
+fn Act.count(self, kind: Piece) -> Int { running_order(self).count(piece => piece == kind) }
+
+test "an act has the swaying gaps, hooks and gravestones of its running order, and six ribbons" {
+  act = each(Act.all)
+  laid = act.stage(1).scenery
+  expect laid.flats.count(flat => flat.sway > 0.0) == act.count(:swaying)
+  expect laid.flats.count(flat => flat.material is :gravestone) == act.count(:grave)
+  expect laid.hooks.count(hook => hook.bob > 0.0) == 2 * act.count(:hooks)
+  rakes = act.count(:rake) + act.count(:grave)
+  expect laid.hooks.count(hook => hook.bob == 0.0)
+    == act.count(:baited) + 3 * act.count(:arch) + 4 * rakes
+  expect laid.ribbons.size == 6
+}
+
+test "an act's scenery starts in the wings, and has all gone by before the dance" {
+  played = each(Act.all).stage(1)
+  laid = played.scenery
+  xs = laid.flats.map(flat => flat.x)
+    + laid.hooks.map(hook => hook.x)
+    + laid.ribbons.map(ribbon => ribbon.end.x)
+  expect xs.all(x => x > F64(stage_width) + 4.0 and x - played.length < -4.0)
+}

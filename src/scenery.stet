@@ -84,3 +84,26 @@ test "a box is clear of a flat beside it or inside its gap" {
   expect flat.way_out(Point { x: 36.0, y: 5.0 }, extent) == Point { x: -0.5, y: 10.0 }
   expect flat.way_out(Point { x: 43.0, y: 26.0 }, extent) == Point { x: 1.5, y: -1.0 }
 }
+
+test "a gap rises and sinks by its sway as it crosses the stage, and keeps its height" {
+  sway = each(0.0, 5.0)
+  gaps = List.filled_by(80, x => Flat { ..window(:brick, F64(x), 20.0, 7.0), sway }.gap())
+  tops = gaps.map(((top, _)) => geometry.nearest(top))
+  expect tops.min() == 13 - geometry.nearest(sway) and tops.max() == 13 + geometry.nearest(sway)
+  expect gaps.all(((top, bottom)) => (bottom - top - 14.0).abs() < 0.001)
+}
+
+test "a swaying flat is solid where its gap has moved away from" {
+  extent = Point { x: 1.0, y: 1.0 }
+  (x, open_y, solid_y) = each((22.0, 30.0, 15.0), (66.0, 10.0, 25.0))
+  flat = Flat { ..window(:brick, x, 20.0, 7.0), sway: 5.0 }
+  expect flat.way_out(point(x, open_y), extent) is none
+  expect flat.way_out(point(x, solid_y), extent) is not none
+}
+
+test "a hook rises and sinks by its bob" {
+  bob = each(0, 3)
+  barbs = List.filled_by(80, x => Hook { x: F64(x), y: 20.0, bob: F64(bob) }.barb())
+  heights = barbs.map(barb => geometry.nearest(barb.y))
+  expect heights.min() == 20 - bob and heights.max() == 20 + bob
+}
