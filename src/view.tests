@@ -1,6 +1,7 @@
 // A Session runs the view with no terminal.
 import ./autopilot { drift, play_well }
-import ./geometry { Point, point }
+import ./geometry { Point, nearest, point }
+import ./screen { Hue, Screen }
 
 type Seat { session: ui.Session, game: Game }
 
@@ -10,8 +11,14 @@ fn Seat.new(size: (Int, Int) = (80, 24)) -> Seat {
   seat
 }
 
-fn Seat.screen(edit self) -> Text {
-  @session.render((edit provider) => with ui.View = edit provider { show(edit @game) }).text()
+fn Seat.frame(edit self) -> Frame {
+  @session.render((edit provider) => with ui.View = edit provider { show(edit @game) })
+}
+
+fn Seat.screen(edit self) -> Text { @frame().text() }
+
+fn Seat.hue_at(edit self, at: Point) -> Hue? {
+  Screen.of(@frame(), stage_top, backdrop: [233, 234, 235]).pixel(nearest(at.x), nearest(at.y))
 }
 
 fn Seat.press(edit self, keys: Str) -> Text {
@@ -77,6 +84,30 @@ test "a crash is announced, and lowers the dance's worth" {
   while seat.game.stage.news is none { seat.game.tick() }
   expect seat.screen().contains("Crash! There goes the right hand.")
   expect seat.screen().contains("Dance 65")
+}
+
+test "the skull, a flat, a ribbon and a hook are each on the screen where they are on the stage" {
+  var seat = Seat()
+  _ = seat.press("\r")
+  expect seat.hue_at(seat.skull().plus(point(0.0, -2.0))) == :white
+
+  while seat.game.stage.scenery.flats[0].x > 60.0 { seat.game.tick() }
+  flat = seat.game.stage.scenery.flats[0]
+  for (y, is_solid) in [
+    (flat.gap_top - 1.0, true),
+    (flat.gap_top, false),
+    (flat.gap_bottom, false),
+    (flat.gap_bottom + 1.0, true),
+  ] {
+    expect (seat.hue_at(point(flat.x, y)) is not none) == is_solid
+  }
+
+  while seat.game.stage.scenery.ribbons[0].end.x > 60.0 { seat.game.tick() }
+  ribbon = seat.game.stage.scenery.ribbons[0]
+  expect ribbon.bone == :pelvis and seat.hue_at(ribbon.end.plus(point(1.0, 0.0))) == :green
+
+  while seat.game.stage.scenery.hooks[3].x > 60.0 { seat.game.tick() }
+  expect seat.hue_at(seat.game.stage.scenery.hooks[3].barb().plus(point(1.0, 0.0))) == :red
 }
 
 test "p pauses the timer's ticks, and goes on again" {

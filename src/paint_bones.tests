@@ -1,0 +1,46 @@
+import ./screen { Hue, Screen, painted }
+
+const control_bar_y = 1
+
+// Draws the puppet with just this bone on the stage, in the middle.
+fn showing(take puppet: Puppet, bone: Bone) -> Screen {
+  for other in Bone.all {
+    puppet.body(other).at = point(if other == bone { 40.0 } else { -20.0 }, 20.0)
+  }
+
+  painted((edit canvas) => paint_puppet(edit canvas, puppet))
+}
+
+// The bone is all in one hue, apart from the skull's dark eyes and teeth, and fills its own box.
+fn expect_bone(seen: Screen, bone: Bone, hue: Hue) {
+  drawn = seen.solid().filter(((_, y)) => y != control_bar_y)
+  expect drawn.size >= 3  // A slanting limb is the smallest.
+  expect drawn.count(((x, y)) => seen.pixel(x, y) != hue) == if bone is :skull { 7 } else { 0 }
+  expect drawn.all(((x, y)) => {
+    F64((x - 40).abs()) <= extent(bone).x + 1.0 and F64((y - 20).abs()) <= extent(bone).y + 1.0
+  })
+}
+
+test "an attached bone is white" {
+  bone = each(Bone.all)
+  expect_bone(showing(Puppet.new(), bone), bone, :white)
+}
+
+test "a bone is blue if it dangles, red if it's snagged, and gray with nothing to rejoin" {
+  bone = each(Bone.all[1..])
+  var puppet = Puppet.new()
+  puppet.toggle()
+  expect_bone(showing(puppet, bone), bone, :blue)
+
+  expect puppet.snag(:ribs)
+  if bone is not :ribs { expect_bone(showing(puppet, bone), bone, :gray) }
+
+  _ = puppet.snag(bone)
+  expect_bone(showing(puppet, bone), bone, :red)
+}
+
+test "a bone on a ribbon is green, and an empty ribbon isn't drawn" {
+  bone = each(Bone.all[1..])
+  ribbons = [Ribbon { end: point(10.0, 10.0) }, Ribbon { end: point(40.0, 20.0), bone }]
+  expect_bone(painted((edit canvas) => paint_ribbons(edit canvas, ribbons)), bone, :green)
+}

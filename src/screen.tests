@@ -1,0 +1,60 @@
+// Reads a frame back as a player sees it: as pixels and their colors.
+import extra/tui { Color, Frame, Style }
+import ./geometry { stage_width }
+import ./picture { Ink, Picture, stage_rows }
+
+const unused_ink: Ink = 0
+
+pub type Hue = white | gray | red | green | blue | other
+
+// The first 216 colors from 16 on mix six levels each of red, green and blue. The rest are grays.
+pub fn hue(color: Color) -> Hue {
+  :numbered(ink) = color else return :other
+  if ink >= 232 { return :gray }
+  mix = Int(ink) - 16
+  (red, green, blue) = (mix / 36, mix / 6 % 6, mix % 6)
+  dimmest = min(red, min(green, blue))
+  if max(red, max(green, blue)) - dimmest <= 1 {
+    return if dimmest >= 3 { :white } else { :gray }
+  }
+
+  if red > green and green == blue { return :red }
+  if green > max(red, blue) { return :green }
+  if blue > red { :blue } else { :other }
+}
+
+data Cell { glyph: Char, style: Style }
+
+pub type Screen { rows: List<List<Cell>>, stage_top: Int, backdrop: List<Color> }
+
+pub fn Screen.of(frame: Frame, stage_top: Int, backdrop: [Ink]) -> Screen {
+  rows = frame.runs().map(runs => {
+    runs.flat_map(run => run.text.char_list().map(glyph => Cell { glyph, style: run.style }))
+  })
+
+  Screen { rows, stage_top, backdrop: backdrop.map(ink => Color.numbered(ink)) }
+}
+
+// Returns what `paint` draws on an empty stage.
+pub fn painted(paint: fn(edit Picture)) -> Screen {
+  var canvas = Picture.new((_, _) => unused_ink), frame = Frame.new((stage_width, stage_rows))
+  paint(edit canvas)
+  canvas.put_on(edit frame, 0)
+  Screen.of(frame, 0, [unused_ink])
+}
+
+// Returns the hue of a pixel of the stage, or none if nothing solid is drawn there.
+pub fn Screen.pixel(self, x: Int, y: Int) -> Hue? {
+  cell = @rows[@stage_top + y / 2][x]
+  match (cell.glyph, y % 2) {
+    ('█', _) | ('▀', 0) | ('▄', 1) => hue(cell.style.color)
+    ('▀', _) if not @backdrop.has(cell.style.background) => hue(cell.style.background)
+    else => none
+  }
+}
+
+// Returns the place of every solid pixel.
+pub fn Screen.solid(self) -> List<(Int, Int)> {
+  places = List.filled_by(stage_width * stage_rows * 2, at => (at % stage_width, at / stage_width))
+  places.filter(((x, y)) => @pixel(x, y) is not none)
+}
