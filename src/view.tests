@@ -83,7 +83,7 @@ test "a crash is announced, and lowers the dance's worth" {
   _ = seat.press("\r")
   while seat.game.stage.news is none { seat.game.tick() }
   expect seat.screen().contains("Crash! There goes the right hand.")
-  expect seat.screen().contains("Dance 65")
+  expect seat.screen().contains("Dance 65") and seat.screen().contains(" Leap        │ Nod")
 }
 
 test "the skull, a flat, a ribbon and a hook are each on the screen where they are on the stage" {
