@@ -29,11 +29,61 @@ test "a joined skeleton crashes at the same gap, and loses the bone that hit" {
 test "a Space just after a crash is ignored" {
   var stage = stage_with(window(:brick, 80.0, 20.0, 6.0))
   while stage.news is none { stage.tick() }
-  stage.toggle()
-  expect stage.puppet.grip is :wide
-  stage.wait(0.5)
+  for _ in 0..ticks_per_second / 2 {
+    stage.toggle()
+    expect stage.puppet.grip is :wide
+    stage.tick()
+  }
+
   stage.toggle()
   expect stage.puppet.grip is :drawn_in
+}
+
+fn Stage.next_event(edit self) -> Event {
+  @news = none
+  while not @has_rolled_by() {
+    @tick()
+    if @news is some(news) { return news.event }
+  }
+
+  panic("nothing happened")
+}
+
+test "a crash by the skull alone throws the strings wide, and costs no bone" {
+  var stage = stage_with(window(:brick, 80.0, 31.0, 9.0))
+  expect stage.next_event() == :crashed(:skull)
+  expect stage.puppet.grip is :wide and stage.lost().is_empty()
+}
+
+test "landing on a gravestone is a crash" {
+  var stage = stage_with(gravestone(51.0))
+  stage.steer(:up)
+  expect stage.next_event() is :crashed(:left_shin | :right_shin)
+  expect stage.puppet.body(:skull).velocity.y > 0.0
+}
+
+fn Stage.is_against(self, bone: Bone, flat: Flat) -> Bool {
+  (@puppet.body(bone).at.x + extent(bone).x + 0.5 - (flat.x - flat.half_width)).abs() < 0.001
+}
+
+test "a bone snags when it has been pressed on a flat for 0.6 seconds" {
+  var stage = stage_with(window(:brick, 80.0, 8.0, 6.0)), ticks_against = 0
+  stage.toggle()
+  while stage.news is none {
+    stage.tick()
+    if stage.is_against(:right_shin, stage.scenery.flats[0]) { ticks_against += 1 }
+  }
+
+  expect stage.news?.event == :snagged(:right_shin)
+  expect ticks_against * 10 == 6 * ticks_per_second
+}
+
+test "a flat drags the skull to its gap, and doesn't pass through it" {
+  gap_y = each(8.0, 32.0)
+  var stage = stage_with(window(:brick, 80.0, gap_y, 6.0))
+  stage.toggle()
+  while stage.puppet.body(:skull).at.x < stage.scenery.flats[0].x { stage.tick() }
+  expect (stage.puppet.body(:skull).at.y - gap_y).abs() <= 6.0 - extent(:skull).y
 }
 
 test "missing a gap costs the two bones in front, and the rest are dragged through" {
@@ -54,6 +104,21 @@ test "bones that bump a flat are saved by steering in time" {
   for _ in 0..2 { stage.steer(:down) }
   stage.wait(4.0)
   expect stage.lost().is_empty()
+}
+
+test "bumps that were each steered out of in time don't add up to a snag" {
+  var stage = stage_with(window(:brick, 80.0, 28.0, 6.0))
+  stage.toggle()
+  for _ in 0..3 {
+    while not stage.is_against(:right_hand, stage.scenery.flats[0]) { stage.tick() }
+    stage.wait(0.1)
+    for _ in 0..2 { stage.steer(:down) }
+    stage.wait(4.0)
+    for _ in 0..2 { stage.steer(:up) }
+    stage.scenery.flats[0].x = 80.0
+  }
+
+  expect stage.news is none
 }
 
 test "drawing in too soon snags a bone that's still behind" {
@@ -91,6 +156,27 @@ test "a hook steals one bone and carries it off, and the bone beyond can't rejoi
   expect stage.lost() == [:right_arm] and stage.puppet.body(:right_arm).at.x < 0.0
   expect stage.puppet.skeleton.state(:right_hand) is :dangling
   expect stage.puppet.skeleton.is_gathered()
+}
+
+test "a hook takes a bone with nothing to rejoin, even while the strings are drawn in" {
+  var stage = stage_with_hooks([Hook { x: 80.0, y: 28.0 }])
+  stage.toggle()
+  expect stage.puppet.snag(:left_arm)
+  stage.toggle()
+  expect stage.next_event() == :stolen(:left_hand)
+  expect stage.puppet.grip is :drawn_in and stage.lost() == [:left_arm, :left_hand]
+}
+
+test "a bobbing hook catches bones where its barb is, and then holds still with its catch" {
+  // Without its bob, this hook would pass well above the bones.
+  var stage = stage_with_hooks([Hook { x: 80.0, y: 8.0, bob: 12.0 }])
+  stage.toggle()
+  :stolen(bone) = stage.next_event() else panic("it wasn't the hook")
+  for _ in 0..ticks_per_second {
+    stage.tick()
+    hanging = stage.puppet.body(bone).at.minus(stage.scenery.hooks[0].barb())
+    expect hanging.distance(Point { y: extent(bone).y + 1.0 }) < 0.001
+  }
 }
 
 test "two steps are enough to steer around a hook" {
@@ -132,6 +218,12 @@ test "the low ribbon gives back the bone nearest the skull, and what's beyond it
   expect stage.puppet.skeleton.has(:right_shin)
   stage.wait(4.0)
   expect stage.lost() == [:left_hand]
+}
+
+test "a bone that's won back is announced, and leaves its ribbon" {
+  var stage = stage_with_ribbons([:left_hand])
+  expect stage.next_event() == :rescued(:left_hand)
+  expect stage.scenery.ribbons.all(ribbon => ribbon.bone is none)
 }
 
 test "one hop reaches both high ribbons, and a fourth bone stays lost" {
