@@ -33,15 +33,17 @@ pub fn Flat.gap(self) -> (F64, F64) {
 }
 
 // Returns how far a box would have to move to get clear of the flat, either by going across or by
-// going up or down into the gap. It's none if the box is clear already.
-pub fn Flat.way_out(self, center: Point, extent: Point) -> Point? {
-  depth = @half_width + extent.x + 0.5 - (center.x - @x).abs()
+// going up or down into the gap. It's none if the box is clear already. The way across leads back
+// to the side of `from_x`, if that's given, even once the box is more than halfway through.
+pub fn Flat.way_out(self, center: Point, extent: Point, from_x: F64? = none) -> Point? {
+  reach = @half_width + extent.x + 0.5
+  across = center.x - @x
   (top, bottom) = @gap()
   too_high = top - (center.y - extent.y)
   too_low = min(center.y + extent.y, floor_y) - bottom
-  if depth <= 0.0 or (too_high <= 0.0 and too_low <= 0.0) { return none }
+  if across.abs() >= reach or (too_high <= 0.0 and too_low <= 0.0) { return none }
   Point {
-    x: if center.x < @x { -depth } else { depth },
+    x: if (from_x else center.x) < @x { -reach - across } else { reach - across },
     y: if too_high > 0.0 { too_high } else { -too_low },
   }
 }
@@ -83,6 +85,13 @@ test "a box is clear of a flat beside it or inside its gap" {
   expect flat.way_out(Point { x: 40.0, y: 25.0 }, extent) is none
   expect flat.way_out(Point { x: 36.0, y: 5.0 }, extent) == Point { x: -0.5, y: 10.0 }
   expect flat.way_out(Point { x: 43.0, y: 26.0 }, extent) == Point { x: 1.5, y: -1.0 }
+}
+
+test "a box that's more than halfway through a flat goes back the way it came" {
+  flat = window(:brick, 40.0, 20.0, 7.0)
+  extent = Point { x: 1.0, y: 2.0 }
+  expect flat.way_out(point(41.0, 5.0), extent, from_x: 36.0) == point(-5.5, 10.0)
+  expect flat.way_out(point(39.0, 5.0), extent, from_x: 44.0) == point(5.5, 10.0)
 }
 
 test "a gap rises and sinks by its sway as it crosses the stage, and keeps its height" {

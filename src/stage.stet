@@ -94,9 +94,10 @@ pub fn Stage.tick(edit self) {
 
   @ticks += 1
   @roll()
+  before_swing = @puppet.bodies
   @puppet.swing()
   @crash()
-  @pass_flats()
+  @pass_flats(before_swing)
   @puppet.snap_joint()
   @pass_hooks()
   @pass_ribbons()
@@ -176,14 +177,14 @@ fn Stage.is_in_flat(self, bone: Bone) -> Bool {
   @scenery.flats.any(flat => flat.way_out(@puppet.body(bone).at, core) is not none)
 }
 
-fn Stage.pass_flats(edit self) {
+fn Stage.pass_flats(edit self, before_swing: [Body; bone_count]) {
   claim only_snags(old @puppet.skeleton, @puppet.skeleton)
 
-  for bone in Bone.all { @press_on_flats(bone) }
+  for bone in Bone.all { @press_on_flats(bone, from_x: before_swing[Int(bone)].at.x) }
 }
 
 // Keeps a bone that hangs on its own string out of the flats.
-fn Stage.press_on_flats(edit self, bone: Bone) {
+fn Stage.press_on_flats(edit self, bone: Bone, from_x: F64) {
   claim only_snags(old @puppet.skeleton, @puppet.skeleton)
 
   is_loose = @puppet.skeleton.state(bone) is :dangling or (bone is :skull and @puppet.grip is :wide)
@@ -192,7 +193,7 @@ fn Stage.press_on_flats(edit self, bone: Bone) {
 
   for edit flat in @scenery.flats {
     edit body = @puppet.bodies[Int(bone)]
-    way_out = flat.way_out(body.at, extent(bone)) else continue
+    way_out = flat.way_out(body.at, extent(bone), from_x) else continue
     if way_out.y.abs() <= max(slack, way_out.x.abs()) {
       body.at.y += way_out.y
       body.velocity.y = 0.0

@@ -1,3 +1,5 @@
+import ./acts { Act }
+import ./geometry { floor_y }
 import ./scenery { Flat, gravestone, lost_property, rake, window }
 
 fn stage_with(flat: Flat) -> Stage { Stage.new(Scenery { flats: [flat] }, 20.0, length: 200.0) }
@@ -252,4 +254,89 @@ test "a dangling bone can't untie a ribbon, but the skull can" {
   expect stage.lost() == [:left_hand]
   stage.wait(1.0)
   expect stage.lost().is_empty() and stage.puppet.skeleton.state(:left_hand) is :dangling
+}
+
+type Fumble = toggle | steer(Direction)
+
+fn is_open_at(flat: Flat, y: F64) -> Bool { flat.gap().0 <= y <= flat.gap().1 }
+
+// Expects what a player should see of any tick.
+fn expect_fair(before: Stage, after: Stage) {
+  for bone in Bone.all {
+    (was, at) = (before.puppet.body(bone).at, after.puppet.body(bone).at)
+    is_snagged = after.state(bone) is :snagged
+    if is_snagged != (before.state(bone) is :snagged) { expect after.news?.tick == after.ticks }
+    if is_snagged or before.state(bone) is :snagged { continue }
+
+    // A joint that snaps shut while the skull is still rising may dip into the boards for a moment.
+    if before.state(bone) is :dangling and after.state(bone) is :dangling { expect at.y <= floor_y }
+    for number, flat in after.scenery.flats {
+      // Either end of the step will do, since a hand that drops on landing can round a corner.
+      earlier = before.scenery.flats[number]
+      has_crossed = (was.x < earlier.x) != (at.x < flat.x)
+      if has_crossed { expect is_open_at(earlier, was.y) or is_open_at(flat, at.y) }
+    }
+  }
+
+  // A ribbon that's in sight holds a bone that really is lost, and really is there.
+  for ribbon in after.scenery.ribbons {
+    if ribbon.end.x > 0.0 and ribbon.bone is some(bone) {
+      expect after.state(bone) is :snagged
+      expect after.puppet.body(bone).at.distance(ribbon.end) < 0.001
+    }
+  }
+}
+
+// Presses these keys over and over, for a whole act.
+fn fumble_through(take stage: Stage, fumbles: [Fumble], ticks_per_key: Int) {
+  while not stage.has_rolled_by() {
+    if not fumbles.is_empty() and stage.ticks % ticks_per_key == 0 {
+      match fumbles[stage.ticks / ticks_per_key % fumbles.size] {
+        :toggle => stage.toggle()
+        :steer(direction) => stage.steer(direction)
+      }
+    }
+
+    before = stage
+    stage.tick()
+    expect_fair(before, stage)
+  }
+}
+
+test "however it's played, bones pass a flat only by its gap, and every loss is announced" (
+  act: Act,
+  seed: u64,
+  fumbles: List<Fumble>,
+  pace: u8,
+) {
+  fumble_through(act.stage(seed), fumbles, ticks_per_key: Int(pace) % 20 + 1)
+}
+
+test "tapping Space in the last act doesn't pull a bone through a gravestone" {
+  fumble_through(Act.belfry.stage(1025), [:toggle], ticks_per_key: 8)
+}
+
+test "a hand that's flung up in a crash isn't pushed out of the far side of the wall" {
+  keys = "sdddwd    dsdwwd  dwsa  a".bytes.map(key => match key {
+    'a' => Fumble.steer(:left)
+    'd' => :steer(:right)
+    'w' => :steer(:up)
+    's' => :steer(:down)
+    else => :toggle
+  })
+
+  fumble_through(Act.crypt.stage(2), keys, ticks_per_key: 2)
+}
+
+test "a bone at top speed is stopped by the thinnest flat, in any act" {
+  var stage = Stage.new(Scenery { flats: [gravestone(10.0)] }, each(Act.all).speed, length: 200.0)
+  stage.toggle()
+  stage.puppet.body(:left_shin) = Body {
+    at: Point { x: 6.5, y: 37.5 },
+    velocity: Point { x: 999.0 },
+  }
+
+  expect stage.is_against(:left_shin, stage.scenery.flats[0])
+  stage.tick()
+  expect stage.is_against(:left_shin, stage.scenery.flats[0])
 }
