@@ -58,6 +58,16 @@ pub fn fly(edit stage: Stage) {
 
 // Plays from the playbill to the verdict.
 pub fn play_well(edit show: Game) {
+  play_to_dance(edit show)
+  for _ in 0..longest_act {
+    show.tick()
+    if show.phase is :verdict { return }
+  }
+
+  panic("the dance didn't end")
+}
+
+pub fn play_to_dance(edit show: Game) {
   show.proceed()
   for _ in 0..longest_act {
     match next_press(show.stage) {
@@ -67,7 +77,7 @@ pub fn play_well(edit show: Game) {
     }
 
     show.tick()
-    if show.phase is :verdict { return }
+    if show.phase is :dancing(_) { return }
   }
 
   panic("the act didn't end")

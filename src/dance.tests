@@ -36,3 +36,13 @@ test "every move visibly moves a bone, and stays on the stage" {
 
   expect furthest > 1.5
 }
+
+test "the dance takes each move's own pose, in turn" {
+  var routine = Dance.of(without([]))
+  for move in Move.all {
+    for tick in 0..ticks_per_move {
+      expect routine.pose() == choreography(move, F64(tick) / F64(ticks_per_move))
+      routine.tick()
+    }
+  }
+}

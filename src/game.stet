@@ -22,6 +22,11 @@ pub type Game {
   // Nobody is judged while a bone that could rejoin still dangles.
   claim if @phase is :dancing(_) | :verdict { @stage.puppet.skeleton.is_gathered() }
 
+  // Nor before the scenery has gone by, and the player has drawn the strings in.
+  claim if @phase is :dancing(_) | :verdict {
+    @stage.has_rolled_by() and @stage.puppet.grip is :drawn_in
+  }
+
   // The dance that's shown is the one that this skeleton can do.
   claim if @phase is :dancing(shown) {
     every move: Move {
@@ -52,6 +57,15 @@ pub type Game {
   claim every method {
     if (old @phase) is :verdict and @phase is not :verdict {
       @phase is :playbill and @stage.puppet.skeleton.is_whole()
+    }
+  }
+
+  // Only a run can be paused, and nothing on the stage changes until it goes on.
+  claim every method {
+    if @phase is :paused or (old @phase) is :paused {
+      (old @phase) is :rolling | :paused
+        and @phase is :rolling | :paused
+        and identical(@stage, old @stage)
     }
   }
 
@@ -130,6 +144,10 @@ pub fn Game.proceed(edit self) {
   } else {
     @act == old @act and @takings == old @takings
   }
+
+  // It never interrupts a run, and skipping the dance leaves its dancer as it was.
+  claim if (old @phase) is :rolling { identical(self, old self) }
+  claim if (old @phase) is :dancing(_) { @phase is :verdict and identical(@stage, old @stage) }
 
   // Coins that the player has been shown are never taken back, until a new show starts.
   claim @total() >= (old self).total() or ((old @act) is :belfry and @act is :churchyard)

@@ -1,5 +1,6 @@
-import ./autopilot { drift, play_well }
+import ./autopilot { drift, play_to_dance, play_well }
 import ./scenery { Scenery }
+import ./geometry
 
 fn Game.wait(edit self, seconds: Int) {
   for _ in 0..seconds * puppet.ticks_per_second { @tick() }
@@ -70,6 +71,45 @@ test "the scenery waits during the playbill, and everything waits during a pause
   show.steer(:up)
   show.wait(2)
   expect show.stage == before
+}
+
+test "the strings can be drawn in again during the playbill" {
+  var show = Game.new(7)
+  show.toggle()
+  show.wait(1)
+  show.toggle()
+  show.wait(1)
+  expect show.stage.puppet.skeleton.is_whole()
+}
+
+test "the puppet dances every move to its end, whatever keys are pressed" {
+  var show = Game.new(7)
+  play_to_dance(edit show)
+  var expected = Dance.of(show.stage.puppet.skeleton), dancer = copy show.stage.puppet
+  for tick in 0..Move.all.size * dance.ticks_per_move {
+    expect show.phase is :dancing(_)
+    show.toggle()
+    show.steer(Direction.all[tick % 4])
+    show.pause()
+    show.tick()
+    expected.tick()
+    dancer.perform(expected.pose())
+    expect show.stage.puppet == dancer
+  }
+
+  expect show.phase is :verdict
+}
+
+test "the puppet throws up its hands if it's cheered, and hangs its head if it isn't" {
+  var star = Game.new(7), flop = Game.new(7)
+  play_well(edit star)
+  star.wait(1)
+  expect star.stage.puppet.body(:left_hand).at.y < star.stage.puppet.body(:skull).at.y + 1.0
+
+  drift(edit flop)
+  flop.toggle()
+  flop.wait(5)
+  expect flop.phase is :verdict and flop.stage.puppet.body(:skull).at.y > geometry.floor_y - 2.0
 }
 
 type Fumble = toggle | steer(Direction)

@@ -256,6 +256,15 @@ test "a dangling bone can't untie a ribbon, but the skull can" {
   expect stage.lost().is_empty() and stage.puppet.skeleton.state(:left_hand) is :dangling
 }
 
+test "the dance waits for a puppet that's in the air" {
+  var stage = Stage.new(Scenery {}, 20.0, length: 1.0)
+  stage.steer(:up)
+  stage.wait(0.5)
+  expect stage.has_rolled_by() and not stage.is_ready_to_dance()
+  stage.wait(1.5)
+  expect stage.is_ready_to_dance()
+}
+
 type Fumble = toggle | steer(Direction)
 
 fn is_open_at(flat: Flat, y: F64) -> Bool { flat.gap().0 <= y <= flat.gap().1 }
