@@ -12,6 +12,12 @@ test "every act can be played without a mishap" {
   expect played.news is none
 }
 
+test "so can a layout from any other seed" (act: Act, seed: u64) {
+  var played = act.stage(seed)
+  fly(edit played)
+  expect played.news is none and played.puppet.skeleton.gathered().is_whole()
+}
+
 test "most gaps are too small for the whole skeleton" {
   flats = each(Act.all).stage(1).scenery.flats
   narrow = flats.count(flat => flat.gap_bottom - flat.gap_top < 22.0)
@@ -59,4 +65,18 @@ test "an act's scenery starts in the wings, and has all gone by before the dance
     + laid.hooks.map(hook => hook.x)
     + laid.ribbons.map(ribbon => ribbon.end.x)
   expect xs.all(x => x > F64(stage_width) + 4.0 and x - played.length < -4.0)
+}
+
+test "each act is faster than the last, with gaps no wider and a higher target that can be met" {
+  act = each(Act.all)
+  expect 2 < act.target < 100
+  if act.next() is some(next) {
+    expect next.speed > act.speed and next.half_gap <= act.half_gap and next.target > act.target
+  }
+}
+
+test "a baited gap has its hook inside it" {
+  var laid = Scenery {}
+  each(Act.all).lay(:baited, 90.0, each(12.0, 16.0, 20.0, 24.0, 28.0), edit laid)
+  expect laid.flats[0].gap_top < laid.hooks[0].y < laid.flats[0].gap_bottom
 }

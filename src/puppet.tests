@@ -67,6 +67,19 @@ test "the bar can't be steered off the stage" {
   expect puppet.bodies.all(body => 0.0 < body.at.x < 80.0 and 0.0 < body.at.y < floor_y)
 }
 
+test "the bar stops at the ends of its travel" {
+  (direction, end) = each(
+    (Direction.left, point(20.0, 20.0)),
+    (Direction.right, point(56.0, 20.0)),
+    (Direction.up, point(24.0, 8.0)),
+    (Direction.down, point(24.0, 32.0)),
+  )
+
+  var puppet = spread_puppet()
+  for _ in 0..50 { puppet.steer(direction) }
+  expect puppet.aim == end
+}
+
 fn gathered_without(lost: [Bone]) -> Puppet {
   var puppet = spread_puppet()
   for bone in lost { _ = puppet.snag(bone) }
@@ -101,6 +114,16 @@ test "two hands flap once in midair, and one hand doesn't" {
   expect rise_without([:left_shin], [0, 19]) == 15
   expect rise_without([:left_shin], [0, 19, 32]) == 15
   expect rise_without([:left_shin, :left_hand], [0, 19]) == 10
+}
+
+test "landing gives the flap back" {
+  var puppet = gathered_without([:left_shin])
+  for _ in 0..2 {
+    expect puppet.jump() == :hop
+    puppet.wait(19)
+    expect puppet.jump() == :flap
+    puppet.wait(2 * ticks_per_second)
+  }
 }
 
 test "pressing again too soon doesn't cut a leap short" { expect rise_without([], [0, 1, 2]) == 14 }
