@@ -67,10 +67,14 @@ pub fn play_well(edit show: Game) {
   panic("the dance didn't end")
 }
 
-pub fn play_to_dance(edit show: Game) {
+// To miss the last flat, it draws the strings in and walks into it.
+pub fn play_to_dance(edit show: Game, misses_last_flat: Bool = false) {
   show.proceed()
   for _ in 0..longest_act {
-    match next_press(show.stage) {
+    is_careless = misses_last_flat
+      and show.stage.news is none
+      and show.stage.scenery.flats.all(flat => flat.x < 60.0)
+    match if is_careless { draw_in(show.stage) } else { next_press(show.stage) } {
       some(:toggle) => show.toggle()
       some(:steer(direction)) => show.steer(direction)
       none => {}

@@ -1,7 +1,9 @@
 // A Session runs the view with no terminal.
-import ./autopilot { drift, play_well }
+import ./acts { Act }
+import ./autopilot { drift, play_to_dance, play_well }
 import ./geometry { Point, nearest, point }
-import ./screen { Hue, Screen }
+import ./screen { Hue, Screen, hue }
+import ./dance
 
 type Seat { session: ui.Session, game: Game }
 
@@ -110,6 +112,39 @@ test "the skull, a flat, a ribbon and a hook are each on the screen where they a
   expect seat.hue_at(seat.game.stage.scenery.hooks[3].barb().plus(point(1.0, 0.0))) == :red
 }
 
+// Returns the style of the first run of text that holds these words.
+fn Seat.style_of(edit self, words: Str) -> tui.Style {
+  runs = @frame().runs().flat_map(row => copy row)
+  runs.first_where(run => run.text.contains(words))?.style else panic("{words} isn't shown")
+}
+
+test "the header follows the run, and turns red when the dance wouldn't meet the target" {
+  var seat = Seat()
+  expect seat.screen().contains("············") and hue(seat.style_of("Target").color) is :white
+  drift(edit seat.game)
+  expect seat.screen().contains("━━━━━━━━━━━━") and hue(seat.style_of("Target").color) is :red
+  expect seat.screen().contains("Dance 2  Target 25  Takings 0")
+}
+
+test "the show ticks thirty times a second" {
+  var seat = Seat()
+  _ = seat.press("\r")
+  for _ in 0..100 {
+    seat.session.advance(10ms)
+    _ = seat.screen()
+  }
+
+  expect seat.game.stage.ticks == 30
+}
+
+test "the last line names the keys that work now" {
+  var seat = Seat()
+  expect seat.screen().contains("Space scatter   ←→ walk   ↑ jump   Enter begin   q quit")
+  expect seat.press("\r").contains("Space scatter   ←→ walk   ↑ jump   p pause   q quit")
+  expect seat.press("p").contains("p or Enter go on   q quit")
+  expect seat.press("\r ").contains("Space draw in   ←→↑↓ steer   p pause   q quit")
+}
+
 test "p pauses the timer's ticks, and goes on again" {
   var seat = Seat()
   _ = seat.press("\r")
@@ -155,6 +190,43 @@ test "a flop's card lists the moves that were lost" {
     and screen.count("no bones for it") == 9
   expect screen.contains("│ Coins                        2 │")
   expect screen.contains("Boo! The house wanted 25.")
+}
+
+test "the tally marks the move that's on, and prices only the moves that have begun" {
+  var seat = Seat()
+  play_to_dance(edit seat.game)
+  for _ in 0..2 * dance.ticks_per_move { seat.game.tick() }
+  screen = seat.screen()
+  expect screen.contains("│ Rattle                       5 │")
+  expect screen.contains("│ Sway                         8 │")
+  expect screen.contains("│ Shrug                          │")
+  expect screen.contains("│ Coins                        7 │")
+  expect seat.style_of("Sway    ").reverse and not seat.style_of("Rattle    ").reverse
+  expect seat.press("\r").contains("│ Coins                      100 │")
+}
+
+test "a dance that meets the target with bones missing is paid, but gets no ovation" {
+  var seat = Seat()
+  play_to_dance(edit seat.game, misses_last_flat: true)
+  screen = seat.press("\r")
+  earned = seat.game.act_pay()
+  expect 25 <= earned < 100
+  expect screen.contains("Bravo!") and not screen.contains("ovation")
+  expect screen.contains("Dance {earned}  Target 25  Takings {earned}\n")
+}
+
+test "each act's playbill has its own number, title and target" {
+  var seat = Seat()
+  for number, act in Act.all {
+    screen = seat.screen()
+    expect screen.contains("Act {number + 1}/5 {act.title}")
+    expect screen.contains("Act {number + 1}: {act.title}")
+    expect screen.contains("Earn {act.target} coins to go on.")
+    expect screen.contains("Target {act.target}  Takings {100 * number}\n")
+    play_well(edit seat.game)
+    if act.next() is some(next) { expect seat.screen().contains("Next: {next.title}") }
+    _ = seat.press("\r")
+  }
 }
 
 test "the last card adds up the takings" {
