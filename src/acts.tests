@@ -80,3 +80,11 @@ test "a baited gap has its hook inside it" {
   each(Act.all).lay(:baited, 90.0, each(12.0, 16.0, 20.0, 24.0, 28.0), edit laid)
   expect laid.flats[0].gap_top < laid.hooks[0].y < laid.flats[0].gap_bottom
 }
+
+test "the scenery rolls at the act's speed" {
+  act = each(Act.all)
+  var played = act.stage(1)
+  start = played.scenery.flats[0].x
+  for _ in 0..puppet.ticks_per_second { played.tick() }
+  expect (start - played.scenery.flats[0].x - act.speed).abs() < 0.001
+}

@@ -1,3 +1,4 @@
+import math
 import ./screen { Hue, Screen, painted }
 
 const control_bar_y = 1
@@ -43,4 +44,11 @@ test "a bone on a ribbon is green, and an empty ribbon isn't drawn" {
   bone = each(Bone.all[1..])
   ribbons = [Ribbon { end: point(10.0, 10.0) }, Ribbon { end: point(40.0, 20.0), bone }]
   expect_bone(painted((edit canvas) => paint_ribbons(edit canvas, ribbons)), bone, :green)
+}
+
+test "a limb is drawn at its angle" {
+  var puppet = Puppet.new()
+  puppet.body(:left_arm).angle = math.pi / 2.0
+  drawn = showing(puppet, :left_arm).solid().filter(((_, y)) => y != control_bar_y)
+  expect drawn == [(39, 20), (40, 20), (41, 20), (42, 20)]
 }

@@ -35,6 +35,16 @@ test "a joint doesn't snap shut until its bone is near" {
   expect not puppet.skeleton.has(:ribs)
 }
 
+test "a joint snaps shut from two pixels away, and not from three" {
+  (away, is_joined) = each((2.0, true), (3.0, false))
+  var puppet = Puppet.new()
+  puppet.toggle()
+  puppet.toggle()
+  puppet.body(:ribs).at.x += away
+  puppet.snap_joint()
+  expect puppet.skeleton.has(:ribs) == is_joined
+}
+
 test "drawing in gathers all that's left within a second" (
   lost: List<Bone>,
   keys: List<Direction>,
@@ -124,6 +134,14 @@ test "landing gives the flap back" {
     expect puppet.jump() == :flap
     puppet.wait(2 * ticks_per_second)
   }
+
+  // It also does for a fall that starts by drawing in, high above the boards.
+  puppet.toggle()
+  for _ in 0..3 { puppet.steer(:up) }
+  puppet.wait(ticks_per_second)
+  puppet.toggle()
+  while not puppet.skeleton.is_gathered() { puppet.wait(1) }
+  expect not puppet.is_standing() and puppet.jump() == :flap
 }
 
 test "pressing again too soon doesn't cut a leap short" { expect rise_without([], [0, 1, 2]) == 14 }

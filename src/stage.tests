@@ -228,6 +228,12 @@ test "a bone that's won back is announced, and leaves its ribbon" {
   expect stage.scenery.ribbons.all(ribbon => ribbon.bone is none)
 }
 
+test "the high ribbons are out of a walker's reach" {
+  var stage = stage_with_ribbons([:left_arm, :left_hand, :right_hand])
+  stage.wait(12.0)
+  expect stage.lost() == [:left_hand, :right_hand]
+}
+
 test "one hop reaches both high ribbons, and a fourth bone stays lost" {
   var stage = stage_with_ribbons([:right_shin, :right_hand, :left_hand, :right_thigh])
   stage.wait(7.2)
