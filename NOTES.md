@@ -13,6 +13,9 @@
 5. The dance pays once for each move that I can still do, and for no other. Losing a bone never earns me more.
 6. A hook never takes a joined bone.
 7. I can get through every act without losing a bone, though most gaps are too small for the whole skeleton.
+8. Only the skull is attached while the strings are wide.
+9. Until the next try, a snagged bone comes back only by a ribbon.
+10. A bone gets past a flat only through its gap, and the gap is where I see it.
 
 ## Other rules
 - A flat snags at most two dangling bones, each after it has been pressed there for 0.6 seconds. The others, and the skull, are dragged through the gap.
