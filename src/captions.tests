@@ -14,7 +14,8 @@ fn words(dancer: Skeleton, wanted: Look) -> Text {
   var frame = Frame.new((stage_width, screen_rows))
   put_moves(edit frame, dancer)
   runs = frame.runs()[moves_row].filter(run => look(run.style) == wanted)
-  runs.flat_map(run => run.text.words().filter(word => word != "│").map(word => "{word}")).join(" ")
+  all_words = runs.flat_map(run => run.text.words().map(word => "{word}"))
+  all_words.filter(word => word != "│").join(" ")
 }
 
 fn scattered(take dancer: Skeleton) -> Skeleton {

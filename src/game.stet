@@ -76,6 +76,8 @@ pub type Game {
   claim @takings <= 100 * Int(@act)
 
 pub fn Game.new(seed: u64) -> Game {
+  claim result.stage.puppet.skeleton.is_whole() and result.takings == 0
+
   var rng = random.new(seed)
   Game { act: :churchyard, stage: Act.churchyard.stage(rng.next()), rng }
 }
@@ -106,6 +108,9 @@ pub fn Game.toggle(edit self) {
 }
 
 pub fn Game.steer(edit self, direction: Direction) {
+  claim @stage.puppet.skeleton == old @stage.puppet.skeleton
+  claim @stage.puppet.grip == old @stage.puppet.grip
+
   if @phase is :playbill | :rolling { @stage.steer(direction) }
 }
 
@@ -115,6 +120,7 @@ pub fn Game.pause(edit self) {
 
 pub fn Game.tick(edit self) {
   claim @takings == old @takings and @act == old @act
+  claim if (old @phase) is not :rolling { @stage.puppet.grip == old @stage.puppet.grip }
 
   match edit @phase {
     :playbill => @stage.rehearse()
@@ -145,9 +151,10 @@ pub fn Game.proceed(edit self) {
     @act == old @act and @takings == old @takings
   }
 
-  // It never interrupts a run, and skipping the dance leaves its dancer as it was.
+  // It never interrupts a run, and only a new try changes the stage.
   claim if (old @phase) is :rolling { identical(self, old self) }
-  claim if (old @phase) is :dancing(_) { @phase is :verdict and identical(@stage, old @stage) }
+  claim if (old @phase) is :dancing(_) { @phase is :verdict }
+  claim if (old @phase) is not :verdict { identical(@stage, old @stage) }
 
   // Coins that the player has been shown are never taken back, until a new show starts.
   claim @total() >= (old self).total() or ((old @act) is :belfry and @act is :churchyard)
