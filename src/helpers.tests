@@ -1,3 +1,6 @@
+import ./geometry { floor_y }
+import ./pose { extent }
+import ./puppet { Puppet }
 import ./skeleton { Bone, Skeleton }
 
 // Returns the skeleton that's gathered after these bones have been snagged.
@@ -6,4 +9,9 @@ pub fn without(lost: [Bone]) -> Skeleton {
   skeleton.scatter()
   for bone in lost { _ = skeleton.snag(bone) }
   skeleton.gathered()
+}
+
+// Returns the bones that reach past the lower edge of the last pixel above the boards.
+pub fn sunken(held: Puppet) -> List<Bone> {
+  Bone.all.filter(bone => held.body(bone).at.y + extent(bone).y > floor_y + 0.5)
 }

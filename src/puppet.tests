@@ -1,3 +1,5 @@
+import ./helpers { sunken }
+
 fn Puppet.wait(edit self, ticks: Int) {
   for _ in 0..ticks {
     @swing()
@@ -96,6 +98,40 @@ fn gathered_without(lost: [Bone]) -> Puppet {
   puppet.toggle()
   puppet.wait(2 * ticks_per_second)
   puppet
+}
+
+fn Puppet.dive(edit self, ticks: Int) {
+  for _ in 0..3 { @steer(:up) }
+  @wait(ticks_per_second)
+  for _ in 0..6 { @steer(:down) }
+  @wait(ticks)
+}
+
+test "a bare skull that's drawn in during a dive stops at the boards" {
+  var puppet = spread_puppet()
+  expect puppet.snag(:ribs)
+  puppet.dive(each(1..10))
+  puppet.toggle()
+  for _ in 0..ticks_per_second {
+    puppet.wait(1)
+    expect sunken(puppet) == []
+  }
+}
+
+test "bones that rejoin while the skull is still rising stay above the boards" {
+  var puppet = spread_puppet()
+  puppet.dive(ticks_per_second)
+  puppet.steer(:up)
+  puppet.wait(each(1..10))
+  puppet.toggle()
+  for _ in 0..ticks_per_second {
+    puppet.wait(1)
+    expect sunken(puppet) == []
+  }
+}
+
+test "a skeleton that stands on its hands has them above the boards" {
+  expect sunken(gathered_without([:pelvis])) == []
 }
 
 // Presses Up at each of these ticks, and returns how many pixels the skull rose.

@@ -1,5 +1,6 @@
 import ./acts { Act }
 import ./geometry { floor_y }
+import ./helpers { sunken }
 import ./scenery { Flat, gravestone, lost_property, rake, window }
 
 fn stage_with(flat: Flat) -> Stage { Stage.new(Scenery { flats: [flat] }, 20.0, length: 200.0) }
@@ -179,6 +180,14 @@ test "a bobbing hook catches bones where its barb is, and then holds still with 
     hanging = stage.puppet.body(bone).at.minus(stage.scenery.hooks[0].barb())
     expect hanging.distance(Point { y: extent(bone).y + 1.0 }) < 0.001
   }
+}
+
+test "the lowest hook drags its catch along the boards, in sight" {
+  var stage = stage_with_hooks([Hook { x: 80.0, y: 38.0 }])
+  stage.toggle()
+  for _ in 0..3 { stage.steer(:down) }
+  expect stage.next_event() == :stolen(:right_shin)
+  expect sunken(stage.puppet) == []
 }
 
 test "two steps are enough to steer around a hook" {
