@@ -1,3 +1,4 @@
+import random
 import ./acts { Act }
 import ./geometry { floor_y }
 import ./helpers { sunken }
@@ -286,14 +287,13 @@ fn is_open_at(flat: Flat, y: F64) -> Bool { flat.gap().0 <= y <= flat.gap().1 }
 
 // Expects what a player should see of any tick.
 fn expect_fair(before: Stage, after: Stage) {
+  expect sunken(after.puppet) == []
   for bone in Bone.all {
     (was, at) = (before.puppet.body(bone).at, after.puppet.body(bone).at)
     is_snagged = after.state(bone) is :snagged
     if is_snagged != (before.state(bone) is :snagged) { expect after.news?.tick == after.ticks }
     if is_snagged or before.state(bone) is :snagged { continue }
 
-    // A joint that snaps shut while the skull is still rising may dip into the boards for a moment.
-    if before.state(bone) is :dangling and after.state(bone) is :dangling { expect at.y <= floor_y }
     for number, flat in after.scenery.flats {
       // Either end of the step will do, since a hand that drops on landing can round a corner.
       earlier = before.scenery.flats[number]
@@ -327,13 +327,30 @@ fn fumble_through(take stage: Stage, fumbles: [Fumble], ticks_per_key: Int) {
   }
 }
 
-test "however it's played, bones pass a flat only by its gap, and every loss is announced" (
+test "however it's played, no bone gets through a flat or the boards, and a loss makes news" (
   act: Act,
   seed: u64,
   fumbles: List<Fumble>,
   pace: u8,
 ) {
   fumble_through(act.stage(seed), fumbles, ticks_per_key: Int(pace) % 20 + 1)
+}
+
+// A generated list is short, and seldom takes the bar far. These keys come in runs, as if held.
+fn flurry(seed: u64) -> List<Fumble> {
+  var rng = random.new(seed), fumbles = List<Fumble>()
+  while fumbles.size < 500 {
+    match Direction.all.get(rng.below(Direction.all.size + 2)) {
+      some(direction) => fumbles.grow_by(1 + rng.below(6), :steer(direction))
+      none => fumbles.push(:toggle)
+    }
+  }
+
+  fumbles
+}
+
+test "the same holds in a long flurry of keys" (act: Act, seed: u64, pace: u8) {
+  fumble_through(act.stage(seed), flurry(seed), ticks_per_key: Int(pace) % 8 + 1)
 }
 
 test "tapping Space in the last act doesn't pull a bone through a gravestone" {
