@@ -16,6 +16,7 @@
 8. Only the skull is attached while the strings are wide.
 9. Until the next try, a snagged bone comes back only by a ribbon.
 10. A bone gets past a flat only through its gap, and the gap is where I see it.
+11. No bone sinks into the boards during a run, even on a low hook.
 
 ## Other rules
 - A flat snags at most two dangling bones, each after it has been pressed there for 0.6 seconds. The others, and the skull, are dragged through the gap.

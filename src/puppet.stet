@@ -14,7 +14,10 @@ pub const lowest_aim = 32.0
 const leftmost_aim = 20.0
 const rightmost_aim = 56.0
 const home_x = 24.0
+
+// However fast it flies, the skull stops at the top of the stage and at the boards.
 const ceiling_y = 4.0
+const grounded_y = floor_y - extent(:skull).y.floor()
 
 const gravity = 53.0
 const rising_speed = 60.0
@@ -86,6 +89,11 @@ fn standing_y(skeleton: Skeleton) -> F64 {
   floor_y - lowest.floor()
 }
 
+// Returns the nearest place to `at` where the whole bone is above the boards.
+pub fn above_boards(bone: Bone, at: Point) -> Point {
+  point(at.x, min(at.y, floor_y - extent(bone).y))
+}
+
 pub fn Puppet.spread(edit self) {
   @grip = :wide
   @skeleton.scatter()
@@ -152,7 +160,8 @@ fn Puppet.strike(edit self, held: Pose) {
   for bone in Bone.all {
     if bone is :skull or not @skeleton.has(bone) { continue }
     socket = @socket(bone, held)
-    @body(bone) = Body { at: socket.center, velocity: @body(:skull).velocity, angle: socket.angle }
+    at = above_boards(bone, socket.center)
+    @body(bone) = Body { at, velocity: @body(:skull).velocity, angle: socket.angle }
   }
 }
 
@@ -184,6 +193,7 @@ fn Puppet.move_skull(edit self) {
   pull = @aim.minus(skull.at).times(110.0).minus(skull.velocity.times(18.0))
   skull.accelerate(if @grip is :wide { pull } else { point(pull.x, gravity) })
   if skull.at.y < ceiling_y { (skull.at.y, skull.velocity.y) = (ceiling_y, 0.0) }
+  if skull.at.y > grounded_y { (skull.at.y, skull.velocity.y) = (grounded_y, 0.0) }
 
   // Drawn in near the boards, it rises to make room for the bones below it.
   if @grip is :drawn_in and skull.at.y >= standing and skull.velocity.y >= 0.0 {
@@ -206,7 +216,7 @@ fn Puppet.dangle(edit self, bone: Bone) {
   edit body = @body(bone)
   pull = target.minus(body.at).times(stiffness).minus(body.velocity.minus(carried).times(damping))
   body.accelerate(pull)
-  body.at.y = min(body.at.y, floor_y - extent(bone).y)
+  body.at = above_boards(bone, body.at)
   body.spin += (draft - 40.0 * body.angle - 3.0 * body.spin - body.velocity.x) * tick_seconds
   body.angle += body.spin * tick_seconds
 }

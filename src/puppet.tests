@@ -118,6 +118,19 @@ test "a bare skull that's drawn in during a dive stops at the boards" {
   }
 }
 
+test "so does one whose strings go wide as it falls" {
+  var puppet = spread_puppet()
+  expect puppet.snag(:ribs)
+  puppet.dive(each(1..10))
+  puppet.toggle()
+  while puppet.body(:skull).at.y < 36.0 { puppet.wait(1) }
+  puppet.toggle()
+  for _ in 0..ticks_per_second {
+    puppet.wait(1)
+    expect sunken(puppet) == []
+  }
+}
+
 test "bones that rejoin while the skull is still rising stay above the boards" {
   var puppet = spread_puppet()
   puppet.dive(ticks_per_second)

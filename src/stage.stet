@@ -1,7 +1,7 @@
 // One run across the stage: what happens when the puppet and the scenery meet.
 import ./geometry { Point, stage_width }
 import ./pose { extent }
-import ./puppet { Body, Direction, Puppet, tick_seconds, ticks_per_second }
+import ./puppet { Body, Direction, Puppet, above_boards, tick_seconds, ticks_per_second }
 import ./scenery { Hook, Scenery, hook_extent, ribbon_extent }
 import ./skeleton { Bone, Skeleton, State, bone_count, is_connected, way_to_skull }
 
@@ -248,7 +248,7 @@ fn steal(edit hook: Hook, edit from: Puppet) -> Bone? {
   })
 
   _ = from.snag(bone)
-  from.body(bone) = Body { at: barb.plus(Point { y: extent(bone).y + 1.0 }) }
+  from.body(bone) = Body { at: above_boards(bone, barb.plus(Point { y: extent(bone).y + 1.0 })) }
   hook = Hook { x: barb.x, y: barb.y, is_full: true }
   bone
 }

@@ -353,6 +353,10 @@ test "the same holds in a long flurry of keys" (act: Act, seed: u64, pace: u8) {
   fumble_through(act.stage(seed), flurry(seed), ticks_per_key: Int(pace) % 8 + 1)
 }
 
+test "scattering in a fall, in the last act, doesn't sink the skull into the boards" {
+  fumble_through(Act.belfry.stage(14), flurry(14), ticks_per_key: 1)
+}
+
 test "tapping Space in the last act doesn't pull a bone through a gravestone" {
   fumble_through(Act.belfry.stage(1025), [:toggle], ticks_per_key: 8)
 }
