@@ -215,6 +215,13 @@ test "a joined skeleton walks through a rake" {
   expect stage.lost().is_empty()
 }
 
+test "a walker who trips on a gravestone under a rake is told of the crash, and not of a theft" {
+  laid = Scenery { flats: [gravestone(80.0)], hooks: rake(76.0) }
+  var stage = Stage.new(laid, each(Act.all).speed, length: 200.0)
+  expect stage.next_event() == :crashed(:right_shin)
+  expect stage.lost() == [:right_shin]
+}
+
 // The lost bones have left the stage by the time that the ribbons come on.
 fn stage_with_ribbons(lost: [Bone]) -> Stage {
   var stage = Stage.new(Scenery { ribbons: lost_property(170.0) }, 20.0, length: 200.0)
