@@ -74,7 +74,12 @@ pub fn Stage.tick(edit self) {
     }
   }
 
-  // Only a crash parts a joint, so no hook ever takes a joined bone.
+  // A hook takes only a bone that was already dangling when the player last saw it.
+  claim every steal returned caught {
+    if caught is some(bone) { (old self).state(bone) is :dangling }
+  }
+
+  // Only a crash parts a joint.
   claim if (old @puppet.grip) is :wide or (old @scenery.flats).is_empty() {
     @puppet.grip == old @puppet.grip
   }

@@ -292,6 +292,8 @@ type Fumble = toggle | steer(Direction)
 
 fn is_open_at(flat: Flat, y: F64) -> Bool { flat.gap().0 <= y <= flat.gap().1 }
 
+fn Stage.full_hooks(self) -> Int { @scenery.hooks.count(hook => hook.is_full) }
+
 // Expects what a player should see of any tick.
 fn expect_fair(before: Stage, after: Stage) {
   expect sunken(after.puppet) == []
@@ -307,6 +309,13 @@ fn expect_fair(before: Stage, after: Stage) {
       has_crossed = (was.x < earlier.x) != (at.x < flat.x)
       if has_crossed { expect is_open_at(earlier, was.y) or is_open_at(flat, at.y) }
     }
+  }
+
+  // No hook steals while a crash holds the strings wide, and Space does nothing.
+  if after.full_hooks() > before.full_hooks() {
+    var toggled = copy after
+    toggled.toggle()
+    expect toggled.puppet.grip != after.puppet.grip
   }
 
   // A ribbon that's in sight holds a bone that really is lost, and really is there.
