@@ -3,6 +3,7 @@
 ## Open questions
 - The spec doesn't say whether the skull can be lost. Here it can't: it always counts as attached, so there's always something to rejoin.
 - It doesn't say whether hooks can steal a joined bone. Here they take only dangling ones, which is the reason to draw the strings in.
+- It doesn't say how soon hooks can take the bones that a crash has parted. Here they wait half a second, until Space works again. With a shorter wait, tripping on a gravestone would often cost the ribcage before the player could do anything.
 - It doesn't say whether losses last beyond an act, or how a show is lost. Here each act starts with a whole skeleton, and has to earn a target, or be played again.
 
 ## Rules that must always hold
@@ -11,7 +12,7 @@
 3. Drawing the strings in gives me back every bone that can rejoin, and never one that's snagged.
 4. I can do just the jumps and dance moves that my connected bones allow.
 5. The dance pays once for each move that I can still do, and for no other. Losing a bone never earns me more.
-6. A hook never takes a joined bone.
+6. A hook never takes a joined bone, even at the moment of a crash.
 7. I can get through every act without losing a bone, though most gaps are too small for the whole skeleton.
 8. Only the skull is attached while the strings are wide.
 9. Until the next try, a snagged bone comes back only by a ribbon.
@@ -20,7 +21,7 @@
 
 ## Other rules
 - A flat snags at most two dangling bones, each after it has been pressed there for 0.6 seconds. The others, and the skull, are dragged through the gap.
-- A crash throws the strings wide, and Space is ignored for half a second after it. If only the skull hit, no bone is lost by the crash itself.
+- A crash throws the strings wide. For half a second after it, Space is ignored and hooks take nothing. If only the skull hit, no bone is lost by the crash itself.
 - Landing on a gravestone is a crash.
 - A hook holds one bone. It can take a bone that dangles with nothing to rejoin, even while the strings are drawn in.
 - A skeleton stands on the lowest bone that it can gather, so one without legs is shorter.

@@ -54,8 +54,10 @@ pub fn Stage.is_ready_to_dance(self) -> Bool {
     and @puppet.skeleton.is_gathered()
 }
 
+fn Stage.is_stunned(self) -> Bool { @ticks < @stunned_until }
+
 pub fn Stage.toggle(edit self) {
-  if @ticks >= @stunned_until { @puppet.toggle() }
+  if not @is_stunned() { @puppet.toggle() }
 }
 
 pub fn Stage.steer(edit self, direction: Direction) { @puppet.steer(direction) }
@@ -226,6 +228,9 @@ fn Stage.press_on_flats(edit self, bone: Bone, from_x: F64) {
 
 fn Stage.pass_hooks(edit self) {
   claim only_snags(old @puppet.skeleton, @puppet.skeleton)
+
+  // A crash may part the bones among hooks, before the player can draw them in again.
+  if @is_stunned() { return }
 
   for edit hook in @scenery.hooks {
     if steal(edit hook, edit @puppet) is some(bone) {
