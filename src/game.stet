@@ -4,7 +4,7 @@ import ./acts { Act }
 import ./dance { Dance }
 import ./moves { Move, pay }
 import ./pose
-import ./puppet { Direction }
+import ./puppet { Direction, Puppet }
 import ./skeleton { Bone }
 import ./stage { Stage, was_untied }
 
@@ -51,6 +51,11 @@ pub type Game {
         @stage.state(bone) is :attached
       }
     }
+  }
+
+  // Trying the strings costs no bone.
+  claim if @phase is :playbill {
+    every bone: Bone { @stage.state(bone) is not :snagged }
   }
 
   // Every try begins with a whole skeleton.
@@ -121,6 +126,9 @@ pub fn Game.pause(edit self) {
 pub fn Game.tick(edit self) {
   claim @takings == old @takings and @act == old @act
   claim if (old @phase) is not :rolling { @stage.puppet.grip == old @stage.puppet.grip }
+
+  // The strings never move by themselves, unless a crash throws them wide.
+  claim never uses Puppet.toggle
 
   match edit @phase {
     :playbill => @stage.rehearse()

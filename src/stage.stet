@@ -194,6 +194,13 @@ fn Stage.pass_flats(edit self, before_swing: [Body; bone_count]) {
 fn Stage.press_on_flats(edit self, bone: Bone, from_x: F64) {
   claim only_snags(old @puppet.skeleton, @puppet.skeleton)
 
+  // Only this bone can snag, and not before its time is up.
+  claim every other: Bone {
+    if @state(other) != (old self).state(other) {
+      other == bone and (old @ticks_pressed)[Int(bone)] + 1 >= ticks_to_snag
+    }
+  }
+
   is_loose = @puppet.skeleton.state(bone) is :dangling or (bone is :skull and @puppet.grip is :wide)
   pressed = replace(edit @ticks_pressed[Int(bone)], 0) + 1
   if not is_loose { return }
@@ -249,7 +256,12 @@ fn steal(edit hook: Hook, edit from: Puppet) -> Bone? {
   }
 
   claim if result is not none { hook.is_full and not (old hook).is_full }
-  claim if result is some(bone) { (old from).skeleton.state(bone) is :dangling }
+
+  // An empty hook steals just when it touches a dangling bone, and takes one that it touches.
+  claim if result is some(bone) { is_exposed(old from, bone, old hook) }
+  claim if result is none and not (old hook).is_full {
+    every bone: Bone { not is_exposed(old from, bone, old hook) }
+  }
 
   if hook.is_full { return none }
   barb = hook.barb()
@@ -261,6 +273,10 @@ fn steal(edit hook: Hook, edit from: Puppet) -> Bone? {
   from.body(bone) = Body { at: above_boards(bone, barb.plus(Point { y: extent(bone).y + 1.0 })) }
   hook = Hook { x: barb.x, y: barb.y, is_full: true }
   bone
+}
+
+spec fn is_exposed(held: Puppet, bone: Bone, hook: Hook) -> Bool {
+  held.skeleton.state(bone) is :dangling and held.touches(bone, hook.barb(), hook_extent)
 }
 
 // As a ribbon is about to roll on, it gets the lost bone that's nearest to the skull.

@@ -9,6 +9,8 @@ import ./geometry { stage_width }
 import ./paint_bones { paint_puppet, paint_ribbons }
 import ./paint_scenery { paint_scenery }
 import ./puppet { Direction, ticks_per_second }
+import ./skeleton { Skeleton }
+import ./stage { Stage }
 
 table keys_for(direction: Direction) -> [tui.Key; 3] {
   :left  => [:left, :char('a'), :char('h')]
@@ -19,6 +21,10 @@ table keys_for(direction: Direction) -> [tui.Key; 3] {
 
 // This runs again after every key or timer, so it changes the state only inside a handler.
 pub fn show(edit game: Game) {
+  // Only Space or a crash parts a joint, and only a crash, a flat or a hook costs a bone.
+  claim never uses Skeleton.scatter except [Game.toggle, Stage.crash]
+  claim never uses Skeleton.snag except [Stage.crash, Stage.press_on_flats, stage.steal]
+
   if ui.is_pressed(:char('q')) { ui.quit() }
   ui.with_size((columns, rows) => {
     if columns < stage_width or rows < screen_rows {
