@@ -65,6 +65,14 @@ pub type Game {
     }
   }
 
+  // A run ends only in a dance, and there's no verdict without one.
+  claim every method {
+    if (old @phase) is :rolling { @phase is :rolling | :paused | :dancing(_) }
+  }
+  claim every method {
+    if @phase is :verdict { (old @phase) is :dancing(_) | :verdict }
+  }
+
   // Only a run can be paused, and nothing on the stage changes until it goes on.
   claim every method {
     if @phase is :paused or (old @phase) is :paused {
@@ -164,7 +172,7 @@ pub fn Game.proceed(edit self) {
   claim if (old @phase) is :dancing(_) { @phase is :verdict }
   claim if (old @phase) is not :verdict { identical(@stage, old @stage) }
 
-  // Coins that the player has been shown are never taken back, until a new show starts.
+  // Coins that have gone into the total are never taken back, until a new show starts.
   claim @total() >= (old self).total() or ((old @act) is :belfry and @act is :churchyard)
 
   match @phase {

@@ -133,6 +133,11 @@ fn Puppet.jump(edit self) -> Jump? {
   claim if result is some(made) { made.is_open_to(@skeleton) } else { identical(self, old self) }
   claim if (old self).is_standing() { result == best_jump(@skeleton) }
 
+  // In midair there's only the flap, and it's used up.
+  claim if not (old self).is_standing() and result is some(made) {
+    made is :flap and not (old @has_jumped_in_midair) and @has_jumped_in_midair
+  }
+
   is_midair = not @is_standing()
   if is_midair and @has_jumped_in_midair { return none }
   jump = try if is_midair { midair_jump(@skeleton) } else { best_jump(@skeleton) }
@@ -248,11 +253,22 @@ pub fn Puppet.snap_joint(edit self) {
       or (@grip is :drawn_in and before is :dangling and @skeleton.has(bone))
   }
 
-  if @grip is :wide { return }
-  held = @pose()
-  near = Bone.all.first_where(bone => {
-    @skeleton.can_rejoin(bone) and @body(bone).at.distance(@socket(bone, held).center) <= snap_reach
-  })
+  // Only a bone that's near its place joins. If the strings are drawn in and any could, one does.
+  claim every bone: Bone {
+    if @skeleton.state(bone) != (old @skeleton).state(bone) { (old self).is_near_socket(bone) }
+  }
 
+  claim if @grip is :drawn_in and @skeleton == old @skeleton {
+    every bone: Bone {
+      not (@skeleton.can_rejoin(bone) and (old self).is_near_socket(bone))
+    }
+  }
+
+  if @grip is :wide { return }
+  near = Bone.all.first_where(bone => @skeleton.can_rejoin(bone) and @is_near_socket(bone))
   if near is some(bone) { _ = @skeleton.rejoin(bone) }
+}
+
+fn Puppet.is_near_socket(self, bone: Bone) -> Bool {
+  @body(bone).at.distance(@socket(bone, @pose()).center) <= snap_reach
 }

@@ -84,9 +84,9 @@ pub fn Skeleton.can_rejoin(self, bone: Bone) -> Bool {
 
 // Returns whether no more bones can rejoin.
 pub fn Skeleton.is_gathered(self) -> Bool {
-  // Then no bone that made it past has been left out.
-  claim if result {
-    every bone: Bone { @has(bone) == @can_gather(bone) }
+  // That's just when no bone that made it past has been left out.
+  claim result == every bone: Bone {
+    @has(bone) == every link in way_to_skull(bone) { @state(link) is not :snagged }
   }
 
   not Bone.all.any(bone => @can_rejoin(bone))

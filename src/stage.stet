@@ -306,6 +306,13 @@ fn Stage.pass_ribbons(edit self) {
       or (before is :snagged and @state(bone) is :dangling and was_untied(bone, old self, self))
   }
 
+  // No ribbon that's touched keeps its bone.
+  claim every ribbon in old @scenery.ribbons {
+    if ribbon.bone is some(tied) and is_in_reach(old @puppet, ribbon.end) {
+      @state(tied) is not :snagged
+    }
+  }
+
   for edit ribbon in @scenery.ribbons {
     tied = ribbon.bone else continue
     is_reached = Bone.all.any(bone => {
