@@ -40,6 +40,18 @@ test "a bone is blue if it dangles, red if it's snagged, and gray with nothing t
   expect_bone(showing(puppet, bone), bone, :red)
 }
 
+test "a dangling bone has a string, and a snagged one has none" {
+  bone = each(Bone.all[1..])
+  var puppet = Puppet.new()
+  puppet.toggle()
+  is_snagged = each(false, true)
+  if is_snagged { expect puppet.snag(bone) }
+
+  // The other strings lead off to the left, so only this bone's could pass just above it.
+  seen = showing(puppet, bone)
+  expect List.filled_by(12, at => seen.has_thread(30 + at, 14)).has(true) == not is_snagged
+}
+
 test "a bone on a ribbon is green, and an empty ribbon isn't drawn" {
   bone = each(Bone.all[1..])
   ribbons = [Ribbon { end: point(10.0, 10.0) }, Ribbon { end: point(40.0, 20.0), bone }]

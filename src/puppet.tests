@@ -100,6 +100,15 @@ fn gathered_without(lost: [Bone]) -> Puppet {
   puppet
 }
 
+test "a bone with nothing to rejoin hangs well clear of its place, on its own side" {
+  (lost, stranded, side) =
+    each((Bone.left_arm, Bone.left_hand, -1.0), (Bone.right_thigh, Bone.right_shin, 1.0))
+
+  puppet = gathered_without([lost])
+  apart = puppet.body(stranded).at.minus(Puppet.new().body(stranded).at)
+  expect 4.0 < side * apart.x < 10.0 and apart.y.abs() < 2.0
+}
+
 fn Puppet.dive(edit self, ticks: Int) {
   for _ in 0..3 { @steer(:up) }
   @wait(ticks_per_second)
@@ -191,6 +200,18 @@ test "landing gives the flap back" {
   puppet.toggle()
   while not puppet.skeleton.is_gathered() { puppet.wait(1) }
   expect not puppet.is_standing() and puppet.jump() == :flap
+}
+
+test "scattering doesn't give the flap back" {
+  var puppet = Puppet.new()
+  expect puppet.jump() == :leap
+  puppet.wait(19)
+  expect puppet.jump() == :flap
+  puppet.toggle()
+  puppet.wait(ticks_per_second)
+  puppet.toggle()
+  while not puppet.skeleton.is_gathered() { puppet.wait(1) }
+  expect not puppet.is_standing() and puppet.jump() is none
 }
 
 test "pressing again too soon doesn't cut a leap short" { expect rise_without([], [0, 1, 2]) == 14 }

@@ -53,6 +53,16 @@ pub fn Screen.pixel(self, x: Int, y: Int) -> Hue? {
   }
 }
 
+pub fn Screen.has_thread(self, x: Int, y: Int) -> Bool {
+  @rows[@stage_top + y / 2][x].glyph is '⠁'..='⣿'
+}
+
+// Returns the color behind each cell in the stage's first columns.
+pub fn Screen.backgrounds(self, columns: Size) -> List<Color> {
+  on_stage = @rows[@stage_top..@stage_top + stage_rows]
+  on_stage.flat_map(row => row[..columns].map(cell => cell.style.background))
+}
+
 // Returns the place of every solid pixel.
 pub fn Screen.solid(self) -> List<(Int, Int)> {
   places = List.filled_by(stage_width * stage_rows * 2, at => (at % stage_width, at / stage_width))

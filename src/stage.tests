@@ -2,7 +2,7 @@ import random
 import ./acts { Act }
 import ./geometry { floor_y }
 import ./helpers { sunken }
-import ./scenery { Flat, gravestone, lost_property, rake, window }
+import ./scenery { Flat, Ribbon, gravestone, lost_property, rake, window }
 
 fn stage_with(flat: Flat) -> Stage { Stage.new(Scenery { flats: [flat] }, 20.0, length: 200.0) }
 
@@ -243,6 +243,22 @@ test "a bone that's won back is announced, and leaves its ribbon" {
   var stage = stage_with_ribbons([:left_hand])
   expect stage.next_event() == :rescued(:left_hand)
   expect stage.scenery.ribbons.all(ribbon => ribbon.bone is none)
+}
+
+test "the skull unties a ribbon from two pixels beside it or three above, and no further" {
+  (across, up, is_untied) = each((1.9, 2.9, true), (2.1, 2.9, false), (1.9, 3.1, false))
+  var stage = stage_with_ribbons([:ribs])
+  beyond = Point { x: extent(:skull).x + across, y: -extent(:skull).y - up }
+  stage.scenery.ribbons = [Ribbon { end: stage.puppet.body(:skull).at.plus(beyond), bone: :ribs }]
+  stage.pass_ribbons()
+  expect stage.lost().is_empty() == is_untied
+}
+
+test "a bone that's still in sight isn't hung on a ribbon" {
+  var stage = stage_with_ribbons([:left_hand])
+  stage.scenery.ribbons = lost_property(106.0)
+  stage.wait(2.5)
+  expect stage.scenery.ribbons.map(ribbon => ribbon.bone) == [none, :left_hand, none]
 }
 
 test "the high ribbons are out of a walker's reach" {

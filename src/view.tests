@@ -2,7 +2,7 @@
 import ./acts { Act }
 import ./autopilot { drift, play_to_dance, play_well }
 import ./geometry { Point, nearest, point }
-import ./screen { Hue, Screen, hue }
+import ./screen { Hue, Screen, hue, painted }
 import ./dance
 
 type Seat { session: ui.Session, game: Game }
@@ -215,7 +215,7 @@ test "a dance that meets the target with bones missing is paid, but gets no ovat
   expect screen.contains("Dance {earned}  Target 25  Takings {earned}\n")
 }
 
-test "each act's playbill has its own number, title and target" {
+test "each act's playbill has its own number, title, target and backdrop" {
   var seat = Seat()
   for number, act in Act.all {
     screen = seat.screen()
@@ -223,6 +223,11 @@ test "each act's playbill has its own number, title and target" {
     expect screen.contains("Act {number + 1}: {act.title}")
     expect screen.contains("Earn {act.target} coins to go on.")
     expect screen.contains("Target {act.target}  Takings {100 * number}\n")
+
+    // Nothing stands in front of these columns.
+    cloth = painted((edit canvas) => canvas = backdrop(act, 0.0))
+    expect Screen.of(seat.frame(), stage_top, []).backgrounds(16) == cloth.backgrounds(16)
+
     play_well(edit seat.game)
     if act.next() is some(next) { expect seat.screen().contains("Next: {next.title}") }
     _ = seat.press("\r")
