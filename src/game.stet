@@ -128,6 +128,8 @@ pub fn Game.steer(edit self, direction: Direction) {
 }
 
 pub fn Game.pause(edit self) {
+  claim identical(@stage, old @stage)
+
   if @phase is :rolling { @phase = :paused }
 }
 
