@@ -4,7 +4,8 @@
 - The spec doesn't say whether the skull can be lost. Here it can't: it always counts as attached, so there's always something to rejoin.
 - It doesn't say whether hooks can steal a joined bone. Here they take only dangling ones, which is the reason to draw the strings in.
 - It doesn't say how soon hooks can take the bones that a crash has parted. Here they wait half a second, until Space works again. With a shorter wait, tripping on a gravestone would often cost the ribcage before the player could do anything.
-- It doesn't say whether losses last beyond an act, or how a show is lost. Here each act starts with a whole skeleton, and has to earn a target, or be played again.
+- It doesn't say whether losses last beyond an act, or how a show is lost. Here each act starts with a whole skeleton, and has to earn a target, or be played again. So a dance that misses its target pays nothing, though the spec says that each dance pays. The other way is to pay it and go on.
+- It doesn't say where the cards go. Here they stay on the right, so the playbill and the pause card hide a puppet that has walked there. They could move to the other side.
 
 ## Rules that must always hold
 1. Every bone is attached, dangling or snagged, and just one of those.
@@ -25,8 +26,9 @@
 - Landing on a gravestone is a crash.
 - A hook holds one bone. It can take a bone that dangles with nothing to rejoin, even while the strings are drawn in.
 - A skeleton stands on the lowest bone that it can gather, so one without legs is shorter.
-- Up makes the highest jump that's available. There's one flap for each time in the air, and it's ignored while the skeleton is already rising faster.
-- Ribbons come in threes, twice in an act, and carry the lost bones that are nearest to the skull. A bone that's missed can come round again.
+- Up makes the highest jump that's available. There's one flap in midair for each time in the air, and it's ignored while the skeleton is already rising faster. Only landing with the strings drawn in gives it back.
+- Ribbons come in threes, twice in an act, and carry the lost bones that are nearest to the skull, of those that have rolled out of sight. A bone that's missed can come round again.
+- The news shows only the latest loss or rescue, for three seconds.
 - When the scenery has gone by, the dance waits until the player draws the strings in. Skipping the dance doesn't change its pay.
 - An act's pieces come in a fixed order, and their heights are new at each try. There's no limit on tries, and a failed one pays nothing.
 - The show stands still while the window is too small. Nothing is saved between runs.

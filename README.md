@@ -44,34 +44,38 @@ Enter begins an act or goes on, `p` pauses and `q` quits.
 These hold after every tick and every key, however the game is played.
 - Each bone is attached, dangling or snagged, and every attached bone has an unbroken chain to the
   skull. A bone rejoins only if it dangles and its own neighbor is connected.
+- Only a crash, a flat or a hook costs a bone, and none is lost while you try the strings.
 - Only the skull is attached while the strings are wide. A joint parts only when they go wide, by
   Space or a crash, and a crash itself snags one bone at most.
-- A hook that steals takes one dangling bone, and every joined bone stays joined.
+- A hook that steals takes one bone that it touches and that was already dangling before that tick.
+  Every joined bone stays joined.
 - Within a try, a snagged bone comes back only from a ribbon that it was on and that a connected
   bone touches. Every new try begins with a whole skeleton.
 - The dance never starts before the scenery has rolled its length, with the strings wide, or while a
-  bone that could rejoin is left out.
+  bone that could rejoin is left out. A run ends only in a dance, and there's no verdict without one.
 - Which jump is chosen on the boards, which moves are in the dance, and the coins for each follow
-  the table above. A jump in midair is always one that the connected bones allow.
+  the table above. A jump in midair is always a flap, with both hands connected.
 - An act's pay is the sum of those moves. Fewer connected bones never pay more, and only a whole
   skeleton earns 100. An act that meets its target adds its pay to the takings and to the final
   total, once, and any other pays nothing.
 - Only a run can be paused, and nothing on the stage changes until it goes on.
 
 The proofs stop at where things are. They take the game's word for whether a bone touches a flat, a
-hook or a ribbon, and whether the puppet is standing. They also stop at the screen and the keyboard.
-For the bones, they say what can't happen, and not that a joint ever does snap shut, a hook steal or
-a ribbon give a bone back.
+hook or a ribbon, how long it has been pressed on a flat, whether it's near its place, and whether
+the puppet is standing. They also stop at the screen and the keyboard. The steps that snap a near
+joint, let a hook steal and untie a ribbon are each proved to act when they should. That a tick takes
+those steps is only tested.
 
 ## What's only tested
 - **Movement:** steering, swinging, the heights of jumps, swaying gaps and bobbing hooks, what
   touches what, the times for a snag and a crash, ribbons, and that drawing in gathers the bones
-  within a second. Random play checks that no bone gets through a flat except by its gap.
+  within a second if no flat is in the way. Random play checks that no bone gets through a flat
+  except by its gap, that none sinks into the boards, and that hooks wait after a crash.
 - **The acts:** their pieces, and that each try has new heights. An autopilot that presses five keys
   a second plays 20 layouts of each act, and some generated ones, without losing a bone. It isn't
   proved that every layout can be played that way.
 - **The keys and the screen:** that flats, hooks and bones are drawn where they are, the bones'
-  colors, the jumps and moves under the stage, the header and the cards. The look of the backdrops,
-  the textures and the strings isn't checked.
+  colors, the jumps and moves under the stage, the header, the cards, each act's backdrop and that
+  a snagged bone has no string. The look of the backdrops, the textures and the strings isn't checked.
 
 Indexes and arithmetic are checked at run time where they aren't proved.
