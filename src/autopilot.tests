@@ -68,9 +68,10 @@ pub fn play_well(edit show: Game) {
 }
 
 // To miss the last flat, it draws the strings in and walks into it.
-pub fn play_to_dance(edit show: Game, misses_last_flat: Bool = false) {
+pub fn play_to_dance(edit show: Game, misses_last_flat: Bool = false, ends_far_right: Bool = false) {
   show.proceed()
   for _ in 0..longest_act {
+    if ends_far_right and show.stage.scenery.flats.all(flat => flat.x < 0.0) { show.steer(:right) }
     is_careless = misses_last_flat
       and show.stage.news is none
       and show.stage.scenery.flats.all(flat => flat.x < 60.0)

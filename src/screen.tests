@@ -53,6 +53,16 @@ pub fn Screen.pixel(self, x: Int, y: Int) -> Hue? {
   }
 }
 
+// Returns the exact color of a pixel, or none if its cell holds text or a thread.
+pub fn Screen.color(self, x: Int, y: Int) -> Color? {
+  cell = @rows[@stage_top + y / 2][x]
+  match (cell.glyph, y % 2) {
+    ('█', _) | ('▀', 0) | ('▄', 1) => cell.style.color
+    ('▀' | '▄' | ' ', _) => cell.style.background
+    else => none
+  }
+}
+
 pub fn Screen.has_thread(self, x: Int, y: Int) -> Bool {
   @rows[@stage_top + y / 2][x].glyph is '⠁'..='⣿'
 }

@@ -4,6 +4,8 @@ import ./autopilot { drift, play_to_dance, play_well }
 import ./geometry { Point, nearest, point }
 import ./screen { Hue, Screen, hue, painted }
 import ./dance
+import ./picture { stage_rows }
+import ./skeleton { Bone }
 
 type Seat { session: ui.Session, game: Game }
 
@@ -245,4 +247,82 @@ test "the last card adds up the takings" {
   play_well(edit seat.game)
   expect seat.screen().contains("The End. Takings: 500 coins")
   expect seat.screen().contains("Target 60  Takings 500")
+}
+
+const right_arrow = "\x1b[C"
+const left_arrow = "\x1b[D"
+
+// Returns the pixels of attached and dangling bones that the frame doesn't show in their own color.
+fn hidden_pixels(frame: Frame, game: Game) -> List<(Int, Int)> {
+  var held = copy game.stage.puppet
+  for bone in Bone.all {
+    if held.skeleton.state(bone) is :snagged { held.body(bone).at.x = -20.0 }
+  }
+
+  alone = painted((edit canvas) => paint_puppet(edit canvas, held))
+  seen = Screen.of(frame, stage_top, [])
+  alone.solid().filter(((x, y)) => seen.color(x, y) != alone.color(x, y))
+}
+
+fn Seat.hidden(edit self) -> List<(Int, Int)> { hidden_pixels(@frame(), @game) }
+
+// Returns the text in the columns of the stage where the cards stand.
+fn card_text(screen: Str) -> List<Text> {
+  rows = screen.lines()[stage_top..stage_top + stage_rows]
+  rows.filter(row => row.contains("│")).map(row => "{row.cut_text("│").1 else ""}")
+}
+
+test "a puppet that walks right stands in front of the playbill, joined or scattered" {
+  var seat = Seat()
+  playbill = card_text(seat.screen())
+  _ = seat.press(right_arrow.repeat(8))
+  _ = seat.wait(ticks_per_second)
+  expect seat.skull().distance(point(56.0, 20.0)) < 0.1 and seat.hidden() == []
+  expect Bone.all[1..].all(bone => seat.game.stage.state(bone) is :attached)
+  expect seat.hue_at(seat.skull().plus(point(0.0, -2.0))) == :white
+
+  _ = seat.press(" ")
+  _ = seat.wait(ticks_per_second)
+  expect seat.hidden() == []
+  for bone in Bone.all[1..] {
+    // The pelvis has a hole at its middle.
+    at = seat.game.stage.puppet.body(bone).at
+    expect seat.hue_at(if bone is :pelvis { at.plus(point(1.0, 0.0)) } else { at }) == :blue
+  }
+
+  _ = seat.press(" " + left_arrow.repeat(8))
+  expect card_text(seat.wait(ticks_per_second)) == playbill
+}
+
+fn stage_cells(frame: Frame) -> List<List<tui.Run>> {
+  copy frame.runs()[stage_top..stage_top + stage_rows]
+}
+
+const intermission = "Intermission. The audience will wait."
+
+fn boards(screen: Str) -> Text { screen.lines()[stage_top + stage_rows] }
+
+test "a pause leaves the stage as it was, and is announced on the boards" {
+  var seat = Seat()
+  _ = seat.press("\r" + right_arrow.repeat(8))
+  while seat.game.stage.scenery.flats[0].x > 74.0 { seat.game.tick() }
+  before = stage_cells(seat.frame())
+  expect boards(seat.press("p")).contains(intermission)
+  expect boards(seat.wait(5)).contains(intermission) and stage_cells(seat.frame()) == before
+  expect not seat.press("p").contains("Intermission")
+}
+
+test "a dance that begins at the far right is in front of the tally, and then clear of it" {
+  var seat = Seat(), on_mark = Seat()
+  play_to_dance(edit seat.game, ends_far_right: true)
+  play_to_dance(edit on_mark.game)
+  expect seat.skull().x > 55.0 and seat.game.stage.puppet.skeleton.is_whole()
+  for _ in 0..dance.ticks_per_move {
+    expect seat.hidden() == []
+    seat.game.tick()
+    on_mark.game.tick()
+  }
+
+  expect card_text(seat.screen()) == card_text(on_mark.screen())
+  expect seat.screen().contains("│ Nod                          2 │")
 }
