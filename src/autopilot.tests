@@ -1,4 +1,5 @@
 // A stand-in for a good player. It sees only what's on the screen, and presses five keys a second.
+import random
 import ./game { Game }
 import ./geometry { floor_y, stage_width }
 import ./puppet { Direction, highest_aim, step, ticks_per_second }
@@ -68,7 +69,11 @@ pub fn play_well(edit show: Game) {
 }
 
 // To miss the last flat, it draws the strings in and walks into it.
-pub fn play_to_dance(edit show: Game, misses_last_flat: Bool = false, ends_far_right: Bool = false) {
+pub fn play_to_dance(
+  edit show: Game,
+  misses_last_flat: Bool = false,
+  ends_far_right: Bool = false,
+) {
   show.proceed()
   for _ in 0..longest_act {
     if ends_far_right and show.stage.scenery.flats.all(flat => flat.x < 0.0) { show.steer(:right) }
@@ -93,4 +98,29 @@ pub fn drift(edit show: Game) {
   show.toggle()
   show.proceed()
   while not show.stage.has_rolled_by() { show.tick() }
+}
+
+// Presses keys at random on the playbill and in the run, and then watches the dance and the
+// verdict. It calls `check` after every tick.
+pub fn fumble_to_verdict(edit show: Game, seed: u64, check: fn(Game)) {
+  var rng = random.new(seed), ticks_of_verdict = 0
+  for tick in 0..longest_act {
+    if tick == 3 * ticks_per_second { show.proceed() }
+    if show.stage.has_rolled_by() {
+      if show.stage.puppet.grip is :wide { show.toggle() }
+    } else if tick % ticks_per_key == 0 {
+      // An arrow comes in a run, as if held.
+      match Direction.all.get(rng.below(Direction.all.size + 1)) {
+        some(direction) => for _ in 0..=rng.below(8) { show.steer(direction) }
+        none => show.toggle()
+      }
+    }
+
+    show.tick()
+    check(show)
+    if show.phase is :verdict { ticks_of_verdict += 1 }
+    if ticks_of_verdict == ticks_per_second { return }
+  }
+
+  panic("there was no verdict")
 }

@@ -1,6 +1,6 @@
 // A Session runs the view with no terminal.
 import ./acts { Act }
-import ./autopilot { drift, play_to_dance, play_well }
+import ./autopilot { drift, fumble_to_verdict, play_to_dance, play_well }
 import ./geometry { Point, nearest, point }
 import ./screen { Hue, Screen, hue, painted }
 import ./dance
@@ -325,4 +325,29 @@ test "a dance that begins at the far right is in front of the tally, and then cl
 
   expect card_text(seat.screen()) == card_text(on_mark.screen())
   expect seat.screen().contains("│ Nod                          2 │")
+}
+
+test "however it's played, no card hides a bone, and a pause hides nothing" (seed: u64) {
+  var game = Game.new(seed), ticks = 0
+  fumble_to_verdict(edit game, seed, now => {
+    // Frames are slow to read back, so this looks at a sample of them.
+    ticks += 1
+    if now.phase is not :rolling and ticks % 8 == 0 {
+      expect hidden_pixels(theater(now), now) == []
+    } else if now.phase is :rolling and ticks % 200 == 0 {
+      var paused = copy now
+      paused.pause()
+      expect stage_cells(theater(paused)) == stage_cells(theater(now))
+    }
+  })
+}
+
+test "no verdict hides a bone of a puppet that skipped its dance at the far right" {
+  var game = Game.new(1)
+  play_to_dance(edit game, misses_last_flat: each(false, true), ends_far_right: true)
+  game.proceed()
+  for _ in 0..ticks_per_second {
+    expect game.phase is :verdict and hidden_pixels(theater(game), game) == []
+    game.tick()
+  }
 }
