@@ -68,7 +68,13 @@ fn put_boards(edit frame: Frame, show: Game) {
     frame.put(column, boards_row, plank, inked(black, wood))
   }
 
-  if show.phase is :rolling and announcement(show.stage) is some(text) {
+  notice: Text? = match show.phase {
+    :rolling => announcement(show.stage)
+    :paused => "Intermission. The audience will wait."
+    else => none
+  }
+
+  if notice is some(text) {
     put_centered(edit frame, boards_row, " {text} ", inked(black, gold, bold: true))
   }
 }

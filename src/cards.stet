@@ -1,10 +1,11 @@
-// The card that stands beside the puppet whenever the scenery isn't rolling.
+// The card that stands on the stage before and after a run.
 import extra/tui { Frame, Style }
 import ./acts { Act }
 import ./captions { gold, gray, inked, ivory, rust, stage_top }
 import ./game { Game }
 import ./moves { Move }
-import ./picture { Ink, stage_rows }
+import ./paint_bones { paint_free_bones }
+import ./picture { Ink, Picture, stage_rows }
 
 const card_left = 44
 const text_width = 30
@@ -28,26 +29,37 @@ table advice(act: Act) -> Str {
 
 pub fn put_card(edit frame: Frame, show: Game) {
   lines = match show.phase {
-    :rolling => return
+    :rolling | :paused => return
     :playbill => playbill(show.act)
-    :paused => [heading("Intermission"), line("The audience will wait.")]
     :dancing(routine) => tally(show, routine.danced(), routine.current(), routine.earned())
     :verdict => tally(show, Move.all, none, show.act_pay()) + verdict(show)
   }
 
   // A tally starts at the top, so that it stays put when the verdict is added.
   is_tally = show.phase is :dancing(_) | :verdict
-  top = stage_top + if is_tally { 1 } else { (stage_rows - lines.size) / 2 - 1 }
+  top = if is_tally { 1 } else { (stage_rows - lines.size) / 2 - 1 }
+  var card = printed_card(lines)
+
+  // The bones that aren't snagged stand in front of it.
+  var bones = Picture.new((_, _) => card_ink)
+  paint_free_bones(edit bones, show.stage.puppet)
+  bones.put_pixels_on(edit card, card_left, top)
+  frame.put_frame(card_left, stage_top + top, card)
+}
+
+fn printed_card(lines: [Line]) -> Frame {
+  var card = Frame.new((text_width + 4, lines.size + 2))
   border = inked(gold, card_ink)
   rule = "─".repeat(text_width + 2)
-  frame.put(card_left, top, "╭{rule}╮", border)
+  card.put(0, 0, "╭{rule}╮", border)
   for at, each_line in lines {
-    frame.put(card_left, top + 1 + at, "│{" ".repeat(text_width + 2)}│", border)
+    card.put(0, 1 + at, "│{" ".repeat(text_width + 2)}│", border)
     indent = (text_width - each_line.text.char_count()) / 2
-    frame.put(card_left + 2 + indent, top + 1 + at, each_line.text, each_line.style)
+    card.put(2 + indent, 1 + at, each_line.text, each_line.style)
   }
 
-  frame.put(card_left, top + 1 + lines.size, "╰{rule}╯", border)
+  card.put(0, 1 + lines.size, "╰{rule}╯", border)
+  card
 }
 
 fn playbill(act: Act) -> List<Line> {

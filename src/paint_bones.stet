@@ -18,11 +18,20 @@ const pelvis_sprite = ["#####", "##.##"]
 
 pub fn paint_puppet(edit picture: Picture, puppet: Puppet) {
   paint_strings(edit picture, puppet)
+  for bone in Bone.all { paint_body(edit picture, puppet, bone) }
+}
+
+// Paints just the attached and dangling bones, without their strings.
+pub fn paint_free_bones(edit picture: Picture, puppet: Puppet) {
   for bone in Bone.all {
-    body = puppet.body(bone)
-    (ink, shade) = inks(puppet, bone)
-    paint_bone(edit picture, bone, Placement { center: body.at, angle: body.angle }, ink, shade)
+    if puppet.skeleton.state(bone) is not :snagged { paint_body(edit picture, puppet, bone) }
   }
+}
+
+fn paint_body(edit picture: Picture, puppet: Puppet, bone: Bone) {
+  body = puppet.body(bone)
+  (ink, shade) = inks(puppet, bone)
+  paint_bone(edit picture, bone, Placement { center: body.at, angle: body.angle }, ink, shade)
 }
 
 // This goes over the puppet, to paint the bones that can be won back in the ribbons' color.

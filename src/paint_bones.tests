@@ -52,6 +52,18 @@ test "a dangling bone has a string, and a snagged one has none" {
   expect List.filled_by(12, at => seen.has_thread(30 + at, 14)).has(true) == not is_snagged
 }
 
+test "the free bones are painted without strings, the control bar or a snagged bone" {
+  var puppet = Puppet.new()
+  puppet.toggle()
+  for bone in Bone.all { _ = puppet.snag(bone) }
+  puppet.body(:skull).at = point(40.0, 20.0)
+  seen = painted((edit canvas) => paint_free_bones(edit canvas, puppet))
+  expect_bone(seen, :skull, :white)
+  for x in 0..geometry.stage_width {
+    expect seen.pixel(x, control_bar_y) is none and not seen.has_thread(x, 10)
+  }
+}
+
 test "a bone on a ribbon is green, and an empty ribbon isn't drawn" {
   bone = each(Bone.all[1..])
   ribbons = [Ribbon { end: point(10.0, 10.0) }, Ribbon { end: point(40.0, 20.0), bone }]

@@ -81,11 +81,22 @@ fn Cell.look(self) -> (Char, Ink, Ink) {
   }
 }
 
+fn Cell.put_on(self, edit frame: Frame, column: Int, row: Int) {
+  (glyph, ink, behind) = @look()
+  frame.put(column, row, "{glyph}", Style { color: :numbered(ink), background: :numbered(behind) })
+}
+
 pub fn Picture.put_on(self, edit frame: Frame, top: Int) {
   for at, cell in @cells {
-    (glyph, ink, behind) = cell.look()
-    style = Style { color: :numbered(ink), background: :numbered(behind) }
-    frame.put(at % stage_width, top + at / stage_width, "{glyph}", style)
+    cell.put_on(edit frame, at % stage_width, top + at / stage_width)
+  }
+}
+
+// Puts just the cells that hold a pixel on a frame whose corner is at this cell of the stage.
+pub fn Picture.put_pixels_on(self, edit frame: Frame, left: Int, top: Int) {
+  for at, cell in @cells {
+    if cell.upper is none and cell.lower is none { continue }
+    cell.put_on(edit frame, at % stage_width - left, at / stage_width - top)
   }
 }
 

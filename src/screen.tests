@@ -23,7 +23,7 @@ pub fn hue(color: Color) -> Hue {
   if blue > red { :blue } else { :other }
 }
 
-data Cell { glyph: Char, style: Style }
+pub data Cell { glyph: Char, style: Style }
 
 pub type Screen { rows: List<List<Cell>>, stage_top: Int, backdrop: List<Color> }
 
@@ -43,9 +43,12 @@ pub fn painted(paint: fn(edit Picture)) -> Screen {
   Screen.of(frame, 0, [unused_ink])
 }
 
+// Returns the cell that holds this pixel of the stage.
+pub fn Screen.cell(self, x: Int, y: Int) -> Cell { @rows[@stage_top + y / 2][x] }
+
 // Returns the hue of a pixel of the stage, or none if nothing solid is drawn there.
 pub fn Screen.pixel(self, x: Int, y: Int) -> Hue? {
-  cell = @rows[@stage_top + y / 2][x]
+  cell = @cell(x, y)
   match (cell.glyph, y % 2) {
     ('█', _) | ('▀', 0) | ('▄', 1) => hue(cell.style.color)
     ('▀', _) if not @backdrop.has(cell.style.background) => hue(cell.style.background)
@@ -55,7 +58,7 @@ pub fn Screen.pixel(self, x: Int, y: Int) -> Hue? {
 
 // Returns the exact color of a pixel, or none if its cell holds text or a thread.
 pub fn Screen.color(self, x: Int, y: Int) -> Color? {
-  cell = @rows[@stage_top + y / 2][x]
+  cell = @cell(x, y)
   match (cell.glyph, y % 2) {
     ('█', _) | ('▀', 0) | ('▄', 1) => cell.style.color
     ('▀' | '▄' | ' ', _) => cell.style.background
@@ -63,9 +66,7 @@ pub fn Screen.color(self, x: Int, y: Int) -> Color? {
   }
 }
 
-pub fn Screen.has_thread(self, x: Int, y: Int) -> Bool {
-  @rows[@stage_top + y / 2][x].glyph is '⠁'..='⣿'
-}
+pub fn Screen.has_thread(self, x: Int, y: Int) -> Bool { @cell(x, y).glyph is '⠁'..='⣿' }
 
 // Returns the color behind each cell in the stage's first columns.
 pub fn Screen.backgrounds(self, columns: Size) -> List<Color> {
