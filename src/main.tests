@@ -18,6 +18,16 @@ test "q quits, and the terminal is put back" {
   expect Stdout.out.contains("█")
 }
 
+test "Q quits on the playbill, during a run, and while the window is too small" {
+  run_as_written()
+  (keys, columns, shown) = each(("", 80, "Enter begin"), ("\r", 80, "p pause"), ("", 79, "Enlarge"))
+  Terminal.columns = columns
+  Stdin.after(1s, keys)
+  Stdin.after(2s, "Q")
+  Stdin.after(3s, "\x03")  // If the Q is ignored, this ends the test with another status.
+  expect main() == 0 and Stdout.out.contains(shown)
+}
+
 test "Ctrl-C isn't a success" {
   run_as_written()
   Stdin.after(1s, "\x03")

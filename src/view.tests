@@ -170,6 +170,35 @@ test "the show waits while the window is too small, and q still quits" {
   expect seat.session.has_quit()
 }
 
+test "P pauses a run, and P goes on" {
+  var seat = Seat()
+  _ = seat.press("\rP")
+  expect seat.game.phase is :paused
+  _ = seat.press("P")
+  expect seat.game.phase is :rolling
+}
+
+test "during a run, a capital steers the wide strings a step" {
+  (keys, place) = each(
+    (["A", "H"], point(20.0, 20.0)),
+    (["D", "L"], point(28.0, 20.0)),
+    (["W", "K"], point(24.0, 16.0)),
+    (["S", "J"], point(24.0, 24.0)),
+  )
+
+  var seat = Seat()
+  _ = seat.press("\r " + each(keys))
+  expect seat.game.stage.puppet.aim == place
+}
+
+test "during a run with the strings drawn in, W jumps" {
+  var seat = Seat()
+  start = seat.skull()
+  _ = seat.press("\rW")
+  for _ in 0..ticks_per_second / 2 { seat.game.tick() }
+  expect seat.skull().y < start.y - 10.0
+}
+
 test "the theater is centered in a large window" {
   var seat = Seat((100, 30))
   expect seat.screen().lines()[3].starts_with(" ".repeat(11) + "Act 1/5")
