@@ -199,6 +199,32 @@ test "during a run with the strings drawn in, W jumps" {
   expect seat.skull().y < start.y - 10.0
 }
 
+test "every capital does just what its small letter does, in every part of the show" {
+  var game = Game.new(1)
+  match each("playbill", "run", "pause", "dance", "verdict") {
+    "run" => game.proceed()
+    "pause" => {
+      game.proceed()
+      game.pause()
+    }
+    "dance" => play_to_dance(edit game)
+    "verdict" => play_well(edit game)
+    else => {}
+  }
+
+  if each(false, true) { game.toggle() }
+  size = each((80, 24), (79, 24))
+  for letter in "abcdefghijklmnopqrstuvwxyz".chars {
+    outcomes = ["{letter}", "{letter}".upper_ascii()].map(key => {
+      var seat = Seat { session: ui.Session.new(size), game }
+      _ = seat.press(key)
+      (seat.session.has_quit(), seat.game.phase, seat.game.stage)
+    })
+
+    expect (letter, outcomes[0] == outcomes[1]) == (letter, true)
+  }
+}
+
 test "the theater is centered in a large window" {
   var seat = Seat((100, 30))
   expect seat.screen().lines()[3].starts_with(" ".repeat(11) + "Act 1/5")
