@@ -15,7 +15,7 @@ It needs a terminal of at least 80 by 24, with Unicode, and looks best in 256 co
 | ↑ (or `w`, `k`) | Jump, and again to flap | Raise the bones |
 | ↓ (or `s`, `j`) | | Lower them |
 
-Enter begins an act or goes on, `p` pauses and `q` quits.
+Enter begins an act or goes on, `p` pauses and `q` quits. Capitals work too.
 
 ## How to play
 - **Scatter for gaps.** A joined skeleton that runs into the scenery loses the bone that hit. Loose

@@ -19,13 +19,18 @@ table keys_for(direction: Direction) -> [tui.Key; 3] {
   :down  => [:down, :char('s'), :char('j')]
 }
 
+// A letter counts as a capital too, since Caps Lock may be on.
+fn is_pressed(key: tui.Key) -> Bool {
+  ui.is_pressed(key) or (key is :char(letter) and ui.is_pressed(:char(letter.upper_ascii())))
+}
+
 // This runs again after every key or timer, so it changes the state only inside a handler.
 pub fn show(edit game: Game) {
   // Only Space or a crash parts a joint, and only a crash, a flat or a hook costs a bone.
   claim never uses Skeleton.scatter except [Game.toggle, Stage.crash]
   claim never uses Skeleton.snag except [Stage.crash, Stage.press_on_flats, stage.steal]
 
-  if ui.is_pressed(:char('q')) { ui.quit() }
+  if is_pressed(:char('q')) { ui.quit() }
   ui.with_size((columns, rows) => {
     if columns < stage_width or rows < screen_rows {
       // Without its timer and its keys, the show stands still.
@@ -40,15 +45,15 @@ pub fn show(edit game: Game) {
 }
 
 fn handle_events(edit game: Game) {
-  if ui.is_pressed(:char(' ')) { game.toggle() }
-  if ui.is_pressed(:enter) { game.proceed() }
-  if ui.is_pressed(:char('p')) {
+  if is_pressed(:char(' ')) { game.toggle() }
+  if is_pressed(:enter) { game.proceed() }
+  if is_pressed(:char('p')) {
     if game.phase is :paused { game.proceed() } else { game.pause() }
   }
 
   for direction in Direction.all {
     for key in keys_for(direction) {
-      if ui.is_pressed(key) { game.steer(direction) }
+      if is_pressed(key) { game.steer(direction) }
     }
   }
 
