@@ -249,6 +249,34 @@ test "a flop's card lists the moves that were lost" {
   expect screen.contains("Boo! The house wanted 25.")
 }
 
+// The jaw is the skull's lowest row, two pixels below its middle, and has three white teeth.
+fn Seat.expect_jaw(edit self) {
+  jaw = @skull().plus(point(0.0, 2.0))
+  expect nearest(jaw.y) < geometry.stage_height
+  for x in [-2.0, 0.0, 2.0] { expect @hue_at(jaw.plus(point(x, 0.0))) == :white }
+}
+
+test "a bare skull nods and takes its verdict with its jaw above the boards" {
+  var seat = Seat(), heights = Set<Int>(), places = Set<Int>()
+  drift(edit seat.game)
+  seat.game.toggle()
+  while seat.game.phase is :rolling { seat.game.tick() }
+  expect not seat.game.stage.puppet.skeleton.has(:ribs)
+
+  while seat.game.phase is :dancing(_) {
+    seat.game.tick()
+    seat.expect_jaw()
+    heights.add(nearest(seat.skull().y))
+    places.add(nearest(seat.skull().x))
+  }
+
+  expect heights.size >= 2 and places.size >= 3
+  for _ in 0..ticks_per_second {
+    seat.game.tick()
+    seat.expect_jaw()
+  }
+}
+
 test "the tally marks the move that's on, and prices only the moves that have begun" {
   var seat = Seat()
   play_to_dance(edit seat.game)
