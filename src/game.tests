@@ -1,4 +1,5 @@
-import ./autopilot { drift, play_to_dance, play_well }
+import ./autopilot { drift, fumble_to_verdict, play_to_dance, play_well }
+import ./helpers { sunken }
 import ./scenery { Scenery }
 import ./geometry
 
@@ -133,4 +134,12 @@ test "however it's played, an act ends in a dance" (seed: u64, fumbles: List<Fum
   if show.stage.puppet.grip is :wide { show.toggle() }
   show.wait(3)
   expect show.phase is :dancing(_) | :verdict
+}
+
+test "however it's played, no bone sinks into the boards, from the playbill to the verdict" (
+  act: Act,
+  seed: u64,
+) {
+  var show = Game { ..Game.new(seed), act, stage: act.stage(seed) }
+  fumble_to_verdict(edit show, seed, now => { expect sunken(now.stage.puppet) == [] })
 }

@@ -70,6 +70,14 @@ test "a bone on a ribbon is green, and an empty ribbon isn't drawn" {
   expect_bone(painted((edit canvas) => paint_ribbons(edit canvas, ribbons)), bone, :green)
 }
 
+test "at any angle, a bone is drawn no further below its middle than the boards allow for" {
+  bone = each(Bone.all)
+  depth = if bone is :skull { 2.0 } else { extent(bone).y }
+  at = Placement { center: point(40.0, 20.0 - depth), angle: F64(each(0..32)) * math.tau / 32.0 }
+  drawn = painted((edit canvas) => paint_bone(edit canvas, bone, at, 231, 231)).solid()
+  expect not drawn.is_empty() and drawn.all(((_, y)) => y <= 20)
+}
+
 test "a limb is drawn at its angle" {
   var puppet = Puppet.new()
   puppet.body(:left_arm).angle = math.pi / 2.0

@@ -94,6 +94,11 @@ pub fn above_boards(bone: Bone, at: Point) -> Point {
   point(at.x, min(at.y, floor_y - extent(bone).y))
 }
 
+// The bone would be drawn into the boards. A skull's jaw is two pixels below its middle.
+spec fn is_sunk(bone: Bone, y: F64) -> Bool {
+  y > floor_y - if bone is :skull { 2.0 } else { extent(bone).y }
+}
+
 pub fn Puppet.spread(edit self) {
   @grip = :wide
   @skeleton.scatter()
@@ -162,6 +167,11 @@ fn Puppet.socket(self, bone: Bone, held: Pose) -> Placement {
 
 // Puts the attached bones in this pose, around the skull.
 fn Puppet.strike(edit self, held: Pose) {
+  claim identical(@body(:skull), (old self).body(:skull))
+  claim every bone: Bone {
+    if bone is not :skull and @skeleton.has(bone) { not is_sunk(bone, @body(bone).at.y) }
+  }
+
   for bone in Bone.all {
     if bone is :skull or not @skeleton.has(bone) { continue }
     socket = @socket(bone, held)
@@ -179,6 +189,11 @@ pub fn Puppet.swing(edit self) {
 
 // Moves the bones on by one tick of a dance, while the puppet drifts back to its mark.
 pub fn Puppet.perform(edit self, held: Pose) {
+  // No pose sinks a bone into the boards. A snagged one takes no part.
+  claim every bone: Bone {
+    if @skeleton.state(bone) is not :snagged { not is_sunk(bone, @body(bone).at.y) }
+  }
+
   @seconds += tick_seconds
   @aim.x += (home_x - @aim.x).clamp(-1.0, 1.0)
   @body(:skull) = Body { at: point(@aim.x, standing_y(@skeleton)).plus(held.head) }
@@ -209,6 +224,11 @@ fn Puppet.move_skull(edit self) {
 }
 
 fn Puppet.dangle(edit self, bone: Bone) {
+  claim not is_sunk(bone, @body(bone).at.y)
+  claim every other: Bone {
+    if other != bone { identical(@body(other), (old self).body(other)) }
+  }
+
   target = @resting_place(bone)
 
   // Wide strings are slacker towards the ends of the bar, so the bones follow it in a wave.
