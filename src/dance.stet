@@ -6,15 +6,17 @@ import ./pose { Limb, Pose, limb }
 import ./skeleton { Skeleton }
 
 pub const ticks_per_move = 36
+const nod_depth = 1.4
 
 // The moves are kept in order, and each is paid as it ends.
-pub type Dance { pub readonly routine: List<Move>, ticks: Size = 0 }
+pub type Dance { pub readonly routine: List<Move>, is_bare_skull: Bool, ticks: Size = 0 }
 
 pub fn Dance.of(dancer: Skeleton) -> Dance {
   claim every move: Move { result.routine.has(move) == move.is_open_to(dancer) }
   claim result.routine.sum(move => move.coins) == moves.pay(dancer)
 
-  Dance { routine: Move.all.filter(move => move.is_open_to(dancer)) }
+  routine = Move.all.filter(move => move.is_open_to(dancer))
+  Dance { routine, is_bare_skull: not dancer.has(:ribs) }
 }
 
 pub fn Dance.current(self) -> Move? { @routine.get(@ticks / ticks_per_move) }
@@ -33,7 +35,10 @@ pub fn Dance.tick(edit self) {
 
 pub fn Dance.pose(self) -> Pose {
   move = @current() else return Pose {}
-  choreography(move, F64(@ticks % ticks_per_move) / F64(ticks_per_move))
+  held = choreography(move, F64(@ticks % ticks_per_move) / F64(ticks_per_move))
+
+  // A bare skull rests on the boards, so its string lifts it to make room for the nod.
+  if @is_bare_skull { raised(held, nod_depth) } else { held }
 }
 
 // `progress` runs from 0 to 1, over two beats. Both sides are posed, since either may be missing.
@@ -45,7 +50,7 @@ fn choreography(move: Move, progress: F64) -> Pose {
   right = max(-beat, 0.0)
   akimbo = limb(0.9, -0.7)
   match move {
-    :nod => Pose { head: point(beat * 1.4, lift * 1.4) }
+    :nod => Pose { head: point(beat * 1.4, lift * nod_depth) }
     :rattle => with_arms(Pose { chest: point(shiver * 1.4, 0.0) }, limb(0.7, 0.5 * shiver))
     :sway => {
       hips = point(beat * 2.4, 0.0)

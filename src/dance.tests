@@ -46,3 +46,13 @@ test "the dance takes each move's own pose, in turn" {
     }
   }
 }
+
+test "a bare skull's Nod is as deep as a whole skeleton's, and goes no lower than it rests" {
+  var bare = Dance.of(without([:ribs])), whole = Dance.of(without([]))
+  for _ in 0..ticks_per_move {
+    expect bare.pose().head == whole.pose().head.minus(point(0.0, nod_depth))
+    expect bare.pose().head.y <= 0.0
+    bare.tick()
+    whole.tick()
+  }
+}

@@ -107,10 +107,24 @@ test "the puppet throws up its hands if it's cheered, and hangs its head if it i
   star.wait(1)
   expect star.stage.puppet.body(:left_hand).at.y < star.stage.puppet.body(:skull).at.y + 1.0
 
+  // This one stands on its ribcage, with its skull at 30.
+  flop.stage = Stage.new(Scenery {}, 20.0, length: 60.0)
+  flop.proceed()
+  flop.toggle()
+  for bone in [Bone.pelvis, :left_arm, :right_arm] { expect flop.stage.puppet.snag(bone) }
+  flop.toggle()
+  flop.wait(2)
+  expect flop.phase is :rolling and flop.stage.puppet.body(:skull).at.y == 30.0
+  flop.wait(5)
+  expect flop.phase is :verdict and flop.stage.puppet.body(:skull).at.y == 32.0
+}
+
+test "a bare skull that's booed rests on the boards" {
+  var flop = Game.new(7)
   drift(edit flop)
   flop.toggle()
   flop.wait(5)
-  expect flop.phase is :verdict and flop.stage.puppet.body(:skull).at.y > geometry.floor_y - 2.0
+  expect flop.phase is :verdict and flop.stage.puppet.body(:skull).at.y == geometry.floor_y - 2.0
 }
 
 type Fumble = toggle | steer(Direction)

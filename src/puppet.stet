@@ -196,7 +196,8 @@ pub fn Puppet.perform(edit self, held: Pose) {
 
   @seconds += tick_seconds
   @aim.x += (home_x - @aim.x).clamp(-1.0, 1.0)
-  @body(:skull) = Body { at: point(@aim.x, standing_y(@skeleton)).plus(held.head) }
+  head = point(@aim.x, standing_y(@skeleton)).plus(held.head)
+  @body(:skull) = Body { at: point(head.x, min(head.y, grounded_y)) }
   @follow_skull(held)
 }
 
