@@ -97,6 +97,7 @@ fn verdict(show: Game) -> List<Line> {
     return [
       line(""),
       line("Boo! The house wanted {show.act.target}.", rust),
+      line("These coins aren't kept.", rust),
       line("Enter plays the act again.", gray),
     ]
   }

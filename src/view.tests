@@ -249,6 +249,27 @@ test "a flop's card lists the moves that were lost" {
   expect screen.contains("Boo! The house wanted 25.")
 }
 
+test "in every act, a flop's card says that its coins aren't kept, and they aren't" {
+  var seat = Seat()
+  for number, act in Act.all {
+    drift(edit seat.game)
+    seat.game.toggle()
+    while seat.game.phase is not :verdict { seat.game.tick() }
+    screen = seat.screen()
+    expect card_text(screen).last_items(3) == [
+      "Boo! The house wanted {act.target}.",
+      "These coins aren't kept.",
+      "Enter plays the act again.",
+    ]
+
+    expect screen.contains("╰") and screen.contains("Takings {100 * number}\n")
+    _ = seat.press("\r")
+    play_well(edit seat.game)
+    expect not seat.screen().contains("aren't kept")
+    _ = seat.press("\r")
+  }
+}
+
 // The jaw is the skull's lowest row, two pixels below its middle, and has three white teeth.
 fn Seat.expect_jaw(edit self) {
   jaw = @skull().plus(point(0.0, 2.0))
@@ -349,10 +370,10 @@ fn hidden_pixels(frame: Frame, game: Game) -> List<(Int, Int)> {
 
 fn Seat.hidden(edit self) -> List<(Int, Int)> { hidden_pixels(@frame(), @game) }
 
-// Returns the text in the columns of the stage where the cards stand.
+// Returns the lines between the sides of the card.
 fn card_text(screen: Str) -> List<Text> {
   rows = screen.lines()[stage_top..stage_top + stage_rows]
-  rows.filter(row => row.contains("│")).map(row => "{row.cut_text("│").1 else ""}")
+  rows.filter_map(row => row.split_text("│").get(1).map(line => "{line.trim()}"))
 }
 
 test "a puppet that walks right stands in front of the playbill, joined or scattered" {
