@@ -1,4 +1,5 @@
 import ./helpers { without }
+import ./scenery { Scenery, gravestone, lost_property }
 import ./screen { hue }
 import ./skeleton { Bone }
 
@@ -81,4 +82,20 @@ test "news is shown for three seconds" {
   }
 
   expect announcement(now) is none
+}
+
+test "a shin that's lost on a gravestone is won back from a ribbon" {
+  laid = Scenery { flats: [gravestone(80.0)], ribbons: lost_property(200.0) }
+  var now = Stage.new(laid, 20.0, length: 400.0), heard = List<Text>()
+  while now.news is none { now.tick() }
+  expect announcement(now) == "Crash! There goes the right shin."
+  for _ in 0..2 * ticks_per_second { now.tick() }
+  now.toggle()
+  for _ in 0..10 * ticks_per_second {
+    now.tick()
+    if announcement(now) is some(text) { heard.push_unique(text) }
+  }
+
+  expect heard == ["Crash! There goes the right shin.", "You win back the right shin!"]
+  expect now.puppet.skeleton.is_whole()
 }

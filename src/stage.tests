@@ -245,6 +245,25 @@ test "a bone that's won back is announced, and leaves its ribbon" {
   expect stage.scenery.ribbons.all(ribbon => ribbon.bone is none)
 }
 
+test "a bone is hung on a ribbon and won back, whether a crash, a flat or a hook took it" {
+  (laid, is_scattered, loss) = each(
+    (Scenery { flats: [gravestone(80.0)] }, false, Event.crashed(:right_shin)),
+    (
+      Scenery { flats: [Flat { ..window(:brick, 80.0, 8.0, 6.0), nails: 1 }] },
+      true,
+      Event.snagged(:right_shin),
+    ),
+    (Scenery { hooks: [Hook { x: 80.0, y: 24.0 }] }, true, Event.stolen(:right_shin)),
+  )
+
+  var stage = Stage.new(Scenery { ..laid, ribbons: lost_property(240.0) }, 20.0, length: 400.0)
+  if is_scattered { stage.toggle() }
+  expect stage.next_event() == loss
+  stage.wait(5.0)
+  stage.toggle()
+  expect stage.next_event() == :rescued(:right_shin)
+}
+
 test "the skull unties a ribbon from two pixels beside it or three above, and no further" {
   (across, up, is_untied) = each((1.9, 2.9, true), (2.1, 2.9, false), (1.9, 3.1, false))
   var stage = stage_with_ribbons([:ribs])
@@ -339,6 +358,11 @@ fn expect_fair(before: Stage, after: Stage) {
     if ribbon.end.x > 0.0 and ribbon.bone is some(bone) {
       expect after.state(bone) is :snagged
       expect after.puppet.body(bone).at.distance(ribbon.end) < 0.001
+
+      // It would have been won back if a connected bone touched it.
+      expect not Bone.all.any(other => {
+        after.state(other) is :attached and after.puppet.touches(other, ribbon.end, ribbon_extent)
+      })
     }
   }
 }
