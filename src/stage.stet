@@ -76,6 +76,13 @@ pub fn Stage.tick(edit self) {
     }
   }
 
+  // No ribbon that a connected bone touches keeps its bone, whatever lost that bone.
+  claim every at, ribbon in old @scenery.ribbons {
+    if ribbon.bone is some(tied) and is_in_reach(@puppet, @scenery.ribbons[at].end) {
+      @state(tied) is not :snagged
+    }
+  }
+
   // A hook takes only a bone that was already dangling when the player last saw it.
   claim every steal returned caught {
     if caught is some(bone) { (old self).state(bone) is :dangling }
@@ -284,7 +291,7 @@ fn Stage.hang_lost_bones(edit self) {
   claim @puppet.skeleton == old @puppet.skeleton
   claim @scenery.ribbons.size == old @scenery.ribbons.size
   claim every at, ribbon in old @scenery.ribbons {
-    if is_in_reach(old @puppet, ribbon.end) { is_in_reach(@puppet, @scenery.ribbons[at].end) }
+    is_in_reach(old @puppet, ribbon.end) == is_in_reach(@puppet, @scenery.ribbons[at].end)
   }
 
   for edit ribbon in @scenery.ribbons {
@@ -304,6 +311,11 @@ fn Stage.pass_ribbons(edit self) {
     before = (old self).state(bone)
     @state(bone) == before
       or (before is :snagged and @state(bone) is :dangling and was_untied(bone, old self, self))
+  }
+
+  claim @scenery.ribbons.size == old @scenery.ribbons.size
+  claim every at, ribbon in old @scenery.ribbons {
+    is_in_reach(old @puppet, ribbon.end) == is_in_reach(@puppet, @scenery.ribbons[at].end)
   }
 
   // No ribbon that's touched keeps its bone.
