@@ -1,4 +1,5 @@
 import math
+import ./dance { Dance }
 import ./screen { Hue, Screen, painted }
 
 const control_bar_y = 1
@@ -83,4 +84,30 @@ test "a limb is drawn at its angle" {
   puppet.body(:left_arm).angle = math.pi / 2.0
   drawn = showing(puppet, :left_arm).solid().filter(((_, y)) => y != control_bar_y)
   expect drawn == [(39, 20), (40, 20), (41, 20), (42, 20)]
+}
+
+// Returns a skull that has come to rest without its ribcage, or any of these bones.
+fn bare_skull(lost: [Bone]) -> Puppet {
+  var held = Puppet.new()
+  held.toggle()
+  for bone in lost + [Bone.ribs] { _ = held.snag(bone) }
+  held.toggle()
+  for _ in 0..2 * puppet.ticks_per_second { held.swing() }
+  held
+}
+
+fn expect_whole_skull(seen: Screen, center: geometry.Point) {
+  alone = painted((edit canvas) => paint_bone(edit canvas, :skull, Placement { center }, 231, 231))
+  expect alone.solid().size == 36
+  expect alone.solid().filter(((x, y)) => seen.color(x, y) != alone.color(x, y)) == []
+}
+
+test "a pelvis with nothing to rejoin doesn't hide the jaw of a skull that nods" {
+  var dancer = bare_skull([]), routine = Dance.of(dancer.skeleton)
+  while routine.current() is not none {
+    routine.tick()
+    dancer.perform(routine.pose())
+    seen = painted((edit canvas) => paint_puppet(edit canvas, dancer))
+    expect_whole_skull(seen, dancer.body(:skull).at)
+  }
 }
