@@ -111,3 +111,13 @@ test "a pelvis with nothing to rejoin doesn't hide the jaw of a skull that nods"
     expect_whole_skull(seen, dancer.body(:skull).at)
   }
 }
+
+test "no bone hides a bare skull, wherever it lies, on the stage or in front of a card" (
+  lost: List<Bone>,
+) {
+  var held = bare_skull(lost)
+  center = held.body(:skull).at
+  for bone in Bone.all { held.body(bone).at = center }
+  expect_whole_skull(painted((edit canvas) => paint_puppet(edit canvas, held)), center)
+  expect_whole_skull(painted((edit canvas) => paint_free_bones(edit canvas, held)), center)
+}
