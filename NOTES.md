@@ -25,6 +25,7 @@ None.
 - Landing on a gravestone is a crash.
 - A hook holds one bone. It can take a bone that dangles with nothing to rejoin, even while the strings are drawn in.
 - A skeleton stands on the lowest bone that it can gather, so one without legs is shorter.
+- A bare skull is drawn in front of the other bones. It lifts off the boards to do its Nod, and rests on them for the verdict.
 - Up makes the highest jump that's available. There's one flap in midair for each time in the air, and it's ignored while the skeleton is already rising faster. Only landing with the strings drawn in gives it back.
 - Ribbons come in threes, twice in an act, and carry the lost bones that are nearest to the skull, of those that have rolled out of sight. A bone that's missed can come round again.
 - The news shows only the latest loss or rescue, for three seconds.

@@ -18,14 +18,20 @@ const pelvis_sprite = ["#####", "##.##"]
 
 pub fn paint_puppet(edit picture: Picture, puppet: Puppet) {
   paint_strings(edit picture, puppet)
-  for bone in Bone.all { paint_body(edit picture, puppet, bone) }
+  for bone in back_to_front(puppet) { paint_body(edit picture, puppet, bone) }
 }
 
 // Paints just the attached and dangling bones, without their strings.
 pub fn paint_free_bones(edit picture: Picture, puppet: Puppet) {
-  for bone in Bone.all {
+  for bone in back_to_front(puppet) {
     if puppet.skeleton.state(bone) is not :snagged { paint_body(edit picture, puppet, bone) }
   }
+}
+
+// A bare skull rests among the bones that can't rejoin it, and goes in front of them.
+fn back_to_front(puppet: Puppet) -> List<Bone> {
+  is_bare_skull = puppet.skeleton.state(:ribs) is :snagged
+  Bone.all.sorted_by(bone => is_bare_skull and bone is :skull)
 }
 
 fn paint_body(edit picture: Picture, puppet: Puppet, bone: Bone) {
