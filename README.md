@@ -25,7 +25,8 @@ Enter begins an act or goes on, `p` pauses and `q` quits. Capitals work too.
   snagged. A gray one dangles with nothing to rejoin, like a hand whose arm is gone.
 - **Win bones back.** Lost ones come round again in green. Touch one with the skull or a joined bone.
 - **Dance.** Each of the five acts pays for the moves that you can still do, up to 100 coins. Earn
-  the act's target to go on. The line under the stage shows the jumps and moves that you have left.
+  the act's target to keep the coins and go on. The line under the stage shows the jumps and moves
+  that you have left.
 
 | Needs, connected to the skull | Jump | Dance moves, and their coins |
 |-|-|-|
@@ -51,6 +52,8 @@ These hold after every tick and every key, however the game is played.
   Every joined bone stays joined.
 - Within a try, a snagged bone comes back only from a ribbon that it was on and that a connected
   bone touches. Every new try begins with a whole skeleton.
+- If a bone was on a ribbon before a tick of a run, and a connected bone touches that ribbon after
+  it, the bone has been won back, whatever lost it.
 - The dance never starts before the scenery has rolled its length, with the strings wide, or while a
   bone that could rejoin is left out. A run ends only in a dance, and there's no verdict without one.
 - Which jump is chosen on the boards, which moves are in the dance, and the coins for each follow
@@ -58,24 +61,29 @@ These hold after every tick and every key, however the game is played.
 - An act's pay is the sum of those moves. Fewer connected bones never pay more, and only a whole
   skeleton earns 100. An act that meets its target adds its pay to the takings and to the final
   total, once, and any other pays nothing.
+- No pose of a dance or a curtain call puts an attached or dangling bone below the boards. That the
+  bone is drawn within that limit is only tested.
 - Only a run can be paused, and nothing on the stage changes until it goes on.
 
-The proofs stop at where things are. They take the game's word for whether a bone touches a flat, a
-hook or a ribbon, how long it has been pressed on a flat, whether it's near its place, and whether
-the puppet is standing. They also stop at the screen and the keyboard. The steps that snap a near
-joint, let a hook steal and untie a ribbon are each proved to act when they should. That a tick takes
-those steps is only tested.
+Apart from those poses, the proofs stop at where things are. They take the game's word for whether a
+bone touches a flat, a hook or a ribbon, how long it has been pressed on a flat, whether it's near
+its place, and whether the puppet is standing. They also stop at the screen and the keyboard. The
+steps that snap a near joint and let a hook steal are each proved to act when they should. That a
+tick takes those steps is only tested, and so is the hanging of lost bones on ribbons.
 
 ## What's only tested
 - **Movement:** steering, swinging, the heights of jumps, swaying gaps and bobbing hooks, what
   touches what, the times for a snag and a crash, ribbons, and that drawing in gathers the bones
   within a second if no flat is in the way. Random play checks that no bone gets through a flat
-  except by its gap, that none sinks into the boards, and that hooks wait after a crash.
+  except by its gap, that none sinks into the boards from the playbill to the verdict, and that
+  hooks wait after a crash.
 - **The acts:** their pieces, and that each try has new heights. An autopilot that presses five keys
   a second plays 20 layouts of each act, and some generated ones, without losing a bone. It isn't
   proved that every layout can be played that way.
 - **The keys and the screen:** that flats, hooks and bones are drawn where they are, the bones'
   colors, the jumps and moves under the stage, the header, the cards, each act's backdrop and that
-  a snagged bone has no string. The look of the backdrops, the textures and the strings isn't checked.
+  a snagged bone has no string. Random play checks that no card hides an attached or dangling bone,
+  and that a pause changes no cell of the stage. Every capital is compared with its small letter in
+  each part of the show. The look of the backdrops, the textures and the strings isn't checked.
 
 Indexes and arithmetic are checked at run time where they aren't proved.
