@@ -8,7 +8,7 @@ None.
 2. A bone rejoins only its proper neighbor, and only when that neighbor is connected to the skull. No bone stays attached beyond a missing one.
 3. Drawing the strings in gives me back every bone that can rejoin, and never one that's snagged.
 4. I can do just the jumps and dance moves that my connected bones allow.
-5. The dance pays once for each move that I can still do, and for no other. Losing a bone never earns me more. A dance that misses its act's target adds nothing to the takings.
+5. The dance pays once for each move that I can still do, hit or miss, and for no other. With the same cues hit, losing a bone never earns me more. A dance whose pay and tips miss its act's target adds nothing to the takings.
 6. A hook takes only a dangling bone, and never a joined one, even at the moment of a crash.
 7. I can get through every act without losing a bone, though most gaps are too small for the whole skeleton.
 8. Only the skull is attached while the strings are wide.
@@ -18,6 +18,9 @@ None.
 12. The skull can't be lost.
 13. No card ever hides a bone that's attached or dangling.
 14. A capital letter does just what its small letter does.
+15. A move is tipped just when I have its bones and hit both its cues, and only once.
+16. Dancing badly never pays less than skipping the whole dance.
+17. A cue can be hit just while I see it in the light.
 
 ## Other rules
 - A flat snags at most two dangling bones, each after it has been pressed there for 0.6 seconds. The others, and the skull, are dragged through the gap.
@@ -29,9 +32,16 @@ None.
 - Up makes the highest jump that's available. There's one flap in midair for each time in the air, and it's ignored while the skeleton is already rising faster. Only landing with the strings drawn in gives it back.
 - Ribbons come in threes, twice in an act, and carry the lost bones that are nearest to the skull, of those that have rolled out of sight. A bone that's missed can come round again.
 - The news shows only the latest loss or rescue, for three seconds.
-- When the scenery has gone by, the dance waits until the player draws the strings in. Skipping the dance doesn't change its pay.
+- When the scenery has gone by, the dance waits until the player draws the strings in.
+- A dance opens with a count-in of two seconds, in which arrows do nothing. Each move that I have the bones for then has two beats of 18 ticks, with one cue in each. Cues are new at each try, and act 1 has only ← and →.
+- Cues slide left along the boards, a column a tick, through a light under the puppet's mark. It's 12, 10, 8, 8 and 6 columns wide in acts 1 to 5, and a cue is in it for the middle of its beat. The light can be seen with colors off.
+- The first arrow in a beat decides its cue. It hits if it's the right one and the cue is in the light. A cue that leaves the light unanswered is a miss.
+- An arrow that misses makes the puppet stumble for 0.4 seconds, into the verdict if that comes first. So does a beat's first arrow if its cue has already left the light. A stumble parts no joint and costs no bone.
+- A tip is half of the move's price, rounded up. It's counted at the second hit, and the price when the move ends. Tips count toward the target and go into the takings. Every try starts with none.
+- Skipping the dance keeps the tips that were earned, and the other moves pay just their price.
+- The header's figures are ivory if "Dance" meets the target, gold if the tips that I could still earn would get it there, and red otherwise. A lost bone counts as lost until it's won back, and at the verdict there are no more tips to earn.
 - An act's pieces come in a fixed order, and their heights are new at each try.
 - Each act has a target, and is played again until its dance meets it. There's no limit on tries, so the card for a miss says "These coins aren't kept."
 - The playbill, the tally and the verdict keep their places on the right. Attached and dangling bones stand in front of them, in their usual colors. Strings, scenery and snagged bones stay behind.
-- A pause has no card. The stage looks just as it did, and the boards say "Intermission. The audience will wait." in place of any news.
+- A run, a count-in or a dance can be paused. A pause has no card. The stage and the tally look just as they did, and the boards say "Intermission. The audience will wait." in place of any news, or of the cues and their light. The Enter that ends a pause doesn't skip the dance.
 - The show stands still while the window is too small. Nothing is saved between runs.
