@@ -69,8 +69,8 @@ fn put_boards(edit frame: Frame, show: Game) {
   }
 
   notice: Text? = match show.phase {
+    _ if show.is_paused => "Intermission. The audience will wait."
     :rolling => announcement(show.stage)
-    :paused => "Intermission. The audience will wait."
     else => none
   }
 
@@ -132,10 +132,10 @@ fn key_help(show: Game) -> Text {
   }
 
   match show.phase {
+    _ if show.is_paused => "p or Enter go on   q quit"
     :playbill => "{strings}   Enter begin   q quit"
     :rolling => "{strings}   p pause   q quit"
-    :paused => "p or Enter go on   q quit"
-    :dancing(_) => "Enter skip   q quit"
+    :dancing(_) => "p pause   Enter skip   q quit"
     :verdict => "Enter go on   q quit"
   }
 }

@@ -29,7 +29,7 @@ table advice(act: Act) -> Str {
 
 pub fn put_card(edit frame: Frame, show: Game) {
   lines = match show.phase {
-    :rolling | :paused => return
+    :rolling => return
     :playbill => playbill(show.act)
     :dancing(routine) => tally(show, routine.danced(), routine.current(), routine.earned())
     :verdict => tally(show, Move.all, none, show.act_pay()) + verdict(show)

@@ -9,12 +9,13 @@ import ./skeleton { Bone }
 import ./stage { Stage, was_untied }
 
 // The scenery stands still during the playbill, so that the player can try the strings.
-pub type Phase = playbill | rolling | paused | dancing(Dance) | verdict
+pub type Phase = playbill | rolling | dancing(Dance) | verdict
 
 pub type Game {
   pub readonly act: Act,
   pub readonly stage: Stage,
   pub readonly phase: Phase = :playbill,
+  pub readonly is_paused: Bool = false,
   // The pay for the acts before this one.
   pub readonly takings: Size = 0,
   rng: random.Rng,
@@ -67,18 +68,17 @@ pub type Game {
 
   // A run ends only in a dance, and there's no verdict without one.
   claim every method {
-    if (old @phase) is :rolling { @phase is :rolling | :paused | :dancing(_) }
+    if (old @phase) is :rolling { @phase is :rolling | :dancing(_) }
   }
   claim every method {
     if @phase is :verdict { (old @phase) is :dancing(_) | :verdict }
   }
 
-  // Only a run can be paused, and nothing on the stage changes until it goes on.
+  // Only a run or a dance can be paused, and it goes on from just where it stopped.
+  claim if @is_paused { @phase is :rolling | :dancing(_) }
   claim every method {
-    if @phase is :paused or (old @phase) is :paused {
-      (old @phase) is :rolling | :paused
-        and @phase is :rolling | :paused
-        and identical(@stage, old @stage)
+    if @is_paused or (old @is_paused) {
+      identical(@phase, old @phase) and identical(@stage, old @stage)
     }
   }
 
@@ -117,6 +117,7 @@ pub fn Game.total(self) -> Size {
 }
 
 pub fn Game.toggle(edit self) {
+  if @is_paused { return }
   if @phase is :playbill | :rolling { @stage.toggle() }
 }
 
@@ -124,13 +125,14 @@ pub fn Game.steer(edit self, direction: Direction) {
   claim @stage.puppet.skeleton == old @stage.puppet.skeleton
   claim @stage.puppet.grip == old @stage.puppet.grip
 
+  if @is_paused { return }
   if @phase is :playbill | :rolling { @stage.steer(direction) }
 }
 
 pub fn Game.pause(edit self) {
   claim identical(@stage, old @stage)
 
-  if @phase is :rolling { @phase = :paused }
+  if @phase is :rolling | :dancing(_) { @is_paused = true }
 }
 
 pub fn Game.tick(edit self) {
@@ -140,6 +142,7 @@ pub fn Game.tick(edit self) {
   // The strings never move by themselves, unless a crash throws them wide.
   claim never uses Puppet.toggle
 
+  if @is_paused { return }
   match edit @phase {
     :playbill => @stage.rehearse()
     :rolling => {
@@ -152,7 +155,6 @@ pub fn Game.tick(edit self) {
       if routine.current() is none { @phase = :verdict }
     }
     :verdict => @stage.puppet.perform(pose.curtain_call(@has_met_target(), @stage.puppet.seconds))
-    :paused => {}
   }
 }
 
@@ -169,16 +171,22 @@ pub fn Game.proceed(edit self) {
     @act == old @act and @takings == old @takings
   }
 
-  // It never interrupts a run, and only a new try changes the stage.
-  claim if (old @phase) is :rolling { identical(self, old self) }
-  claim if (old @phase) is :dancing(_) { @phase is :verdict }
+  // It ends a pause and never interrupts a run, and only a new try changes the stage.
+  claim not @is_paused
+  claim if (old @phase) is :rolling { identical(self, Game { ..old self, is_paused: false }) }
+  claim if (old @phase) is :dancing(_) and not (old @is_paused) { @phase is :verdict }
   claim if (old @phase) is not :verdict { identical(@stage, old @stage) }
 
   // Coins that have gone into the total are never taken back, until a new show starts.
   claim @total() >= (old self).total() or ((old @act) is :belfry and @act is :churchyard)
 
+  if @is_paused {
+    @is_paused = false
+    return
+  }
+
   match @phase {
-    :playbill | :paused => @phase = :rolling
+    :playbill => @phase = :rolling
     :rolling => {}
     :dancing(_) => @phase = :verdict
     :verdict => {

@@ -83,7 +83,7 @@ test "the strings can be drawn in again during the playbill" {
   expect show.stage.puppet.skeleton.is_whole()
 }
 
-test "the puppet dances every move to its end, whatever keys are pressed" {
+test "the puppet dances every move to its end, whatever Space and the arrows do" {
   var show = Game.new(7)
   play_to_dance(edit show)
   var expected = Dance.of(show.stage.puppet.skeleton), dancer = copy show.stage.puppet
@@ -91,7 +91,6 @@ test "the puppet dances every move to its end, whatever keys are pressed" {
     expect show.phase is :dancing(_)
     show.toggle()
     show.steer(Direction.all[tick % 4])
-    show.pause()
     show.tick()
     expected.tick()
     dancer.perform(expected.pose())

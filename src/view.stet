@@ -48,7 +48,7 @@ fn handle_events(edit game: Game) {
   if is_pressed(:char(' ')) { game.toggle() }
   if is_pressed(:enter) { game.proceed() }
   if is_pressed(:char('p')) {
-    if game.phase is :paused { game.proceed() } else { game.pause() }
+    if game.is_paused { game.proceed() } else { game.pause() }
   }
 
   for direction in Direction.all {

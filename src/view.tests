@@ -173,9 +173,9 @@ test "the show waits while the window is too small, and q still quits" {
 test "P pauses a run, and P goes on" {
   var seat = Seat()
   _ = seat.press("\rP")
-  expect seat.game.phase is :paused
+  expect seat.game.phase is :rolling and seat.game.is_paused
   _ = seat.press("P")
-  expect seat.game.phase is :rolling
+  expect seat.game.phase is :rolling and not seat.game.is_paused
 }
 
 test "during a run, a capital steers the wide strings a step" {
@@ -218,7 +218,7 @@ test "every capital does just what its small letter does, in every part of the s
     outcomes = ["{letter}", "{letter}".upper_ascii()].map(key => {
       var seat = Seat { session: ui.Session.new(size), game }
       _ = seat.press(key)
-      (seat.session.has_quit(), seat.game.phase, seat.game.stage)
+      (seat.session.has_quit(), seat.game.phase, seat.game.is_paused, seat.game.stage)
     })
 
     expect (letter, outcomes[0] == outcomes[1]) == (letter, true)
@@ -416,6 +416,30 @@ test "a pause leaves the stage as it was, and is announced on the boards" {
   expect not seat.press("p").contains("Intermission")
 }
 
+test "p pauses a dance, and p or Enter goes on from the same tick without skipping" {
+  var seat = Seat()
+  play_to_dance(edit seat.game)
+  for _ in 0..each(10, 100) { seat.game.tick() }
+  before = seat.frame()
+  phase = seat.game.phase
+  expect seat.press("p").contains("p or Enter go on   q quit")
+  _ = seat.press(" wasd")
+  expect boards(seat.wait(5)).contains(intermission)
+  expect stage_cells(seat.frame()) == stage_cells(before)
+
+  _ = seat.press(each("p", "\r"))
+  expect seat.frame().runs() == before.runs() and seat.game.phase == phase
+  _ = seat.wait(1)
+  expect seat.game.phase is :dancing(_) and seat.game.phase != phase
+}
+
+test "p doesn't pause the playbill or the verdict" {
+  var seat = Seat()
+  if each(false, true) { play_well(edit seat.game) }
+  before = seat.screen()
+  expect seat.press("p") == before and not seat.game.is_paused
+}
+
 test "a dance that begins at the far right is in front of the tally, and then clear of it" {
   var seat = Seat(), on_mark = Seat()
   play_to_dance(edit seat.game, ends_far_right: true)
@@ -438,7 +462,9 @@ test "however it's played, no card hides a bone, and a pause hides nothing" (see
     ticks += 1
     if now.phase is not :rolling and ticks % 8 == 0 {
       expect hidden_pixels(theater(now), now) == []
-    } else if now.phase is :rolling and ticks % 200 == 0 {
+    }
+
+    if now.phase is :rolling | :dancing(_) and ticks % 200 == 0 {
       var paused = copy now
       paused.pause()
       expect stage_cells(theater(paused)) == stage_cells(theater(now))
