@@ -2,6 +2,7 @@
 import extra/tui { Frame, Style }
 import ./acts { Act }
 import ./captions { gold, gray, inked, ivory, rust, stage_top }
+import ./dance { Dance }
 import ./game { Game }
 import ./moves { Move }
 import ./paint_bones { paint_free_bones }
@@ -31,7 +32,8 @@ pub fn put_card(edit frame: Frame, show: Game) {
   lines = match show.phase {
     :rolling => return
     :playbill => playbill(show.act)
-    :dancing(routine) => tally(show, routine.danced(), routine.current(), routine.earned())
+    :dancing(routine) =>
+      tally(show, routine.danced(), routine.current(), routine.earned()) + count_in(routine)
     :verdict => tally(show, Move.all, none, show.act_pay()) + verdict(show)
   }
 
@@ -90,6 +92,14 @@ fn tally(show: Game, danced: [Move], current: Move?, earned: Int) -> List<Line> 
 
   lines.push(heading(priced("Coins", "{earned}")))
   lines
+}
+
+fn count_in(routine: Dance) -> List<Line> {
+  if routine.is_counting_in() {
+    [line(""), line("Press each arrow in the light.", gold)]
+  } else {
+    []
+  }
 }
 
 fn verdict(show: Game) -> List<Line> {

@@ -3,13 +3,20 @@ import math { tau }
 import ./geometry { point }
 import ./moves { Move }
 import ./pose { Limb, Pose, limb }
+import ./puppet { ticks_per_second }
 import ./skeleton { Skeleton }
 
+pub const count_in_ticks = 2 * ticks_per_second
 pub const ticks_per_move = 36
 const nod_depth = 1.4
 
 // The moves are kept in order, and each is paid as it ends.
-pub type Dance { pub readonly routine: List<Move>, is_bare_skull: Bool, ticks: Size = 0 }
+pub type Dance {
+  pub readonly routine: List<Move>,
+  is_bare_skull: Bool,
+  // Since the first move began, so it's negative during the count-in.
+  ticks: Int = -count_in_ticks,
+}
 
 pub fn Dance.of(dancer: Skeleton) -> Dance {
   claim every move: Move { result.routine.has(move) == move.is_open_to(dancer) }
@@ -19,18 +26,24 @@ pub fn Dance.of(dancer: Skeleton) -> Dance {
   Dance { routine, is_bare_skull: not dancer.has(:ribs) }
 }
 
-pub fn Dance.current(self) -> Move? { @routine.get(@ticks / ticks_per_move) }
+pub fn Dance.is_counting_in(self) -> Bool { @ticks < 0 }
 
-pub fn Dance.danced(self) -> [Move] { @routine.first_items(@ticks / ticks_per_move) }
+pub fn Dance.is_over(self) -> Bool { @ticks >= @routine.size * ticks_per_move }
+
+pub fn Dance.current(self) -> Move? { @routine.get(@ticks.floor_div(ticks_per_move)) }
+
+pub fn Dance.danced(self) -> [Move] {
+  @routine.first_items(if @is_counting_in() { 0 } else { @ticks / ticks_per_move })
+}
 
 pub fn Dance.earned(self) -> Int {
-  claim if @current() is none { result == @routine.sum(move => move.coins) }
+  claim if @is_over() { result == @routine.sum(move => move.coins) }
 
   @danced().sum(move => move.coins)
 }
 
 pub fn Dance.tick(edit self) {
-  if @current() is not none { @ticks += 1 }
+  if not @is_over() { @ticks += 1 }
 }
 
 pub fn Dance.pose(self) -> Pose {

@@ -2,8 +2,26 @@ import ./helpers { without }
 import ./puppet { Puppet }
 import ./skeleton { Bone }
 
+// Returns the dance of a skeleton that has lost these bones, at the start of its first move.
+fn counted_in(lost: [Bone]) -> Dance {
+  var routine = Dance.of(without(lost))
+  while routine.is_counting_in() { routine.tick() }
+  routine
+}
+
+test "a dance opens with a count-in of two seconds, in which the puppet stands still" {
+  var routine = Dance.of(without(each(List<Bone>(), [:ribs])))
+  for _ in 0..2 * ticks_per_second {
+    expect routine.is_counting_in() and not routine.is_over()
+    expect routine.current() is none and routine.earned() == 0 and routine.pose() == Pose {}
+    routine.tick()
+  }
+
+  expect not routine.is_counting_in() and routine.current() == :nod
+}
+
 test "each move is paid as it ends" {
-  var routine = Dance.of(without([:pelvis, :left_arm]))
+  var routine = counted_in([:pelvis, :left_arm])
   for (move, earned) in [(Move.nod, 0), (Move.rattle, 2), (Move.wave, 7)] {
     for _ in 0..ticks_per_move {
       expect routine.current() == move and routine.earned() == earned
@@ -11,13 +29,13 @@ test "each move is paid as it ends" {
     }
   }
 
-  expect routine.current() is none and routine.earned() == 17
+  expect routine.is_over() and routine.current() is none and routine.earned() == 17
 }
 
 test "a dance earns the skeleton's pay by its end" (lost: List<Bone>) {
   dancer = without(lost.first_items(3))
   var routine = Dance.of(dancer)
-  while routine.current() is not none { routine.tick() }
+  while not routine.is_over() { routine.tick() }
   expect routine.earned() == moves.pay(dancer)
 }
 
@@ -38,7 +56,7 @@ test "every move visibly moves a bone, and stays on the stage" {
 }
 
 test "the dance takes each move's own pose, in turn" {
-  var routine = Dance.of(without([]))
+  var routine = counted_in([])
   for move in Move.all {
     for tick in 0..ticks_per_move {
       expect routine.pose() == choreography(move, F64(tick) / F64(ticks_per_move))
@@ -48,7 +66,7 @@ test "the dance takes each move's own pose, in turn" {
 }
 
 test "a bare skull's Nod is as deep as a whole skeleton's, and goes no lower than it rests" {
-  var bare = Dance.of(without([:ribs])), whole = Dance.of(without([]))
+  var bare = counted_in([:ribs]), whole = counted_in([])
   for _ in 0..ticks_per_move {
     expect bare.pose().head == whole.pose().head.minus(point(0.0, nod_depth))
     expect bare.pose().head.y <= 0.0

@@ -152,7 +152,7 @@ pub fn Game.tick(edit self) {
     :dancing(routine) => {
       routine.tick()
       @stage.puppet.perform(routine.pose())
-      if routine.current() is none { @phase = :verdict }
+      if routine.is_over() { @phase = :verdict }
     }
     :verdict => @stage.puppet.perform(pose.curtain_call(@has_met_target(), @stage.puppet.seconds))
   }

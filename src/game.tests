@@ -87,7 +87,7 @@ test "the puppet dances every move to its end, whatever Space and the arrows do"
   var show = Game.new(7)
   play_to_dance(edit show)
   var expected = Dance.of(show.stage.puppet.skeleton), dancer = copy show.stage.puppet
-  for tick in 0..Move.all.size * dance.ticks_per_move {
+  for tick in 0..dance.count_in_ticks + Move.all.size * dance.ticks_per_move {
     expect show.phase is :dancing(_)
     show.toggle()
     show.steer(Direction.all[tick % 4])
@@ -114,7 +114,7 @@ test "the puppet throws up its hands if it's cheered, and hangs its head if it i
   flop.toggle()
   flop.wait(2)
   expect flop.phase is :rolling and flop.stage.puppet.body(:skull).at.y == 30.0
-  flop.wait(5)
+  flop.wait(7)
   expect flop.phase is :verdict and flop.stage.puppet.body(:skull).at.y == 32.0
 }
 

@@ -104,7 +104,7 @@ fn expect_whole_skull(seen: Screen, center: geometry.Point) {
 
 test "a pelvis with nothing to rejoin doesn't hide the jaw of a skull that nods" {
   var dancer = bare_skull([]), routine = Dance.of(dancer.skeleton)
-  while routine.current() is not none {
+  while not routine.is_over() {
     routine.tick()
     dancer.perform(routine.pose())
     seen = painted((edit canvas) => paint_puppet(edit canvas, dancer))

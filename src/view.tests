@@ -298,10 +298,19 @@ test "a bare skull nods and takes its verdict with its jaw above the boards" {
   }
 }
 
+test "the tally says what to do during the count-in, and then marks the Nod" {
+  var seat = Seat()
+  play_to_dance(edit seat.game)
+  expect card_text(seat.screen()).last() == "Press each arrow in the light."
+  expect card_text(seat.wait(2 * ticks_per_second - 1)).last() == "Press each arrow in the light."
+  expect seat.screen().contains("│ Nod                            │")
+  expect not seat.wait(1).contains("Press each arrow") and seat.style_of("Nod    ").reverse
+}
+
 test "the tally marks the move that's on, and prices only the moves that have begun" {
   var seat = Seat()
   play_to_dance(edit seat.game)
-  for _ in 0..2 * dance.ticks_per_move { seat.game.tick() }
+  for _ in 0..dance.count_in_ticks + 2 * dance.ticks_per_move { seat.game.tick() }
   screen = seat.screen()
   expect screen.contains("│ Rattle                       5 │")
   expect screen.contains("│ Sway                         8 │")
@@ -445,7 +454,7 @@ test "a dance that begins at the far right is in front of the tally, and then cl
   play_to_dance(edit seat.game, ends_far_right: true)
   play_to_dance(edit on_mark.game)
   expect seat.skull().x > 55.0 and seat.game.stage.puppet.skeleton.is_whole()
-  for _ in 0..dance.ticks_per_move {
+  for _ in 0..dance.count_in_ticks + dance.ticks_per_move {
     expect seat.hidden() == []
     seat.game.tick()
     on_mark.game.tick()
