@@ -1,11 +1,13 @@
 // The lines of text above and below the stage.
 import extra/tui { Frame, Run, Style }
 import ./acts { Act }
+import ./cues { Cue, is_lit }
+import ./dance { Dance }
 import ./game { Game }
 import ./geometry { stage_width }
 import ./moves { Move, best_jump, midair_jump, pay }
 import ./picture { Ink, stage_rows }
-import ./puppet { ticks_per_second }
+import ./puppet { Direction, ticks_per_second }
 import ./skeleton { Skeleton }
 import ./stage { Event, Stage }
 
@@ -18,6 +20,7 @@ pub const screen_rows = keys_row + 1
 const velvet: Ink = 52
 const wood: Ink = 94
 const black: Ink = 16
+const limelight: Ink = 229
 pub const gold: Ink = 220
 pub const ivory: Ink = 230
 pub const gray: Ink = 246
@@ -68,6 +71,8 @@ fn put_boards(edit frame: Frame, show: Game) {
     frame.put(column, boards_row, plank, inked(black, wood))
   }
 
+  if show.phase is :dancing(routine) and not show.is_paused { put_cues(edit frame, routine) }
+
   notice: Text? = match show.phase {
     _ if show.is_paused => "Intermission. The audience will wait."
     :rolling => announcement(show.stage)
@@ -77,6 +82,40 @@ fn put_boards(edit frame: Frame, show: Game) {
   if notice is some(text) {
     put_centered(edit frame, boards_row, " {text} ", inked(black, gold, bold: true))
   }
+}
+
+fn put_cues(edit frame: Frame, routine: Dance) {
+  // The light has a texture, so that it can still be seen when colors are off.
+  for column in 0..stage_width {
+    if is_lit(routine.act, column) { frame.put(column, boards_row, "░", inked(ivory, limelight)) }
+  }
+
+  for beat, cue in routine.cues {
+    column = routine.column(beat)
+    (glyph, lit_ink, unlit_ink) = cue_look(cue)
+    style = if is_lit(routine.act, column) {
+      inked(lit_ink, limelight, bold: true)
+    } else {
+      inked(unlit_ink, black)
+    }
+
+    frame.put(column, boards_row, glyph, style)
+  }
+}
+
+// Returns a cue's glyph, and its inks in the light and out of it.
+fn cue_look(cue: Cue) -> (Str, Ink, Ink) {
+  match cue.outcome {
+    :waiting => (arrow_glyph(cue.arrow), black, ivory)
+    :lapsed => ("✗", 160, 203)
+  }
+}
+
+table arrow_glyph(arrow: Direction) -> Str {
+  :left  => "←"
+  :right => "→"
+  :up    => "↑"
+  :down  => "↓"
 }
 
 fn announcement(now: Stage) -> Text? {

@@ -1,5 +1,7 @@
 // The dance at the end of an act: which move is on, what it looks like, and what's been earned.
 import math { tau }
+import ./acts { Act }
+import ./cues { Cue, beats_per_move, cue_column, draw_cues, is_past_light, ticks_per_beat }
 import ./geometry { point }
 import ./moves { Move }
 import ./pose { Limb, Pose, limb }
@@ -7,23 +9,27 @@ import ./puppet { ticks_per_second }
 import ./skeleton { Skeleton }
 
 pub const count_in_ticks = 2 * ticks_per_second
-pub const ticks_per_move = 36
+pub const ticks_per_move = beats_per_move * ticks_per_beat
 const nod_depth = 1.4
 
 // The moves are kept in order, and each is paid as it ends.
 pub type Dance {
+  pub readonly act: Act,
   pub readonly routine: List<Move>,
+  // One for each beat.
+  pub readonly cues: List<Cue>,
   is_bare_skull: Bool,
   // Since the first move began, so it's negative during the count-in.
   ticks: Int = -count_in_ticks,
 }
 
-pub fn Dance.of(dancer: Skeleton) -> Dance {
+pub fn Dance.of(dancer: Skeleton, act: Act, seed: u64) -> Dance {
   claim every move: Move { result.routine.has(move) == move.is_open_to(dancer) }
   claim result.routine.sum(move => move.coins) == moves.pay(dancer)
 
   routine = Move.all.filter(move => move.is_open_to(dancer))
-  Dance { routine, is_bare_skull: not dancer.has(:ribs) }
+  drawn = draw_cues(act, beats_per_move * routine.size, seed)
+  Dance { act, routine, cues: drawn, is_bare_skull: not dancer.has(:ribs) }
 }
 
 pub fn Dance.is_counting_in(self) -> Bool { @ticks < 0 }
@@ -42,8 +48,18 @@ pub fn Dance.earned(self) -> Int {
   @danced().sum(move => move.coins)
 }
 
+fn Dance.beat(self) -> Int { @ticks.floor_div(ticks_per_beat) }
+
+// Returns where this beat's cue is on the boards.
+pub fn Dance.column(self, beat: Int) -> Int { cue_column(@ticks - beat * ticks_per_beat) }
+
 pub fn Dance.tick(edit self) {
-  if not @is_over() { @ticks += 1 }
+  if @is_over() { return }
+  @ticks += 1
+
+  is_late = is_past_light(@act, @column(@beat()))
+  edit cue = @cues.get(@beat()) else return
+  if is_late and cue.outcome is :waiting { cue.outcome = :lapsed }
 }
 
 pub fn Dance.pose(self) -> Pose {

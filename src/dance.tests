@@ -4,13 +4,13 @@ import ./skeleton { Bone }
 
 // Returns the dance of a skeleton that has lost these bones, at the start of its first move.
 fn counted_in(lost: [Bone]) -> Dance {
-  var routine = Dance.of(without(lost))
+  var routine = Dance.of(without(lost), :churchyard, 1)
   while routine.is_counting_in() { routine.tick() }
   routine
 }
 
 test "a dance opens with a count-in of two seconds, in which the puppet stands still" {
-  var routine = Dance.of(without(each(List<Bone>(), [:ribs])))
+  var routine = Dance.of(without(each(List<Bone>(), [:ribs])), :churchyard, 1)
   for _ in 0..2 * ticks_per_second {
     expect routine.is_counting_in() and not routine.is_over()
     expect routine.current() is none and routine.earned() == 0 and routine.pose() == Pose {}
@@ -32,9 +32,14 @@ test "each move is paid as it ends" {
   expect routine.is_over() and routine.current() is none and routine.earned() == 17
 }
 
+test "only the moves that there are bones for have cues, two each" {
+  (lost, count) = each((List<Bone>(), 20), ([:pelvis, :left_arm], 6), ([:ribs], 2))
+  expect counted_in(lost).cues.size == count
+}
+
 test "a dance earns the skeleton's pay by its end" (lost: List<Bone>) {
   dancer = without(lost.first_items(3))
-  var routine = Dance.of(dancer)
+  var routine = Dance.of(dancer, :churchyard, 1)
   while not routine.is_over() { routine.tick() }
   expect routine.earned() == moves.pay(dancer)
 }

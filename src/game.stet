@@ -147,7 +147,9 @@ pub fn Game.tick(edit self) {
     :playbill => @stage.rehearse()
     :rolling => {
       @stage.tick()
-      if @stage.is_ready_to_dance() { @phase = :dancing(Dance.of(@stage.puppet.skeleton)) }
+      if @stage.is_ready_to_dance() {
+        @phase = :dancing(Dance.of(@stage.puppet.skeleton, @act, @rng.next()))
+      }
     }
     :dancing(routine) => {
       routine.tick()

@@ -60,6 +60,21 @@ test "two shows have different heights in the next act too" {
   expect layouts[0] != layouts[1]
 }
 
+test "every try has cues of its own" {
+  var show = Game.new(7), drawn = List<List<Direction>>()
+  for _ in 0..3 {
+    show.act = :churchyard
+    show.stage = Stage.new(Scenery {}, 20.0, length: 1.0)
+    play_to_dance(edit show)
+    :dancing(routine) = show.phase else panic("it's dancing")
+    arrows = routine.cues.map(cue => cue.arrow)
+    expect not drawn.has(arrows)
+    drawn.push(arrows)
+    show.proceed()
+    show.proceed()
+  }
+}
+
 test "the scenery waits during the playbill, and everything waits during a pause" {
   var show = Game.new(7)
   show.toggle()
@@ -86,7 +101,7 @@ test "the strings can be drawn in again during the playbill" {
 test "the puppet dances every move to its end, whatever Space and the arrows do" {
   var show = Game.new(7)
   play_to_dance(edit show)
-  var expected = Dance.of(show.stage.puppet.skeleton), dancer = copy show.stage.puppet
+  var expected = Dance.of(show.stage.puppet.skeleton, show.act, 1), dancer = copy show.stage.puppet
   for tick in 0..dance.count_in_ticks + Move.all.size * dance.ticks_per_move {
     expect show.phase is :dancing(_)
     show.toggle()

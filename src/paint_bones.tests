@@ -103,7 +103,7 @@ fn expect_whole_skull(seen: Screen, center: geometry.Point) {
 }
 
 test "a pelvis with nothing to rejoin doesn't hide the jaw of a skull that nods" {
-  var dancer = bare_skull([]), routine = Dance.of(dancer.skeleton)
+  var dancer = bare_skull([]), routine = Dance.of(dancer.skeleton, :churchyard, 1)
   while not routine.is_over() {
     routine.tick()
     dancer.perform(routine.pose())

@@ -13,7 +13,10 @@ pub const highest_aim = 8.0
 pub const lowest_aim = 32.0
 const leftmost_aim = 20.0
 const rightmost_aim = 56.0
-const home_x = 24.0
+
+// The puppet starts on its mark, and goes back to it to dance.
+pub const mark_column = 24
+const home_x = F64(mark_column)
 
 // However fast it flies, the skull stops at the top of the stage and at the boards.
 const ceiling_y = 4.0

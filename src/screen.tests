@@ -66,6 +66,9 @@ pub fn Screen.color(self, x: Int, y: Int) -> Color? {
   }
 }
 
+// Returns the cells of the boards, which are just below the stage.
+pub fn Screen.boards(self) -> List<Cell> { @rows[@stage_top + stage_rows] }
+
 pub fn Screen.has_thread(self, x: Int, y: Int) -> Bool { @cell(x, y).glyph is '⠁'..='⣿' }
 
 // Returns the color behind each cell in the stage's first columns.

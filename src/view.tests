@@ -2,7 +2,7 @@
 import ./acts { Act }
 import ./autopilot { drift, fumble_to_verdict, play_to_dance, play_well }
 import ./geometry { Point, nearest, point }
-import ./screen { Hue, Screen, hue, painted }
+import ./screen { Cell, Hue, Screen, hue, painted }
 import ./dance
 import ./picture { stage_rows }
 import ./skeleton { Bone }
@@ -435,6 +435,7 @@ test "p pauses a dance, and p or Enter goes on from the same tick without skippi
   _ = seat.press(" wasd")
   expect boards(seat.wait(5)).contains(intermission)
   expect stage_cells(seat.frame()) == stage_cells(before)
+  expect not seat.board_cells().any(cell => is_in_light(cell) or is_arrow(cell))
 
   _ = seat.press(each("p", "\r"))
   expect seat.frame().runs() == before.runs() and seat.game.phase == phase
@@ -489,4 +490,67 @@ test "no verdict hides a bone of a puppet that skipped its dance at the far righ
     expect game.phase is :verdict and hidden_pixels(theater(game), game) == []
     game.tick()
   }
+}
+
+// Returns a seat at the count-in of this act's dance, with a whole skeleton.
+fn seat_at_dance(act: Act = :churchyard) -> Seat {
+  var seat = Seat()
+  while seat.game.act != act {
+    play_well(edit seat.game)
+    seat.game.proceed()
+  }
+
+  play_to_dance(edit seat.game)
+  seat
+}
+
+fn Seat.pass(edit self, ticks: Int) {
+  for _ in 0..ticks { @game.tick() }
+}
+
+fn Seat.board_cells(edit self) -> List<Cell> { Screen.of(@frame(), stage_top, []).boards() }
+
+fn is_in_light(cell: Cell) -> Bool { cell.style.background == :numbered(229) }
+
+fn is_arrow(cell: Cell) -> Bool { cell.glyph is '←' | '→' | '↑' | '↓' }
+
+test "the light lies under the puppet's mark, and narrows from act to act" {
+  (act, width) =
+    each((Act.churchyard, 12), (Act.crypt, 10), (Act.library, 8), (Act.ship, 8), (Act.belfry, 6))
+
+  var seat = seat_at_dance(act)
+  expect seat.skull().distance(point(24.0, 20.0)) < 0.1
+  for column, cell in seat.board_cells() {
+    expect is_in_light(cell) == (24 - width / 2 <= column < 24 + width / 2)
+    expect (cell.glyph == '░') == is_in_light(cell)
+  }
+}
+
+test "left alone, twenty cues slide through the light in twelve seconds, and each turns to ✗" {
+  var seat = seat_at_dance(), entered = 0, left = 0
+  seat.pass(2 * ticks_per_second)
+  var before = seat.board_cells()
+  for _ in 1..12 * ticks_per_second {
+    seat.game.tick()
+    now = seat.board_cells()
+    for column in 0..stage_width - 1 {
+      (cell, was) = (now[column], before[column + 1])
+      if is_arrow(was) and is_in_light(was) and not is_in_light(cell) {
+        expect cell.glyph == '✗' and hue(cell.style.color) is :red
+        left += 1
+      } else if is_arrow(was) or was.glyph == '✗' {
+        expect cell.glyph == was.glyph and cell.glyph is '←' | '→' | '✗'
+        if is_in_light(cell) and not is_in_light(was) { entered += 1 }
+      } else {
+        expect not is_arrow(cell) and cell.glyph != '✗'
+      }
+    }
+
+    before = now
+  }
+
+  expect entered == 20 and left == 20
+  screen = seat.wait(1)
+  expect screen.contains("│ Coins                      100 │") and screen.contains("Takings 100\n")
+  expect not seat.board_cells().any(cell => is_in_light(cell) or cell.glyph == '✗')
 }
