@@ -107,7 +107,8 @@ fn put_cues(edit frame: Frame, routine: Dance) {
 fn cue_look(cue: Cue) -> (Str, Ink, Ink) {
   match cue.outcome {
     :waiting => (arrow_glyph(cue.arrow), black, ivory)
-    :lapsed => ("✗", 160, 203)
+    :hit => ("✓", 28, 83)
+    :missed | :lapsed => ("✗", 160, 203)
   }
 }
 
@@ -174,7 +175,7 @@ fn key_help(show: Game) -> Text {
     _ if show.is_paused => "p or Enter go on   q quit"
     :playbill => "{strings}   Enter begin   q quit"
     :rolling => "{strings}   p pause   q quit"
-    :dancing(_) => "p pause   Enter skip   q quit"
+    :dancing(_) => "←→↑↓ dance   p pause   Enter skip   q quit"
     :verdict => "Enter go on   q quit"
   }
 }

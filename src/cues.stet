@@ -6,8 +6,9 @@ import ./puppet { Direction, mark_column }
 pub const ticks_per_beat = 18
 pub const beats_per_move = 2
 
-// A cue lapses if it leaves the light unanswered.
-pub type Outcome = waiting | lapsed
+// A cue lapses if it leaves the light unanswered. That's a miss too, but no arrow has been pressed
+// in its beat yet.
+pub type Outcome = waiting | hit | missed | lapsed
 
 pub data Cue { arrow: Direction, outcome: Outcome = :waiting }
 

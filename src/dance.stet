@@ -1,11 +1,11 @@
 // The dance at the end of an act: which move is on, what it looks like, and what's been earned.
 import math { tau }
 import ./acts { Act }
-import ./cues { Cue, beats_per_move, cue_column, draw_cues, is_past_light, ticks_per_beat }
+import ./cues { Cue, beats_per_move, cue_column, draw_cues, is_lit, is_past_light, ticks_per_beat }
 import ./geometry { point }
 import ./moves { Move }
 import ./pose { Limb, Pose, limb }
-import ./puppet { ticks_per_second }
+import ./puppet { Direction, ticks_per_second }
 import ./skeleton { Skeleton }
 
 pub const count_in_ticks = 2 * ticks_per_second
@@ -60,6 +60,14 @@ pub fn Dance.tick(edit self) {
   is_late = is_past_light(@act, @column(@beat()))
   edit cue = @cues.get(@beat()) else return
   if is_late and cue.outcome is :waiting { cue.outcome = :lapsed }
+}
+
+// The first arrow in a beat decides its cue.
+pub fn Dance.answer(edit self, arrow: Direction) {
+  is_in_time = is_lit(@act, @column(@beat()))
+  edit cue = @cues.get(@beat()) else return
+  if cue.outcome is :hit | :missed { return }
+  cue.outcome = if is_in_time and arrow == cue.arrow { :hit } else { :missed }
 }
 
 pub fn Dance.pose(self) -> Pose {

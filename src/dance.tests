@@ -79,3 +79,53 @@ test "a bare skull's Nod is as deep as a whole skeleton's, and goes no lower tha
     whole.tick()
   }
 }
+
+// Returns a whole skeleton's dance, at this tick of its first beat.
+fn in_first_beat(act: Act, tick: Int) -> Dance {
+  var routine = Dance.of(without([]), act, 1)
+  for _ in 0..count_in_ticks + tick { routine.tick() }
+  routine
+}
+
+fn other_than(arrow: Direction) -> List<Direction> { Direction.all.filter(other => other != arrow) }
+
+test "the right arrow hits just while its cue is in the light, and a wrong one never does" {
+  (act, first, last) = each((Act.churchyard, 3, 14), (Act.belfry, 6, 11))
+  for tick in 0..ticks_per_beat {
+    for arrow in Direction.all {
+      var routine = in_first_beat(act, tick)
+      routine.answer(arrow)
+      is_hit = arrow == routine.cues[0].arrow and first <= tick <= last
+      expect routine.cues[0].outcome == if is_hit { :hit } else { :missed }
+      expect routine.cues[1..].all(cue => cue.outcome is :waiting)
+    }
+  }
+}
+
+test "the first arrow in a beat decides its cue, for good" {
+  var routine = in_first_beat(each(Act.churchyard, Act.belfry), 8)
+  right = routine.cues[0].arrow
+  wrong = each(other_than(right))
+  (first, second, outcome) =
+    each((wrong, right, cues.Outcome.missed), (right, wrong, cues.Outcome.hit))
+  routine.answer(first)
+  routine.tick()
+  routine.answer(second)
+  while not routine.is_over() {
+    expect routine.cues[0].outcome == outcome
+    routine.tick()
+  }
+}
+
+test "arrows do nothing in the count-in, or once the dance is over" {
+  var routine = Dance.of(without([:ribs]), :churchyard, 1)
+  for _ in 0..count_in_ticks + ticks_per_move + 5 {
+    if routine.is_counting_in() or routine.is_over() {
+      var answered = copy routine
+      answered.answer(Direction.all[routine.ticks.floor_mod(4)])
+      expect answered == routine
+    }
+
+    routine.tick()
+  }
+}

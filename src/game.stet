@@ -126,7 +126,11 @@ pub fn Game.steer(edit self, direction: Direction) {
   claim @stage.puppet.grip == old @stage.puppet.grip
 
   if @is_paused { return }
-  if @phase is :playbill | :rolling { @stage.steer(direction) }
+  match edit @phase {
+    :playbill | :rolling => @stage.steer(direction)
+    :dancing(routine) => routine.answer(direction)
+    :verdict => {}
+  }
 }
 
 pub fn Game.pause(edit self) {

@@ -3,6 +3,7 @@ import ./acts { Act }
 import ./autopilot { drift, fumble_to_verdict, play_to_dance, play_well }
 import ./geometry { Point, nearest, point }
 import ./screen { Cell, Hue, Screen, hue, painted }
+import ./cues
 import ./dance
 import ./picture { stage_rows }
 import ./skeleton { Bone }
@@ -201,13 +202,17 @@ test "during a run with the strings drawn in, W jumps" {
 
 test "every capital does just what its small letter does, in every part of the show" {
   var game = Game.new(1)
-  match each("playbill", "run", "pause", "dance", "verdict") {
+  match each("playbill", "run", "pause", "count-in", "dance", "verdict") {
     "run" => game.proceed()
     "pause" => {
       game.proceed()
       game.pause()
     }
-    "dance" => play_to_dance(edit game)
+    "count-in" => play_to_dance(edit game)
+    "dance" => {
+      play_to_dance(edit game)
+      for _ in 0..dance.count_in_ticks + 8 { game.tick() }
+    }
     "verdict" => play_well(edit game)
     else => {}
   }
@@ -553,4 +558,76 @@ test "left alone, twenty cues slide through the light in twelve seconds, and eac
   screen = seat.wait(1)
   expect screen.contains("│ Coins                      100 │") and screen.contains("Takings 100\n")
   expect not seat.board_cells().any(cell => is_in_light(cell) or cell.glyph == '✗')
+}
+
+// Returns the column and the cell of the cue that's in the light.
+fn Seat.lit_cue(edit self) -> (Int, Cell)? {
+  cells = @board_cells()
+  column = try cells.find_where(cell => is_in_light(cell) and cell.glyph != '░')
+  (column, cells[column])
+}
+
+table keys_under(glyph: Char) -> List<Text> {
+  '←'  => [left_arrow, "a", "h", "A", "H"]
+  '→'  => [right_arrow, "d", "l", "D", "L"]
+  '↑'  => ["\x1b[A", "w", "k", "W", "K"]
+  '↓'  => ["\x1b[B", "s", "j", "S", "J"]
+  else => []
+}
+
+test "an arrow or its letter turns the cue into a green ✓ or a red ✗ at once, which slides on" {
+  var start = seat_at_dance(:crypt), seen = Set<Char>()
+  expect start.screen().contains("←→↑↓ dance   p pause   Enter skip   q quit")
+  start.pass(dance.count_in_ticks + 8)
+  while start.lit_cue() is some((column, cue)) {
+    if not seen.has(cue.glyph) {
+      for arrow in "←→↑↓".chars {
+        (glyph, color) = if arrow == cue.glyph { ('✓', Hue.green) } else { ('✗', Hue.red) }
+        for key in keys_under(arrow) {
+          var seat = Seat { session: ui.Session.new((80, 24)), game: start.game }
+          _ = seat.press(key)
+          for slid in [0, 10] {
+            seat.pass(slid)
+            cell = seat.board_cells()[column - slid]
+            expect cell.glyph == glyph and hue(cell.style.color) == color
+          }
+        }
+      }
+    }
+
+    _ = seen.add(cue.glyph)
+    start.pass(cues.ticks_per_beat)
+  }
+
+  expect seen.size == 4
+}
+
+test "a cue can be hit just while it's seen in the light" {
+  var seat = seat_at_dance(each(Act.all))
+  seat.pass(dance.count_in_ticks - 2)
+  for _ in 0..2 * dance.ticks_per_move {
+    lit = seat.lit_cue().map(((_, cell)) => cell.glyph)
+    for arrow in "←→↑↓".chars {
+      var other = Seat { session: ui.Session.new((80, 24)), game: seat.game }
+      expect other.press(keys_under(arrow)[0]).contains("✓") == (lit == arrow)
+    }
+
+    seat.game.tick()
+  }
+}
+
+test "a cue waits in the light through a pause, and can be hit afterward" {
+  var seat = seat_at_dance()
+  seat.pass(dance.count_in_ticks + 8)
+  while seat.lit_cue() is some((_, cell)) and cell.glyph != '→' { seat.pass(cues.ticks_per_beat) }
+  before = seat.frame()
+  cue = seat.lit_cue()
+  _ = seat.press("P" + right_arrow)
+  expect boards(seat.wait(5 * ticks_per_second)).contains(intermission)
+  expect stage_cells(seat.frame()) == stage_cells(before)
+
+  _ = seat.press("\r")
+  expect seat.lit_cue() == cue and cue?.1.glyph == '→'
+  _ = seat.press("D")
+  expect seat.lit_cue()?.1.glyph == '✓'
 }
