@@ -93,6 +93,16 @@ pub fn play_to_dance(
   panic("the act didn't end")
 }
 
+// Returns the beat and the arrow of the cue that's at the puppet's mark.
+pub fn cue_on_mark(show: Game) -> (Int, Direction)? {
+  :dancing(routine) = show.phase else return none
+  for beat, cue in routine.cues {
+    if routine.column(beat) == puppet.mark_column { return (beat, cue.arrow) }
+  }
+
+  none
+}
+
 // Leaves the strings wide until all of the scenery has gone by.
 pub fn drift(edit show: Game) {
   show.toggle()
@@ -100,13 +110,15 @@ pub fn drift(edit show: Game) {
   while not show.stage.has_rolled_by() { show.tick() }
 }
 
-// Presses keys at random on the playbill and in the run, and then watches the dance and the
+// Presses keys at random on the playbill, in the run and in the dance, and then watches the
 // verdict. It calls `check` after every tick.
 pub fn fumble_to_verdict(edit show: Game, seed: u64, check: fn(Game)) {
   var rng = random.new(seed), ticks_of_verdict = 0
   for tick in 0..longest_act {
     if tick == 3 * ticks_per_second { show.proceed() }
-    if show.stage.has_rolled_by() {
+    if show.phase is :dancing(_) {
+      if rng.below(20) == 0 { show.steer(Direction.all[rng.below(Direction.all.size)]) }
+    } else if show.stage.has_rolled_by() {
       if show.stage.puppet.grip is :wide { show.toggle() }
     } else if tick % ticks_per_key == 0 {
       // An arrow comes in a run, as if held.

@@ -62,12 +62,13 @@ pub fn Dance.tick(edit self) {
   if is_late and cue.outcome is :waiting { cue.outcome = :lapsed }
 }
 
-// The first arrow in a beat decides its cue.
-pub fn Dance.answer(edit self, arrow: Direction) {
+// The first arrow in a beat decides its cue. Returns whether this arrow missed.
+pub fn Dance.answer(edit self, arrow: Direction) -> Bool {
   is_in_time = is_lit(@act, @column(@beat()))
-  edit cue = @cues.get(@beat()) else return
-  if cue.outcome is :hit | :missed { return }
+  edit cue = @cues.get(@beat()) else return false
+  if cue.outcome is :hit | :missed { return false }
   cue.outcome = if is_in_time and arrow == cue.arrow { :hit } else { :missed }
+  cue.outcome is :missed
 }
 
 pub fn Dance.pose(self) -> Pose {

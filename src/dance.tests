@@ -94,8 +94,8 @@ test "the right arrow hits just while its cue is in the light, and a wrong one n
   for tick in 0..ticks_per_beat {
     for arrow in Direction.all {
       var routine = in_first_beat(act, tick)
-      routine.answer(arrow)
       is_hit = arrow == routine.cues[0].arrow and first <= tick <= last
+      expect routine.answer(arrow) == not is_hit
       expect routine.cues[0].outcome == if is_hit { :hit } else { :missed }
       expect routine.cues[1..].all(cue => cue.outcome is :waiting)
     }
@@ -108,9 +108,9 @@ test "the first arrow in a beat decides its cue, for good" {
   wrong = each(other_than(right))
   (first, second, outcome) =
     each((wrong, right, cues.Outcome.missed), (right, wrong, cues.Outcome.hit))
-  routine.answer(first)
+  _ = routine.answer(first)
   routine.tick()
-  routine.answer(second)
+  expect not routine.answer(second)
   while not routine.is_over() {
     expect routine.cues[0].outcome == outcome
     routine.tick()
@@ -122,7 +122,7 @@ test "arrows do nothing in the count-in, or once the dance is over" {
   for _ in 0..count_in_ticks + ticks_per_move + 5 {
     if routine.is_counting_in() or routine.is_over() {
       var answered = copy routine
-      answered.answer(Direction.all[routine.ticks.floor_mod(4)])
+      expect not answered.answer(Direction.all[routine.ticks.floor_mod(4)])
       expect answered == routine
     }
 

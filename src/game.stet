@@ -128,7 +128,7 @@ pub fn Game.steer(edit self, direction: Direction) {
   if @is_paused { return }
   match edit @phase {
     :playbill | :rolling => @stage.steer(direction)
-    :dancing(routine) => routine.answer(direction)
+    :dancing(routine) => if routine.answer(direction) { @stage.puppet.stumble() }
     :verdict => {}
   }
 }

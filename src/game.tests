@@ -1,4 +1,4 @@
-import ./autopilot { drift, fumble_to_verdict, play_to_dance, play_well }
+import ./autopilot { cue_on_mark, drift, fumble_to_verdict, play_to_dance, play_well }
 import ./helpers { sunken }
 import ./scenery { Scenery }
 import ./geometry
@@ -98,14 +98,20 @@ test "the strings can be drawn in again during the playbill" {
   expect show.stage.puppet.skeleton.is_whole()
 }
 
-test "the puppet dances every move to its end, whatever Space and the arrows do" {
+test "the puppet dances every move to its end, if no arrow misses" {
   var show = Game.new(7)
+  hits_cues = each(false, true)
   play_to_dance(edit show)
   var expected = Dance.of(show.stage.puppet.skeleton, show.act, 1), dancer = copy show.stage.puppet
   for tick in 0..dance.count_in_ticks + Move.all.size * dance.ticks_per_move {
     expect show.phase is :dancing(_)
     show.toggle()
-    show.steer(Direction.all[tick % 4])
+    if tick < dance.count_in_ticks { show.steer(Direction.all[tick % 4]) }
+    if hits_cues and cue_on_mark(show) is some((_, arrow)) {
+      show.steer(arrow)
+      for later in Direction.all { show.steer(later) }
+    }
+
     show.tick()
     expected.tick()
     dancer.perform(expected.pose())
@@ -113,6 +119,41 @@ test "the puppet dances every move to its end, whatever Space and the arrows do"
   }
 
   expect show.phase is :verdict
+}
+
+fn Game.skull(self) -> geometry.Point { @stage.puppet.body(:skull).at }
+
+test "mashing misses every cue and trips the puppet, but it doesn't walk, jump or lose a bone" {
+  var show = Game.new(7), stumbles = 0, tick = 0
+  play_to_dance(edit show)
+  aim = show.stage.puppet.aim
+  var calm = copy show
+  while show.phase is :dancing(routine) {
+    expect routine.cues.all(cue => cue.outcome is :waiting | :missed)
+    was_steady = show.skull() == calm.skull()
+    show.steer(Direction.all[tick % 4])
+    show.tick()
+    calm.tick()
+    tick += 1
+    if was_steady and show.skull().distance(calm.skull()) > 5.0 { stumbles += 1 }
+    expect show.stage.puppet.aim == aim and show.skull().y >= calm.skull().y
+    expect show.stage.puppet.skeleton.is_whole() and sunken(show.stage.puppet) == []
+  }
+
+  expect stumbles == 20 and show.total() == 100
+}
+
+test "an arrow on the dance's last tick gets a whole stumble, which ends in the verdict" {
+  var show = Game.new(7)
+  play_to_dance(edit show)
+  for _ in 1..dance.count_in_ticks + Move.all.size * dance.ticks_per_move { show.tick() }
+  var calm = copy show
+  show.steer(:left)
+  for tick in 0..puppet.ticks_per_second {
+    show.tick()
+    calm.tick()
+    expect show.phase is :verdict and (show.skull() != calm.skull()) == (tick < 12)
+  }
 }
 
 test "the puppet throws up its hands if it's cheered, and hangs its head if it isn't" {

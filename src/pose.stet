@@ -49,6 +49,22 @@ pub fn curtain_call(is_cheered: Bool, seconds: F64) -> Pose {
   Pose { left_arm: arm, right_arm: arm }
 }
 
+// Trips whoever holds this pose. `left` is how much of the stumble is left, from 1 down to 0.
+pub fn stumbling(held: Pose, left: F64) -> Pose {
+  // It pitches sideways and not just down, since a bare skull has no room to fall.
+  lurch = min(2.0 * left, 1.0)
+  flail = (left * 12.0).sin()
+  Pose {
+    ..held,
+    head: held.head.plus(point(7.0, 2.0).times(lurch)),
+    chest: held.chest.plus(point(4.0, 1.0).times(lurch)),
+    hips: held.hips.plus(point(1.0, 0.0).times(lurch)),
+    left_arm: limb(2.0 + 0.5 * flail, 2.0 - flail),
+    right_arm: limb(1.0 - 0.5 * flail, 1.0 + flail),
+    left_leg: limb(1.1 * lurch, 1.8 * lurch),
+  }
+}
+
 pub const tucked = Pose {
   left_arm: Limb { upper: 1.2, lower: 2.4 },
   right_arm: Limb { upper: 1.2, lower: 2.4 },

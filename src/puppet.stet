@@ -31,6 +31,8 @@ const top_speed = 90.0
 // A joint snaps shut when its bone is this near to its place.
 const snap_reach = 2.5
 
+const ticks_per_stumble = 12
+
 pub type Grip = wide | drawn_in
 
 pub data Body { at: Point, velocity: Point = Point {}, angle: F64 = 0.0, spin: F64 = 0.0 }
@@ -42,6 +44,8 @@ pub type Puppet {
   // Where the control bar holds the skull. Its height only counts while the strings are wide.
   pub readonly aim: Point,
   has_jumped_in_midair: Bool = false,
+  // How many more ticks it will stumble for, whatever it performs.
+  pub readonly stumble_ticks: Size = 0,
   pub readonly seconds: F64 = 0.0,
 }
   // Only the skull is attached while the strings are wide.
@@ -190,14 +194,22 @@ pub fn Puppet.swing(edit self) {
   @follow_skull(@pose())
 }
 
+pub fn Puppet.stumble(edit self) { @stumble_ticks = ticks_per_stumble }
+
 // Moves the bones on by one tick of a dance, while the puppet drifts back to its mark.
-pub fn Puppet.perform(edit self, held: Pose) {
+pub fn Puppet.perform(edit self, intended: Pose) {
   // No pose sinks a bone into the boards. A snagged one takes no part.
   claim every bone: Bone {
     if @skeleton.state(bone) is not :snagged { not is_sunk(bone, @body(bone).at.y) }
   }
 
   @seconds += tick_seconds
+  var held = intended
+  if @stumble_ticks > 0 {
+    held = pose.stumbling(intended, F64(@stumble_ticks) / F64(ticks_per_stumble))
+    @stumble_ticks -= 1
+  }
+
   @aim.x += (home_x - @aim.x).clamp(-1.0, 1.0)
   head = point(@aim.x, standing_y(@skeleton)).plus(held.head)
   @body(:skull) = Body { at: point(head.x, min(head.y, grounded_y)) }

@@ -303,6 +303,23 @@ test "a bare skull nods and takes its verdict with its jaw above the boards" {
   }
 }
 
+test "a bare skull is seen to stumble, with its jaw above the boards" {
+  var seat = Seat(), furthest = 0.0
+  drift(edit seat.game)
+  seat.game.toggle()
+  while seat.game.phase is :rolling { seat.game.tick() }
+  seat.pass(dance.count_in_ticks + each(0, 8, 26, 35))
+  _ = seat.press("w")
+  for _ in 0..ticks_per_second {
+    seat.game.tick()
+    seat.expect_jaw()
+    furthest = max(furthest, seat.skull().x)
+  }
+
+  // Its Nod takes it less than two pixels from its mark.
+  expect furthest > 29.0 and seat.skull().x < 26.0
+}
+
 test "the tally says what to do during the count-in, and then marks the Nod" {
   var seat = Seat()
   play_to_dance(edit seat.game)
