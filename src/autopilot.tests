@@ -1,5 +1,6 @@
 // A stand-in for a good player. It sees only what's on the screen, and presses five keys a second.
 import random
+import ./cues
 import ./game { Game }
 import ./geometry { floor_y, stage_width }
 import ./puppet { Direction, highest_aim, step, ticks_per_second }
@@ -62,7 +63,7 @@ pub fn play_well(edit show: Game) {
   play_to_dance(edit show)
   for _ in 0..longest_act {
     show.tick()
-    if show.phase is :verdict { return }
+    if show.phase is :verdict(_) { return }
   }
 
   panic("the dance didn't end")
@@ -103,6 +104,14 @@ pub fn cue_on_mark(show: Game) -> (Int, Direction)? {
   none
 }
 
+// Dances until this beat is about to begin, and hits every cue before it but those that it skips.
+pub fn dance_until(edit show: Game, end: Int, skipped: [Int] = []) {
+  while show.phase is :dancing(routine) and routine.column(end) > cues.cue_column(0) {
+    if cue_on_mark(show) is some((beat, arrow)) and not skipped.has(beat) { show.steer(arrow) }
+    show.tick()
+  }
+}
+
 // Leaves the strings wide until all of the scenery has gone by.
 pub fn drift(edit show: Game) {
   show.toggle()
@@ -130,7 +139,7 @@ pub fn fumble_to_verdict(edit show: Game, seed: u64, check: fn(Game)) {
 
     show.tick()
     check(show)
-    if show.phase is :verdict { ticks_of_verdict += 1 }
+    if show.phase is :verdict(_) { ticks_of_verdict += 1 }
     if ticks_of_verdict == ticks_per_second { return }
   }
 

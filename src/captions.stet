@@ -58,7 +58,7 @@ fn put_header(edit frame: Frame, show: Game) {
     (show.stage.rolled / show.stage.length * F64(progress_width)).to_int_clamped(0, progress_width)
   frame.put(29, 0, "━".repeat(done) + "·".repeat(progress_width - done), inked(gold, velvet))
 
-  worth = pay(show.stage.puppet.skeleton.gathered())
+  worth = pay(show.stage.puppet.skeleton.gathered()) + show.tips()
   money = "Dance {worth}  Target {show.act.target}  Takings {show.total()} "
   ink = if worth >= show.act.target { ivory } else { rust }
   frame.put(stage_width - money.size, 0, money, inked(ink, velvet))
@@ -176,6 +176,6 @@ fn key_help(show: Game) -> Text {
     :playbill => "{strings}   Enter begin   q quit"
     :rolling => "{strings}   p pause   q quit"
     :dancing(_) => "←→↑↓ dance   p pause   Enter skip   q quit"
-    :verdict => "Enter go on   q quit"
+    :verdict(_) => "Enter go on   q quit"
   }
 }

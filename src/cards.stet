@@ -33,12 +33,12 @@ pub fn put_card(edit frame: Frame, show: Game) {
     :rolling => return
     :playbill => playbill(show.act)
     :dancing(routine) =>
-      tally(show, routine.danced(), routine.current(), routine.earned()) + count_in(routine)
-    :verdict => tally(show, Move.all, none, show.act_pay()) + verdict(show)
+      tally(routine, routine.danced(), routine.current(), routine.earned()) + count_in(routine)
+    :verdict(routine) => tally(routine, Move.all, none, show.act_pay()) + verdict(show)
   }
 
   // A tally starts at the top, so that it stays put when the verdict is added.
-  is_tally = show.phase is :dancing(_) | :verdict
+  is_tally = show.phase is :dancing(_) | :verdict(_)
   top = if is_tally { 1 } else { (stage_rows - lines.size) / 2 - 1 }
   var card = printed_card(lines)
 
@@ -73,12 +73,13 @@ fn playbill(act: Act) -> List<Line> {
   lines
 }
 
-fn tally(show: Game, danced: [Move], current: Move?, earned: Int) -> List<Line> {
+fn tally(shown: Dance, danced: [Move], current: Move?, earned: Int) -> List<Line> {
   var lines: List<Line> = [heading("The Dance")]
   for move in Move.all {
-    price = priced(move.title, "{move.coins}")
+    tip = if shown.is_tipped(move) { " +{move.tip()}" } else { "" }
+    price = priced(move.title, "{move.coins}{tip}")
     lines.push(
-      if not move.is_open_to(show.stage.puppet.skeleton) {
+      if not shown.routine.has(move) {
         line(priced(move.title, "no bones for it"), rust)
       } else if move == current {
         Line { text: price, style: Style { ..heading("").style, reverse: true } }

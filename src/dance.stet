@@ -12,7 +12,7 @@ pub const count_in_ticks = 2 * ticks_per_second
 pub const ticks_per_move = beats_per_move * ticks_per_beat
 const nod_depth = 1.4
 
-// The moves are kept in order, and each is paid as it ends.
+// The moves are kept in order, and each is paid as it ends. Its tip comes at its second hit.
 pub type Dance {
   pub readonly act: Act,
   pub readonly routine: List<Move>,
@@ -42,10 +42,19 @@ pub fn Dance.danced(self) -> [Move] {
   @routine.first_items(if @is_counting_in() { 0 } else { @ticks / ticks_per_move })
 }
 
-pub fn Dance.earned(self) -> Int {
-  claim if @is_over() { result == @routine.sum(move => move.coins) }
+pub fn Dance.is_tipped(self, move: Move) -> Bool {
+  at = @routine.find(move) else return false
+  @cues[beats_per_move * at].outcome is :hit and @cues[beats_per_move * at + 1].outcome is :hit
+}
 
-  @danced().sum(move => move.coins)
+pub fn Dance.tips(self) -> Size {
+  Move.all.sum(move => if @is_tipped(move) { move.tip() } else { 0 })
+}
+
+pub fn Dance.earned(self) -> Int {
+  claim if @is_over() { result == @routine.sum(move => move.coins) + @tips() }
+
+  @danced().sum(move => move.coins) + @tips()
 }
 
 fn Dance.beat(self) -> Int { @ticks.floor_div(ticks_per_beat) }

@@ -8,28 +8,29 @@ import ./puppet { Direction, Puppet }
 import ./skeleton { Bone }
 import ./stage { Stage, was_untied }
 
-// The scenery stands still during the playbill, so that the player can try the strings.
-pub type Phase = playbill | rolling | dancing(Dance) | verdict
+// The scenery stands still during the playbill, so that the player can try the strings. A
+// verdict keeps the dance as it was when it ended or was skipped.
+pub type Phase = playbill | rolling | dancing(Dance) | verdict(Dance)
 
 pub type Game {
   pub readonly act: Act,
   pub readonly stage: Stage,
   pub readonly phase: Phase = :playbill,
   pub readonly is_paused: Bool = false,
-  // The pay for the acts before this one.
+  // The pay and tips for the acts before this one.
   pub readonly takings: Size = 0,
   rng: random.Rng,
 }
   // Nobody is judged while a bone that could rejoin still dangles.
-  claim if @phase is :dancing(_) | :verdict { @stage.puppet.skeleton.is_gathered() }
+  claim if @phase is :dancing(_) | :verdict(_) { @stage.puppet.skeleton.is_gathered() }
 
   // Nor before the scenery has gone by, and the player has drawn the strings in.
-  claim if @phase is :dancing(_) | :verdict {
+  claim if @phase is :dancing(_) | :verdict(_) {
     @stage.has_rolled_by() and @stage.puppet.grip is :drawn_in
   }
 
   // The dance that's shown is the one that this skeleton can do.
-  claim if @phase is :dancing(shown) {
+  claim if @phase is :dancing(shown) | :verdict(shown) {
     every move: Move {
       shown.routine.has(move) == move.is_open_to(@stage.puppet.skeleton)
     }
@@ -40,7 +41,7 @@ pub type Game {
     every bone: Bone {
       if (old @stage).state(bone) is :snagged and @stage.state(bone) is not :snagged {
         ((old @phase) is :rolling and was_untied(bone, old @stage, @stage))
-          or ((old @phase) is :verdict and @phase is :playbill)
+          or ((old @phase) is :verdict(_) and @phase is :playbill)
       }
     }
   }
@@ -61,7 +62,7 @@ pub type Game {
 
   // Every try begins with a whole skeleton.
   claim every method {
-    if (old @phase) is :verdict and @phase is not :verdict {
+    if (old @phase) is :verdict(_) and @phase is not :verdict(_) {
       @phase is :playbill and @stage.puppet.skeleton.is_whole()
     }
   }
@@ -71,7 +72,7 @@ pub type Game {
     if (old @phase) is :rolling { @phase is :rolling | :dancing(_) }
   }
   claim every method {
-    if @phase is :verdict { (old @phase) is :dancing(_) | :verdict }
+    if @phase is :verdict(_) { (old @phase) is :dancing(_) | :verdict(_) }
   }
 
   // Only a run or a dance can be paused, and it goes on from just where it stopped.
@@ -84,9 +85,9 @@ pub type Game {
 
   // No act is paid twice, or before its verdict.
   claim every method {
-    @takings == old @takings or ((old @phase) is :verdict and @phase is :playbill)
+    @takings == old @takings or ((old @phase) is :verdict(_) and @phase is :playbill)
   }
-  claim @takings <= 100 * Int(@act)
+  claim @takings <= 152 * Int(@act)
 
 pub fn Game.new(seed: u64) -> Game {
   claim result.stage.puppet.skeleton.is_whole() and result.takings == 0
@@ -95,10 +96,18 @@ pub fn Game.new(seed: u64) -> Game {
   Game { act: :churchyard, stage: Act.churchyard.stage(rng.next()), rng }
 }
 
-pub fn Game.act_pay(self) -> Size { pay(@stage.puppet.skeleton) }
+// Returns the tips that have been earned in this try.
+pub fn Game.tips(self) -> Size {
+  match @phase {
+    :playbill | :rolling => 0
+    :dancing(routine) | :verdict(routine) => routine.tips()
+  }
+}
+
+pub fn Game.act_pay(self) -> Size { pay(@stage.puppet.skeleton) + @tips() }
 
 pub fn Game.has_met_target(self) -> Bool {
-  claim result == (pay(@stage.puppet.skeleton) >= @act.target)
+  claim result == (pay(@stage.puppet.skeleton) + @tips() >= @act.target)
 
   @act_pay() >= @act.target
 }
@@ -107,13 +116,13 @@ pub fn Game.has_met_target(self) -> Bool {
 pub fn Game.total(self) -> Size {
   claim result
     == @takings
-      + if @phase is :verdict and pay(@stage.puppet.skeleton) >= @act.target {
-        pay(@stage.puppet.skeleton)
+      + if @phase is :verdict(_) and pay(@stage.puppet.skeleton) + @tips() >= @act.target {
+        pay(@stage.puppet.skeleton) + @tips()
       } else {
         0
       }
 
-  if @phase is :verdict and @has_met_target() { @takings + @act_pay() } else { @takings }
+  if @phase is :verdict(_) and @has_met_target() { @takings + @act_pay() } else { @takings }
 }
 
 pub fn Game.toggle(edit self) {
@@ -129,7 +138,7 @@ pub fn Game.steer(edit self, direction: Direction) {
   match edit @phase {
     :playbill | :rolling => @stage.steer(direction)
     :dancing(routine) => if routine.answer(direction) { @stage.puppet.stumble() }
-    :verdict => {}
+    :verdict(_) => {}
   }
 }
 
@@ -158,20 +167,22 @@ pub fn Game.tick(edit self) {
     :dancing(routine) => {
       routine.tick()
       @stage.puppet.perform(routine.pose())
-      if routine.is_over() { @phase = :verdict }
+      if routine.is_over() { @phase = :verdict(routine) }
     }
-    :verdict => @stage.puppet.perform(pose.curtain_call(@has_met_target(), @stage.puppet.seconds))
+    :verdict(_) =>
+      @stage.puppet.perform(pose.curtain_call(@has_met_target(), @stage.puppet.seconds))
   }
 }
 
 // Goes on to whatever comes next. After the last act, that's a new show.
 pub fn Game.proceed(edit self) {
-  // An act that meets its target adds its pay to the takings, and any other is played again.
-  claim if (old @phase) is :verdict and pay(old @stage.puppet.skeleton) >= (old @act).target {
+  // An act that meets its target adds its pay and tips to the takings. Any other is played again.
+  spec earned = pay(old @stage.puppet.skeleton) + (old self).tips()
+  claim if (old @phase) is :verdict(_) and earned >= (old @act).target {
     if (old @act) is :belfry {
       @act is :churchyard and @takings == 0
     } else {
-      Int(@act) == Int(old @act) + 1 and @takings == old @takings + pay(old @stage.puppet.skeleton)
+      Int(@act) == Int(old @act) + 1 and @takings == old @takings + earned
     }
   } else {
     @act == old @act and @takings == old @takings
@@ -180,8 +191,8 @@ pub fn Game.proceed(edit self) {
   // It ends a pause and never interrupts a run, and only a new try changes the stage.
   claim not @is_paused
   claim if (old @phase) is :rolling { identical(self, Game { ..old self, is_paused: false }) }
-  claim if (old @phase) is :dancing(_) and not (old @is_paused) { @phase is :verdict }
-  claim if (old @phase) is not :verdict { identical(@stage, old @stage) }
+  claim if (old @phase) is :dancing(_) and not (old @is_paused) { @phase is :verdict(_) }
+  claim if (old @phase) is not :verdict(_) { identical(@stage, old @stage) }
 
   // Coins that have gone into the total are never taken back, until a new show starts.
   claim @total() >= (old self).total() or ((old @act) is :belfry and @act is :churchyard)
@@ -194,8 +205,8 @@ pub fn Game.proceed(edit self) {
   match @phase {
     :playbill => @phase = :rolling
     :rolling => {}
-    :dancing(_) => @phase = :verdict
-    :verdict => {
+    :dancing(routine) => @phase = :verdict(routine)
+    :verdict(_) => {
       if @has_met_target() {
         (@act, @takings) = match @act.next() {
           some(next) => (next, @total())

@@ -1,4 +1,4 @@
-import ./autopilot { cue_on_mark, drift, fumble_to_verdict, play_to_dance, play_well }
+import ./autopilot { cue_on_mark, dance_until, drift, fumble_to_verdict, play_to_dance, play_well }
 import ./helpers { sunken }
 import ./scenery { Scenery }
 import ./geometry
@@ -19,6 +19,32 @@ test "a faultless show earns 100 an act, and then starts again" {
   expect show.act is :churchyard and show.takings == 0
 }
 
+// Returns a game at the start of a run that has no scenery, and has cost it these bones.
+pub fn run_without(lost: [Bone], act: Act = :churchyard, seed: u64 = 7) -> Game {
+  var show = Game { ..Game.new(seed), act, stage: Stage.new(Scenery {}, 20.0, length: 20.0) }
+  show.proceed()
+  show.toggle()
+  for bone in lost {
+    if show.stage.puppet.snag(bone) { show.stage.puppet.body(bone).at.x = -20.0 }
+  }
+
+  show.toggle()
+  show
+}
+
+test "tips count toward the target, a flop keeps none, and the next try starts with none" {
+  (skipped, earned, takings) = each((0, 25, 25), (2, 23, 0))
+  var show = run_without([:pelvis, :left_arm])
+  show.wait(2)
+  dance_until(edit show, 6, skipped: [skipped])
+  expect show.phase is :verdict(_) and show.act_pay() == earned and show.total() == takings
+  show.proceed()
+  expect show.takings == takings and show.tips() == 0 and show.act_pay() == 100
+  expect (show.act is :crypt) == (takings > 0)
+  play_well(edit show)
+  expect show.total() == takings + 100
+}
+
 test "the dance waits for the strings, and a flop is played again with a whole skeleton" {
   var show = Game.new(7)
   drift(edit show)
@@ -28,7 +54,7 @@ test "the dance waits for the strings, and a flop is played again with a whole s
   show.wait(1)
   expect show.phase is :dancing(_) and show.act_pay() == 2
   show.wait(15)
-  expect show.phase is :verdict and not show.has_met_target() and show.total() == 0
+  expect show.phase is :verdict(_) and not show.has_met_target() and show.total() == 0
   show.proceed()
   expect show.act is :churchyard and show.takings == 0 and show.act_pay() == 100
 }
@@ -118,7 +144,7 @@ test "the puppet dances every move to its end, if no arrow misses" {
     expect show.stage.puppet == dancer
   }
 
-  expect show.phase is :verdict
+  expect show.phase is :verdict(_)
 }
 
 fn Game.skull(self) -> geometry.Point { @stage.puppet.body(:skull).at }
@@ -152,7 +178,7 @@ test "an arrow on the dance's last tick gets a whole stumble, which ends in the 
   for tick in 0..puppet.ticks_per_second {
     show.tick()
     calm.tick()
-    expect show.phase is :verdict and (show.skull() != calm.skull()) == (tick < 12)
+    expect show.phase is :verdict(_) and (show.skull() != calm.skull()) == (tick < 12)
   }
 }
 
@@ -171,7 +197,7 @@ test "the puppet throws up its hands if it's cheered, and hangs its head if it i
   flop.wait(2)
   expect flop.phase is :rolling and flop.stage.puppet.body(:skull).at.y == 30.0
   flop.wait(7)
-  expect flop.phase is :verdict and flop.stage.puppet.body(:skull).at.y == 32.0
+  expect flop.phase is :verdict(_) and flop.stage.puppet.body(:skull).at.y == 32.0
 }
 
 test "a bare skull that's booed rests on the boards" {
@@ -179,7 +205,7 @@ test "a bare skull that's booed rests on the boards" {
   drift(edit flop)
   flop.toggle()
   flop.wait(5)
-  expect flop.phase is :verdict and flop.stage.puppet.body(:skull).at.y == geometry.floor_y - 2.0
+  expect flop.phase is :verdict(_) and flop.stage.puppet.body(:skull).at.y == geometry.floor_y - 2.0
 }
 
 type Fumble = toggle | steer(Direction)
@@ -202,7 +228,7 @@ test "however it's played, an act ends in a dance" (seed: u64, fumbles: List<Fum
   show.wait(1)
   if show.stage.puppet.grip is :wide { show.toggle() }
   show.wait(3)
-  expect show.phase is :dancing(_) | :verdict
+  expect show.phase is :dancing(_) | :verdict(_)
 }
 
 test "however it's played, no bone sinks into the boards, from the playbill to the verdict" (

@@ -61,6 +61,8 @@ pub table Move | title: Str   | coins: Size {
 
 claim every move: Move { move.coins == listed_coins(move) }
 
+pub fn Move.tip(self) -> Size { @coins.ceil_div(2) }
+
 pub fn Move.is_open_to(self, skeleton: Skeleton) -> Bool {
   claim result == has_bones_for(skeleton, self)
 
@@ -78,7 +80,7 @@ pub fn Move.is_open_to(self, skeleton: Skeleton) -> Bool {
   }
 }
 
-// Returns what the skeleton's dance earns.
+// Returns what the skeleton's dance earns without tips.
 pub fn pay(skeleton: Skeleton) -> Size {
   claim result
     == Move.all.sum(move => if has_bones_for(skeleton, move) { listed_coins(move) } else { 0 })

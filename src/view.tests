@@ -1,6 +1,6 @@
 // A Session runs the view with no terminal.
 import ./acts { Act }
-import ./autopilot { drift, fumble_to_verdict, play_to_dance, play_well }
+import ./autopilot { dance_until, drift, fumble_to_verdict, play_to_dance, play_well }
 import ./geometry { Point, nearest, point }
 import ./screen { Cell, Hue, Screen, hue, painted }
 import ./cues
@@ -259,7 +259,7 @@ test "in every act, a flop's card says that its coins aren't kept, and they aren
   for number, act in Act.all {
     drift(edit seat.game)
     seat.game.toggle()
-    while seat.game.phase is not :verdict { seat.game.tick() }
+    while seat.game.phase is not :verdict(_) { seat.game.tick() }
     screen = seat.screen()
     expect card_text(screen).last_items(3) == [
       "Boo! The house wanted {act.target}.",
@@ -509,7 +509,7 @@ test "no verdict hides a bone of a puppet that skipped its dance at the far righ
   play_to_dance(edit game, misses_last_flat: each(false, true), ends_far_right: true)
   game.proceed()
   for _ in 0..ticks_per_second {
-    expect game.phase is :verdict and hidden_pixels(theater(game), game) == []
+    expect game.phase is :verdict(_) and hidden_pixels(theater(game), game) == []
     game.tick()
   }
 }
@@ -647,4 +647,75 @@ test "a cue waits in the light through a pause, and can be hit afterward" {
   expect seat.lit_cue() == cue and cue?.1.glyph == '→'
   _ = seat.press("D")
   expect seat.lit_cue()?.1.glyph == '✓'
+}
+
+// Returns what the tally has after each move's name, and after "Coins".
+fn tally_figures(screen: Str) -> List<Text> {
+  card_text(screen)[1..12].map(row => "{row[min(row.size, 12)..].trim()}")
+}
+
+test "hitting every cue earns 152 an act, and 760 in all" {
+  var seat = Seat()
+  for number in 1..=5 {
+    if number > 1 { _ = seat.press("\r") }
+    expect seat.screen().contains("Dance 100  ")
+    play_to_dance(edit seat.game)
+    dance_until(edit seat.game, 20)
+    screen = seat.screen()
+    expect tally_figures(screen).join(", ")
+      == "2 +1, 5 +3, 8 +4, 5 +3, 10 +5, 10 +5, 10 +5, 15 +8, 15 +8, 20 +10, 152"
+    expect screen.contains("Dance 152  ") and screen.contains("Takings {152 * number}\n")
+  }
+
+  expect seat.screen().contains("The End. Takings: 760 coins")
+}
+
+// Waits until the next cue is at tick 8 of its beat, and presses its arrow.
+fn Seat.hit_next_cue(edit self) -> Text {
+  @game.tick()
+  while autopilot.cue_on_mark(@game) is none { @game.tick() }
+  (_, cue) = @lit_cue() else panic("a cue on the mark is in the light")
+  @press(keys_under(cue.glyph)[0])
+}
+
+test "a tip is shown and counted at the second hit, before its move has been paid" {
+  var seat = seat_at_dance()
+  first = seat.hit_next_cue()
+  expect tally_figures(first)[0] == "2" and tally_figures(first)[10] == "0"
+  expect first.contains("Dance 100  ")
+  second = seat.hit_next_cue()
+  expect tally_figures(second)[0] == "2 +1" and tally_figures(second)[10] == "1"
+  expect second.contains("Dance 101  Target 25  Takings 0\n")
+  expect tally_figures(seat.wait(10))[10] == "3"
+}
+
+test "Enter keeps the tips that have been earned, and the other moves pay just their price" {
+  (hits, figures, coins) = each(
+    (0, "2, 5, 8, 5, 10, 10, 10, 15, 15, 20, 100", 100),
+    (5, "2 +1, 5 +3, 8, 5, 10, 10, 10, 15, 15, 20, 104", 104),
+  )
+
+  var seat = seat_at_dance()
+  for _ in 0..hits { _ = seat.hit_next_cue() }
+  screen = seat.press("\r")
+  expect tally_figures(screen).join(", ") == figures and screen.contains("Takings {coins}\n")
+}
+
+test "arrows earn nothing once the dance has been skipped" {
+  var seat = seat_at_dance()
+  _ = seat.hit_next_cue()
+  seat.pass(cues.ticks_per_beat)
+  verdict = seat.press("\r")
+  expect seat.press(each("a", "d")) == verdict and seat.game.total() == 100
+}
+
+test "a bare skull that hits both its cues is tipped, and still flops" {
+  var seat = Seat()
+  drift(edit seat.game)
+  seat.game.toggle()
+  while seat.game.phase is :rolling { seat.game.tick() }
+  for _ in 0..2 { _ = seat.hit_next_cue() }
+  screen = seat.wait(10)
+  expect tally_figures(screen)[0] == "2 +1" and tally_figures(screen)[10] == "3"
+  expect screen.contains("These coins aren't kept.") and screen.contains("Takings 0\n")
 }
