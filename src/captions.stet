@@ -58,9 +58,11 @@ fn put_header(edit frame: Frame, show: Game) {
     (show.stage.rolled / show.stage.length * F64(progress_width)).to_int_clamped(0, progress_width)
   frame.put(29, 0, "━".repeat(done) + "·".repeat(progress_width - done), inked(gold, velvet))
 
-  worth = pay(show.stage.puppet.skeleton.gathered()) + show.tips()
+  prices = pay(show.stage.puppet.skeleton.gathered())
+  worth = prices + show.tips()
   money = "Dance {worth}  Target {show.act.target}  Takings {show.total()} "
-  ink = if worth >= show.act.target { ivory } else { rust }
+  is_in_reach = prices + show.best_tips() >= show.act.target
+  ink = if worth >= show.act.target { ivory } else if is_in_reach { gold } else { rust }
   frame.put(stage_width - money.size, 0, money, inked(ink, velvet))
 }
 

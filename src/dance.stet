@@ -1,7 +1,9 @@
 // The dance at the end of an act: which move is on, what it looks like, and what's been earned.
 import math { tau }
 import ./acts { Act }
-import ./cues { Cue, beats_per_move, cue_column, draw_cues, is_lit, is_past_light, ticks_per_beat }
+import ./cues {
+  Cue, Outcome, beats_per_move, cue_column, draw_cues, is_lit, is_past_light, ticks_per_beat,
+}
 import ./geometry { point }
 import ./moves { Move }
 import ./pose { Limb, Pose, limb }
@@ -42,13 +44,25 @@ pub fn Dance.danced(self) -> [Move] {
   @routine.first_items(if @is_counting_in() { 0 } else { @ticks / ticks_per_move })
 }
 
-pub fn Dance.is_tipped(self, move: Move) -> Bool {
-  at = @routine.find(move) else return false
-  @cues[beats_per_move * at].outcome is :hit and @cues[beats_per_move * at + 1].outcome is :hit
+// Returns what has come of the move's two cues, or none if there are no bones for it.
+fn Dance.outcomes(self, move: Move) -> (Outcome, Outcome)? {
+  first = beats_per_move * try @routine.find(move)
+  (@cues[first].outcome, @cues[first + 1].outcome)
+}
+
+pub fn Dance.is_tipped(self, move: Move) -> Bool { @outcomes(move) is some((:hit, :hit)) }
+
+fn Dance.is_unspoiled(self, move: Move) -> Bool {
+  @outcomes(move) is some((:hit | :waiting, :hit | :waiting))
 }
 
 pub fn Dance.tips(self) -> Size {
   Move.all.sum(move => if @is_tipped(move) { move.tip() } else { 0 })
+}
+
+// Returns what the tips will come to if no more cues are missed.
+pub fn Dance.best_tips(self) -> Size {
+  Move.all.sum(move => if @is_unspoiled(move) { move.tip() } else { 0 })
 }
 
 pub fn Dance.earned(self) -> Int {

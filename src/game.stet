@@ -2,7 +2,7 @@
 import random
 import ./acts { Act }
 import ./dance { Dance }
-import ./moves { Move, pay }
+import ./moves { Move, full_tips, pay }
 import ./pose
 import ./puppet { Direction, Puppet }
 import ./skeleton { Bone }
@@ -101,6 +101,15 @@ pub fn Game.tips(self) -> Size {
   match @phase {
     :playbill | :rolling => 0
     :dancing(routine) | :verdict(routine) => routine.tips()
+  }
+}
+
+// Returns the most that this try's tips can still come to, unless a lost bone is won back.
+pub fn Game.best_tips(self) -> Size {
+  match @phase {
+    :playbill | :rolling => full_tips(@stage.puppet.skeleton.gathered())
+    :dancing(routine) => routine.best_tips()
+    :verdict(routine) => routine.tips()
   }
 }
 

@@ -92,6 +92,11 @@ pub fn pay(skeleton: Skeleton) -> Size {
   Move.all.sum(move => if move.is_open_to(skeleton) { move.coins } else { 0 })
 }
 
+// Returns the tips that the skeleton earns if it hits every cue.
+pub fn full_tips(skeleton: Skeleton) -> Size {
+  Move.all.sum(move => if move.is_open_to(skeleton) { move.tip() } else { 0 })
+}
+
 pub proof fn losing_bones_never_pays(fewer: Skeleton, more: Skeleton) {
   require every bone: Bone {
     if fewer.has(bone) { more.has(bone) }
