@@ -18,6 +18,8 @@ table arrows(act: Act) -> List<Direction> {
 }
 
 pub fn draw_cues(act: Act, count: Size, seed: u64) -> List<Cue> {
+  claim result.size == count and every cue in result { cue.outcome is :waiting }
+
   var rng = random.new(seed)
   List.filled_by(count, _ => {
     Cue { arrow: rng.choice(arrows(act)) else panic("every act has arrows") }
@@ -34,6 +36,20 @@ pub fn is_lit(act: Act, column: Int) -> Bool {
 }
 
 pub fn is_past_light(act: Act, column: Int) -> Bool { column < light_left(act) }
+
+// The ticks of its beat in which a cue is in the light, written out apart from the light's width.
+pub spec fn lit_ticks(act: Act) -> (Int, Int) {
+  match act {
+    :churchyard => (3, 14)
+    :crypt => (4, 13)
+    :library | :ship => (5, 12)
+    :belfry => (6, 11)
+  }
+}
+
+pub proof fn is_lit_for_middle_of_beat(act: Act, tick: Int) {
+  claim is_lit(act, cue_column(tick)) == (lit_ticks(act).0 <= tick <= lit_ticks(act).1)
+}
 
 test "a cue is in the light for the middle of its beat" {
   (act, first, last) = each(

@@ -36,6 +36,23 @@ pub type Game {
     }
   }
 
+  claim if @phase is :dancing(shown) | :verdict(shown) { shown.act == @act }
+
+  // Every dance starts with no tips.
+  claim every method {
+    if (old @phase) is :playbill | :rolling { @tips() == 0 }
+  }
+
+  // However badly it's danced, a dance costs no bone, and no hit or tip is taken back.
+  claim every method {
+    if (old @phase) is :dancing(before) | :verdict(before)
+        and @phase is :dancing(after) | :verdict(after) {
+      after.follows(before)
+        and after.tips() >= before.tips()
+        and @stage.puppet.skeleton == old @stage.puppet.skeleton
+    }
+  }
+
   // Until the next try, no key or tick gives back a snagged bone, except by a ribbon.
   claim every method {
     every bone: Bone {
@@ -113,7 +130,33 @@ pub fn Game.best_tips(self) -> Size {
   }
 }
 
-pub fn Game.act_pay(self) -> Size { pay(@stage.puppet.skeleton) + @tips() }
+spec fn Game.has_hit_both(self, move: Move) -> Bool {
+  @phase is :dancing(shown) | :verdict(shown) and shown.has_hit_both(move)
+}
+
+pub fn Game.act_pay(self) -> Size {
+  // A move is tipped once if there are bones for it and both its cues were hit, and otherwise not.
+  claim result
+    == pay(@stage.puppet.skeleton) + Move.all.sum(move => {
+      if move.is_open_to(@stage.puppet.skeleton) and @has_hit_both(move) { move.tip() } else { 0 }
+    })
+
+  claim pay(@stage.puppet.skeleton) <= result <= 152
+
+  pay(@stage.puppet.skeleton) + @tips()
+}
+
+pub proof fn losing_bones_never_pays_with_tips(fewer: Game, more: Game) {
+  require every bone: Bone {
+    if fewer.stage.puppet.skeleton.has(bone) { more.stage.puppet.skeleton.has(bone) }
+  }
+
+  require every move: Move {
+    if fewer.has_hit_both(move) { more.has_hit_both(move) }
+  }
+
+  claim fewer.act_pay() <= more.act_pay()
+}
 
 pub fn Game.has_met_target(self) -> Bool {
   claim result == (pay(@stage.puppet.skeleton) + @tips() >= @act.target)
@@ -135,6 +178,8 @@ pub fn Game.total(self) -> Size {
 }
 
 pub fn Game.toggle(edit self) {
+  claim identical(@phase, old @phase)
+
   if @is_paused { return }
   if @phase is :playbill | :rolling { @stage.toggle() }
 }
@@ -142,6 +187,16 @@ pub fn Game.toggle(edit self) {
 pub fn Game.steer(edit self, direction: Direction) {
   claim @stage.puppet.skeleton == old @stage.puppet.skeleton
   claim @stage.puppet.grip == old @stage.puppet.grip
+
+  // An arrow hits a cue just if it's that cue's arrow, and the cue is waiting in the light.
+  claim if (old @phase) is :dancing(before) and not @is_paused {
+    @phase is :dancing(after) and every beat, cue in before.cues {
+      after.has_hit(beat)
+        == (before.has_hit(beat) or (before.is_cue_lit(beat) and direction == cue.arrow))
+    }
+  } else {
+    identical(@phase, old @phase)
+  }
 
   if @is_paused { return }
   match edit @phase {
@@ -152,13 +207,14 @@ pub fn Game.steer(edit self, direction: Direction) {
 }
 
 pub fn Game.pause(edit self) {
-  claim identical(@stage, old @stage)
+  claim identical(@stage, old @stage) and identical(@phase, old @phase)
+  claim @is_paused == (@phase is :rolling | :dancing(_))
 
   if @phase is :rolling | :dancing(_) { @is_paused = true }
 }
 
 pub fn Game.tick(edit self) {
-  claim @takings == old @takings and @act == old @act
+  claim @takings == old @takings and @act == old @act and @tips() == (old self).tips()
   claim if (old @phase) is not :rolling { @stage.puppet.grip == old @stage.puppet.grip }
 
   // The strings never move by themselves, unless a crash throws them wide.
@@ -200,7 +256,10 @@ pub fn Game.proceed(edit self) {
   // It ends a pause and never interrupts a run, and only a new try changes the stage.
   claim not @is_paused
   claim if (old @phase) is :rolling { identical(self, Game { ..old self, is_paused: false }) }
-  claim if (old @phase) is :dancing(_) and not (old @is_paused) { @phase is :verdict(_) }
+  claim if (old @phase) is :dancing(skipped) and not (old @is_paused) {
+    @phase is :verdict(judged) and judged == skipped
+  }
+
   claim if (old @phase) is not :verdict(_) { identical(@stage, old @stage) }
 
   // Coins that have gone into the total are never taken back, until a new show starts.

@@ -61,7 +61,11 @@ pub table Move | title: Str   | coins: Size {
 
 claim every move: Move { move.coins == listed_coins(move) }
 
-pub fn Move.tip(self) -> Size { @coins.ceil_div(2) }
+pub fn Move.tip(self) -> Size {
+  claim listed_coins(self) <= 2 * result <= listed_coins(self) + 1
+
+  @coins.ceil_div(2)
+}
 
 pub fn Move.is_open_to(self, skeleton: Skeleton) -> Bool {
   claim result == has_bones_for(skeleton, self)
