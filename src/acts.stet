@@ -6,15 +6,13 @@ import ./scenery { Flat, Hook, Material, Scenery, gravestone, lost_property, rak
 import ./stage { Stage }
 
 // The speed is in pixels a second. A gap reaches `half_gap` pixels each way from its middle. The
-// dance has to earn the target for the show to go on. The light that its cues pass through is
-// measured in columns.
-pub table Act | title: Str | material: Material | speed: F64 | half_gap: F64 | target: Size
-    | light_width: Size {
-  churchyard | "The Churchyard"      | :hedge  | 16.0 | 8.0 | 25 | 12
-  crypt      | "The Crypt"           | :brick  | 19.0 | 7.0 | 35 | 10
-  library    | "The Haunted Library" | :books  | 22.0 | 7.0 | 45 | 8
-  ship       | "The Ghost Ship"      | :planks | 24.0 | 6.0 | 50 | 8
-  belfry     | "The Belfry"          | :bells  | 27.0 | 6.0 | 60 | 6
+// dance has to earn the target for the show to go on.
+pub table Act | title: Str            | material: Material | speed: F64 | half_gap: F64 | target: Size {
+  churchyard  | "The Churchyard"      | :hedge             | 16.0       | 8.0           | 25
+  crypt       | "The Crypt"           | :brick             | 19.0       | 7.0           | 35
+  library     | "The Haunted Library" | :books             | 22.0       | 7.0           | 45
+  ship        | "The Ghost Ship"      | :planks            | 24.0       | 6.0           | 50
+  belfry      | "The Belfry"          | :bells             | 27.0       | 6.0           | 60
 }
 
 pub fn Act.next(self) -> Act? { Act.all.get(Int(self) + 1) }

@@ -17,6 +17,14 @@ table arrows(act: Act) -> List<Direction> {
   else        => [:left, :right, :up, :down]
 }
 
+// In columns.
+table light_width(act: Act) -> Int {
+  :churchyard       => 12
+  :crypt            => 10
+  :library or :ship => 8
+  :belfry           => 6
+}
+
 pub fn draw_cues(act: Act, count: Size, seed: u64) -> List<Cue> {
   claim result.size == count and every cue in result { cue.outcome is :waiting }
 
@@ -29,10 +37,10 @@ pub fn draw_cues(act: Act, count: Size, seed: u64) -> List<Cue> {
 // Returns where a cue is at this tick of its beat. The tick is negative before the beat begins.
 pub fn cue_column(tick: Int) -> Int { mark_column + ticks_per_beat / 2 - 1 - tick }
 
-fn light_left(act: Act) -> Int { mark_column - act.light_width / 2 }
+fn light_left(act: Act) -> Int { mark_column - light_width(act) / 2 }
 
 pub fn is_lit(act: Act, column: Int) -> Bool {
-  light_left(act) <= column < light_left(act) + act.light_width
+  light_left(act) <= column < light_left(act) + light_width(act)
 }
 
 pub fn is_past_light(act: Act, column: Int) -> Bool { column < light_left(act) }
