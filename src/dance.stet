@@ -59,6 +59,17 @@ pub spec fn Dance.is_cue_lit(self, beat: Int) -> Bool {
     and lit_ticks(@act).0 <= @ticks - beat * ticks_per_beat <= lit_ticks(@act).1
 }
 
+// The cue of the beat that was on has been decided, and the others are as they were.
+pub spec fn Dance.has_answered_beat(self, before: Dance) -> Bool {
+  @cues.size == before.cues.size and every beat, cue in @cues {
+    if 0 <= before.ticks - beat * ticks_per_beat < ticks_per_beat {
+      cue.outcome is :hit | :missed
+    } else {
+      cue == before.cues[beat]
+    }
+  }
+}
+
 pub spec fn Dance.has_hit(self, beat: Int) -> Bool {
   0 <= beat < @cues.size and @cues[beat].outcome is :hit
 }
@@ -154,13 +165,7 @@ pub fn Dance.answer(edit self, arrow: Direction) -> Bool {
   }
 
   // A beat's first arrow always decides its cue, so a later one can't hit it.
-  claim every beat, cue in @cues {
-    if 0 <= @ticks - beat * ticks_per_beat < ticks_per_beat {
-      cue.outcome is :hit | :missed
-    } else {
-      cue == (old @cues)[beat]
-    }
-  }
+  claim @has_answered_beat(old self)
 
   claim @tips() >= (old self).tips()
 

@@ -188,12 +188,15 @@ pub fn Game.steer(edit self, direction: Direction) {
   claim @stage.puppet.skeleton == old @stage.puppet.skeleton
   claim @stage.puppet.grip == old @stage.puppet.grip
 
-  // An arrow hits a cue just if it's that cue's arrow, and the cue is waiting in the light.
+  // An arrow hits a cue just if it's that cue's arrow, and the cue is waiting in the light. Right
+  // or wrong, it leaves no second try in its beat.
   claim if (old @phase) is :dancing(before) and not @is_paused {
-    @phase is :dancing(after) and every beat, cue in before.cues {
-      after.has_hit(beat)
-        == (before.has_hit(beat) or (before.is_cue_lit(beat) and direction == cue.arrow))
-    }
+    @phase is :dancing(after)
+      and after.has_answered_beat(before)
+      and every beat, cue in before.cues {
+        after.has_hit(beat)
+          == (before.has_hit(beat) or (before.is_cue_lit(beat) and direction == cue.arrow))
+      }
   } else {
     identical(@phase, old @phase)
   }
@@ -216,6 +219,11 @@ pub fn Game.pause(edit self) {
 pub fn Game.tick(edit self) {
   claim @takings == old @takings and @act == old @act and @tips() == (old self).tips()
   claim if (old @phase) is not :rolling { @stage.puppet.grip == old @stage.puppet.grip }
+
+  // No cue is hit without an arrow.
+  claim if (old @phase) is :dancing(before) and @phase is :dancing(after) | :verdict(after) {
+    every beat in 0..before.cues.size { after.has_hit(beat) == before.has_hit(beat) }
+  }
 
   // The strings never move by themselves, unless a crash throws them wide.
   claim never uses Puppet.toggle
