@@ -33,13 +33,10 @@ None.
 - Ribbons come in threes, twice in an act, and carry the lost bones that are nearest to the skull, of those that have rolled out of sight. A bone that's missed can come round again.
 - The news shows only the latest loss or rescue, for three seconds.
 - When the scenery has gone by, the dance waits until the player draws the strings in.
-- A dance opens with a count-in of two seconds, in which arrows do nothing. Each move that I have the bones for then has two beats of 18 ticks, with one cue in each. Cues are new at each try, and act 1 has only ← and →.
-- Cues slide left along the boards, a column a tick, through a light under the puppet's mark. It's 12, 10, 8, 8 and 6 columns wide in acts 1 to 5, and a cue is in it for the middle of its beat. The light can be seen with colors off.
-- The first arrow in a beat decides its cue. It hits if it's the right one and the cue is in the light. A cue that leaves the light unanswered is a miss.
-- An arrow that misses makes the puppet stumble for 0.4 seconds, into the verdict if that comes first. So does a beat's first arrow if its cue has already left the light. A stumble parts no joint and costs no bone.
-- A tip is half of the move's price, rounded up. It's counted at the second hit, and the price when the move ends. Tips count toward the target and go into the takings. Every try starts with none.
-- Skipping the dance keeps the tips that were earned, and the other moves pay just their price.
-- The header's figures are ivory if "Dance" meets the target, gold if the tips that I could still earn would get it there, and red otherwise. A lost bone counts as lost until it's won back, and at the verdict there are no more tips to earn.
+- Arrows do nothing in the count-in. A beat is 18 ticks. A cue slides a column a tick, and is in the light for the middle of its beat. The light can be seen with colors off.
+- A beat's first arrow is a miss, and makes the puppet stumble, even if its cue has already left the light and turned to ✗. A stumble lasts 0.4 seconds, and runs on into the verdict if that comes first.
+- "Coins" counts a tip at the second hit, and the price when the move ends.
+- For the header's color, a lost bone counts as lost until it's won back, and at the verdict there are no more tips to earn.
 - An act's pieces come in a fixed order, and their heights are new at each try.
 - Each act has a target, and is played again until its dance meets it. There's no limit on tries, so the card for a miss says "These coins aren't kept."
 - The playbill, the tally and the verdict keep their places on the right. Attached and dangling bones stand in front of them, in their usual colors. Strings, scenery and snagged bones stay behind.

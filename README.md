@@ -15,7 +15,8 @@ It needs a terminal of at least 80 by 24, with Unicode, and looks best in 256 co
 | ↑ (or `w`, `k`) | Jump, and again to flap | Raise the bones |
 | ↓ (or `s`, `j`) | | Lower them |
 
-Enter begins an act or goes on, `p` pauses and `q` quits. Capitals work too.
+In a dance, the arrows and their letters answer the cues. Enter begins an act, skips a dance or goes
+on, `p` pauses a run or a dance, and `q` quits. Capitals work too.
 
 ## How to play
 - **Scatter for gaps.** A joined skeleton that runs into the scenery loses the bone that hit. Loose
@@ -24,9 +25,9 @@ Enter begins an act or goes on, `p` pauses and `q` quits. Capitals work too.
 - **Keep the chain.** Bones are white if they're attached, blue if they dangle and red if they're
   snagged. A gray one dangles with nothing to rejoin, like a hand whose arm is gone.
 - **Win bones back.** Lost ones come round again in green. Touch one with the skull or a joined bone.
-- **Dance.** Each of the five acts pays for the moves that you can still do, up to 100 coins. Earn
-  the act's target to keep the coins and go on. The line under the stage shows the jumps and moves
-  that you have left.
+- **Dance.** Each of the five acts pays for the moves that you can still do, up to 100 coins and 52
+  more in tips. Earn the act's target to keep the coins and go on. The line under the stage shows
+  the jumps and moves that you have left.
 
 | Needs, connected to the skull | Jump | Dance moves, and their coins |
 |-|-|-|
@@ -40,6 +41,23 @@ Enter begins an act or goes on, `p` pauses and `q` quits. Capitals work too.
 | A shin | Hop | Kick 10 |
 | Both shins | Leap | Can-can 15 |
 | Every bone | | Macabre 20 |
+
+## Cues and tips
+After a count-in of two seconds, arrows slide along the boards through a light under the puppet's
+mark. These are the cues. Each move that you have the bones for has two, one in each beat of 0.6
+seconds. They're new at each try, and act 1 has only ← and →. The light is 12, 10, 8, 8 and 6
+columns wide in acts 1 to 5.
+
+- **Press each arrow in the light.** Only your first arrow in a beat counts, so mashing is no use.
+  The right one in the light is a hit, ✓. Any other is a miss, ✗, and makes the puppet stumble,
+  which costs no bone. A cue that leaves the light unanswered is a miss too.
+- **Hit both of a move's cues for a tip** of half its price, rounded up. The tally shows it as
+  "10 +5". The move pays its price whether you hit or miss.
+- **Tips count toward the target,** and go into the takings with the pay. A flop keeps neither, and
+  every try starts with no tips. If you skip, you keep the tips that you've earned, and the other
+  moves pay just their price.
+- **Watch the header.** "Dance" is the price of your moves, with the tips so far. It's ivory if that
+  meets the target, gold if the tips that you could still earn would get it there, and red otherwise.
 
 ## What's proved
 These hold after every tick and every key, however the game is played.
@@ -58,12 +76,19 @@ These hold after every tick and every key, however the game is played.
   bone that could rejoin is left out. A run ends only in a dance, and there's no verdict without one.
 - Which jump is chosen on the boards, which moves are in the dance, and the coins for each follow
   the table above. A jump in midair is always a flap, with both hands connected.
-- An act's pay is the sum of those moves. Fewer connected bones never pay more, and only a whole
-  skeleton earns 100. An act that meets its target adds its pay to the takings and to the final
-  total, once, and any other pays nothing.
-- No pose of a dance or a curtain call puts an attached or dangling bone below the boards. That the
-  bone is drawn within that limit is only tested.
-- Only a run can be paused, and nothing on the stage changes until it goes on.
+- An act's pay is the sum of those moves' prices, and only a whole skeleton's comes to 100. An act
+  whose pay and tips meet its target adds both to the takings and to the final total, once, and any
+  other pays nothing.
+- An arrow hits a cue just if it's the right one, it's the first in that beat, the cue is in the
+  light and the dance isn't paused. That the cue and the light are drawn there is only tested.
+- A move is tipped half its price, rounded up, just when you have its bones and hit both its cues,
+  and only once. Every dance starts with no tips, and none is taken back before the next try.
+- A dance costs no bone, and never earns less than skipping all of it. With the same cues hit, fewer
+  connected bones never earn more.
+- No pose of a dance, a stumble or a curtain call puts an attached or dangling bone below the boards.
+  That the bone is drawn within that limit is only tested.
+- Only a run or a dance can be paused, and nothing on the stage or in the dance changes until it goes
+  on. The Enter that ends a pause doesn't skip.
 
 Apart from those poses, the proofs stop at where things are. They take the game's word for whether a
 bone touches a flat, a hook or a ribbon, how long it has been pressed on a flat, whether it's near
@@ -80,6 +105,9 @@ tick takes those steps is only tested, and so is the hanging of lost bones on ri
 - **The acts:** their pieces, and that each try has new heights. An autopilot that presses five keys
   a second plays 20 layouts of each act, and some generated ones, without losing a bone. It isn't
   proved that every layout can be played that way.
+- **The dance:** its count-in and pace, which arrows the cues are and that each try has new ones, when
+  and how the puppet stumbles, and the tips that could still be earned, which color the header.
+  Dances with random keys are compared with a plain model of the rules.
 - **The keys and the screen:** that flats, hooks and bones are drawn where they are, the bones'
   colors, the jumps and moves under the stage, the header, the cards, each act's backdrop and that
   a snagged bone has no string. Random play checks that no card hides an attached or dangling bone,
