@@ -1,7 +1,7 @@
 # Notes
 
 ## Open questions
-None.
+- What should an act pay if r begins it again after a verdict that met its target? By then its coins are in "Takings", and r mustn't take them back, but no act is paid twice. For now the act is paid for its best try: a better one adds just the difference, and a worse one costs nothing. Paying each try in full would let me earn any amount in act 1.
 
 ## Rules that must always hold
 1. Every bone is attached, dangling or snagged, and just one of those.
@@ -21,6 +21,9 @@ None.
 15. A move is tipped just when I have its bones and hit both its cues, and only once.
 16. Dancing badly never pays less than skipping the whole dance.
 17. A cue can be hit just while I see it in the light.
+18. A try that's begun by r starts as any other does: whole, unpaused and with no tips.
+19. r never costs me a coin of my takings, and "Takings" reads the same after it as before.
+20. No act is paid twice in a show.
 
 ## Other rules
 - A flat snags at most two dangling bones, each after it has been pressed there for 0.6 seconds. The others, and the skull, are dragged through the gap.
@@ -39,6 +42,8 @@ None.
 - For the header's color, a lost bone counts as lost until it's won back, and at the verdict there are no more tips to earn.
 - An act's pieces come in a fixed order, and their heights are new at each try.
 - Each act has a target, and is played again until its dance meets it. There's no limit on tries, so the card for a miss says "These coins aren't kept."
+- r brings up the playbill of the act in the header, from any part of the show, even the last verdict. A run or a dance that's given up pays nothing, and its tips, news, crash, stumble and pause go with it.
+- If r begins an act again after it has been paid, the new try still has to meet the target for the show to go on. If it does, its card says "Only your best try is paid."
 - The playbill, the tally and the verdict keep their places on the right. Attached and dangling bones stand in front of them, in their usual colors. Strings, scenery and snagged bones stay behind.
 - A run, a count-in or a dance can be paused. A pause has no card. The stage and the tally look just as they did, and the boards say "Intermission. The audience will wait." in place of any news, or of the cues and their light. The Enter that ends a pause doesn't skip the dance.
-- The show stands still while the window is too small. Nothing is saved between runs.
+- The show stands still while the window is too small, and no key of play works, not even r. Nothing is saved between runs.
