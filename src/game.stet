@@ -295,3 +295,13 @@ pub fn Game.proceed(edit self) {
     }
   }
 }
+
+// Gives up this try, and brings up the same act's playbill for a new one.
+pub fn Game.restart(edit self) {
+  // An act that has been paid would lose its coins.
+  if @total() > @takings { return }
+
+  @is_paused = false
+  @stage = @act.stage(@rng.next())
+  @phase = :playbill
+}

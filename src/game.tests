@@ -101,6 +101,19 @@ test "every try has cues of its own" {
   }
 }
 
+test "every try that's begun by a restart has heights and cues of its own" {
+  var show = Game.new(7), layouts = List<Scenery>(), drawn = Set<List<Direction>>()
+  for _ in 0..3 {
+    layouts.push_unique(show.stage.scenery)
+    play_to_dance(edit show)
+    :dancing(routine) = show.phase else panic("it's dancing")
+    drawn.add(routine.cues.map(cue => cue.arrow))
+    show.restart()
+  }
+
+  expect layouts.size == 3 and drawn.size == 3
+}
+
 test "the scenery waits during the playbill, and everything waits during a pause" {
   var show = Game.new(7)
   show.toggle()

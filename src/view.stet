@@ -47,6 +47,7 @@ pub fn show(edit game: Game) {
 fn handle_events(edit game: Game) {
   if is_pressed(:char(' ')) { game.toggle() }
   if is_pressed(:enter) { game.proceed() }
+  if is_pressed(:char('r')) { game.restart() }
   if is_pressed(:char('p')) {
     if game.is_paused { game.proceed() } else { game.pause() }
   }
