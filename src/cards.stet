@@ -114,12 +114,13 @@ fn verdict(show: Game) -> List<Line> {
   }
 
   cheer = if show.stage.puppet.skeleton.is_whole() { "A standing ovation!" } else { "Bravo!" }
+  note = line(if show.banked > 0 { "Only your best try is paid." } else { "" }, gray)
   if show.act.next() is some(next) {
-    return [line(""), heading(cheer), line("Next: {next.title}", gray)]
+    return [note, heading(cheer), line("Next: {next.title}", gray)]
   }
 
   [
-    line(""),
+    note,
     heading(cheer),
     heading("The End. Takings: {show.total()} coins"),
     line("Enter starts a new show.", gray),

@@ -19,6 +19,8 @@ pub type Game {
   pub readonly is_paused: Bool = false,
   // The pay and tips for the acts before this one.
   pub readonly takings: Size = 0,
+  // The most that an earlier try at this act was paid, before the player chose to begin it again.
+  pub readonly banked: Size = 0,
   rng: random.Rng,
 }
   // Nobody is judged while a bone that could rejoin still dangles.
@@ -164,7 +166,7 @@ pub fn Game.has_met_target(self) -> Bool {
   @act_pay() >= @act.target
 }
 
-// The takings, with this act's pay as soon as the audience has accepted it.
+// The takings, with this act's best pay as soon as the audience has accepted it.
 pub fn Game.total(self) -> Size {
   claim result
     == @takings
@@ -174,7 +176,8 @@ pub fn Game.total(self) -> Size {
         0
       }
 
-  if @phase is :verdict(_) and @has_met_target() { @takings + @act_pay() } else { @takings }
+  accepted = if @phase is :verdict(_) and @has_met_target() { @act_pay() } else { 0 }
+  @takings + max(@banked, accepted)
 }
 
 pub fn Game.toggle(edit self) {
@@ -288,6 +291,8 @@ pub fn Game.proceed(edit self) {
           some(next) => (next, @total())
           none => (Act.churchyard, 0)
         }
+
+        @banked = 0
       }
 
       @stage = @act.stage(@rng.next())
@@ -298,9 +303,7 @@ pub fn Game.proceed(edit self) {
 
 // Gives up this try, and brings up the same act's playbill for a new one.
 pub fn Game.restart(edit self) {
-  // An act that has been paid would lose its coins.
-  if @total() > @takings { return }
-
+  @banked = @total() - @takings
   @is_paused = false
   @stage = @act.stage(@rng.next())
   @phase = :playbill

@@ -925,3 +925,57 @@ test "r does nothing while the window is too small" {
   seat.session.resize((80, 24))
   expect seat.screen().contains("p pause") and seat.game.stage == before
 }
+
+// Hits this many cues, from the first, and skips the rest of the dance.
+fn Seat.dance_and_skip(edit self, hits: Int) -> Text {
+  for _ in 0..hits { _ = @hit_next_cue() }
+  @press("\r")
+}
+
+test "r after a cheer keeps the act's coins, and the act is paid once, for its best try" {
+  (hits, takings) = each((0, 101), (2, 101), (4, 104))
+  var seat = seat_at_dance()
+  first = seat.dance_and_skip(hits: 2)
+  expect first.contains("Takings 101\n") and not first.contains("best try")
+  _ = seat.press(each("r", "rr", "r\rr"))
+  seat.expect_new_try(:churchyard, takings: 101)
+
+  play_to_dance(edit seat.game)
+  second = seat.dance_and_skip(hits)
+  expect second.contains("Takings {takings}\n") and second.contains("Only your best try is paid.")
+  _ = seat.press("\r")
+  seat.expect_new_try(:crypt, takings)
+
+  play_to_dance(edit seat.game)
+  next = seat.press("\r")
+  expect next.contains("Takings {takings + 100}\n") and not next.contains("best try")
+}
+
+test "a flop in an act that has been paid costs nothing, and is played again" {
+  var seat = seat_at_dance()
+  _ = seat.press("\rr")
+  drift(edit seat.game)
+  seat.game.toggle()
+  while seat.game.phase is not :verdict(_) { seat.game.tick() }
+  expect seat.screen().contains("Boo!") and seat.screen().contains("Takings 100\n")
+  _ = seat.press(each("r", "\r"))
+  seat.expect_new_try(:churchyard, takings: 100)
+}
+
+test "r at the end of the show plays the last act again, and a new show still starts from nothing" {
+  var seat = seat_at_dance(:belfry)
+  expect seat.press("\r").contains("The End. Takings: 500 coins")
+  _ = seat.press("r")
+  seat.expect_new_try(:belfry, takings: 500)
+
+  play_to_dance(edit seat.game)
+  expect card_text(seat.dance_and_skip(hits: 2)).last_items(4) == [
+    "Only your best try is paid.",
+    "A standing ovation!",
+    "The End. Takings: 501 coins",
+    "Enter starts a new show.",
+  ]
+
+  _ = seat.press("\r")
+  seat.expect_new_try(:churchyard, takings: 0)
+}
