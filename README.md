@@ -16,7 +16,7 @@ It needs a terminal of at least 80 by 24, with Unicode, and looks best in 256 co
 | ↓ (or `s`, `j`) | | Lower them |
 
 In a dance, the arrows and their letters answer the cues. Enter begins an act, skips a dance or goes
-on, `p` pauses a run or a dance, and `q` quits. Capitals work too.
+on, `p` pauses a run or a dance, `r` begins the act again, and `q` quits. Capitals work too.
 
 ## How to play
 - **Scatter for gaps.** A joined skeleton that runs into the scenery loses the bone that hit. Loose
@@ -28,6 +28,9 @@ on, `p` pauses a run or a dance, and `q` quits. Capitals work too.
 - **Dance.** Each of the five acts pays for the moves that you can still do, up to 100 coins and 52
   more in tips. Earn the act's target to keep the coins and go on. The line under the stage shows
   the jumps and moves that you have left.
+- **Try again.** At any time, `r` brings back the act's playbill, with a whole skeleton and new
+  heights and cues. The run or dance that you give up pays nothing, but you keep your takings. If you
+  play an act again after it has been paid, only your best try counts.
 
 | Needs, connected to the skull | Jump | Dance moves, and their coins |
 |-|-|-|

@@ -173,11 +173,13 @@ fn key_help(show: Game) -> Text {
     :drawn_in => "Space scatter   ←→ walk   ↑ jump"
   }
 
-  match show.phase {
-    _ if show.is_paused => "p or Enter go on   q quit"
-    :playbill => "{strings}   Enter begin   q quit"
-    :rolling => "{strings}   p pause   q quit"
-    :dancing(_) => "←→↑↓ dance   p pause   Enter skip   q quit"
-    :verdict(_) => "Enter go on   q quit"
+  keys: Text = match show.phase {
+    _ if show.is_paused => "p or Enter go on"
+    :playbill => "{strings}   Enter begin"
+    :rolling => "{strings}   p pause"
+    :dancing(_) => "←→↑↓ dance   p pause   Enter skip"
+    :verdict(_) => "Enter go on"
   }
+
+  "{keys}   r restart   q quit"
 }

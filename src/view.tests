@@ -144,10 +144,15 @@ test "the show ticks thirty times a second" {
 
 test "the last line names the keys that work now" {
   var seat = Seat()
-  expect seat.screen().contains("Space scatter   ←→ walk   ↑ jump   Enter begin   q quit")
-  expect seat.press("\r").contains("Space scatter   ←→ walk   ↑ jump   p pause   q quit")
-  expect seat.press("p").contains("p or Enter go on   q quit")
-  expect seat.press("\r ").contains("Space draw in   ←→↑↓ steer   p pause   q quit")
+  expect seat.screen()
+    .contains("Space scatter   ←→ walk   ↑ jump   Enter begin   r restart   q quit")
+  expect seat.press("\r")
+    .contains("Space scatter   ←→ walk   ↑ jump   p pause   r restart   q quit")
+  expect seat.press("p").contains("p or Enter go on   r restart   q quit")
+  expect seat.press("\r ").contains("Space draw in   ←→↑↓ steer   p pause   r restart   q quit")
+  expect seat.press("r ").contains("Space draw in   ←→↑↓ steer   Enter begin   r restart   q quit")
+  play_well(edit seat.game)
+  expect seat.screen().contains("Enter go on   r restart   q quit")
 }
 
 test "p pauses the timer's ticks, and goes on again" {
@@ -455,7 +460,7 @@ test "p pauses a dance, and p or Enter goes on from the same tick without skippi
   for _ in 0..each(10, 100) { seat.game.tick() }
   before = seat.frame()
   phase = seat.game.phase
-  expect seat.press("p").contains("p or Enter go on   q quit")
+  expect seat.press("p").contains("p or Enter go on   r restart   q quit")
   _ = seat.press(" wasd")
   expect boards(seat.wait(5)).contains(intermission)
   expect stage_cells(seat.frame()) == stage_cells(before)
@@ -596,7 +601,7 @@ table keys_under(glyph: Char) -> List<Text> {
 
 test "an arrow or its letter turns the cue into a green ✓ or a red ✗ at once, which slides on" {
   var start = seat_at_dance(:crypt), seen = Set<Char>()
-  expect start.screen().contains("←→↑↓ dance   p pause   Enter skip   q quit")
+  expect start.screen().contains("←→↑↓ dance   p pause   Enter skip   r restart   q quit")
   start.pass(dance.count_in_ticks + 8)
   while start.lit_cue() is some((column, cue)) {
     if not seen.has(cue.glyph) {

@@ -38,6 +38,8 @@ fn main() {
   wait_for(terminal, edit screen, "p pause")
   terminal.add("p".bytes)
   wait_for(terminal, edit screen, "Intermission")
+  terminal.add("r".bytes)
+  wait_for(terminal, edit screen, "Enter begin   r restart")
   terminal.add("q".bytes)
 
   // Read to the end, since it can't end while the terminal's buffer is full.
