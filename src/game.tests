@@ -251,3 +251,37 @@ test "however it's played, no bone sinks into the boards, from the playbill to t
   var show = Game { ..Game.new(seed), act, stage: act.stage(seed) }
   fumble_to_verdict(edit show, seed, now => { expect sunken(now.stage.puppet) == [] })
 }
+
+test "however a show is played and restarted, its total is the sum of each act's best" (seed: u64) {
+  var show = Game.new(seed), rng = random.new(seed), best = List.filled(Act.all.size, 0)
+  for _ in 0..300 {
+    // A run is cut to a few ticks, so that the show gets through its acts.
+    show.stage.length = 2.0
+    (act, total) = (show.act, show.total())
+    match rng.below(16) {
+      0 => {
+        show.restart()
+        expect show.act == act and show.total() == total and show.phase is :playbill
+        expect show.stage.puppet == Puppet.new() and not show.is_paused and show.tips() == 0
+      }
+      1 => show.pause()
+      2 if show.phase is :rolling and not show.is_paused => {
+        show.toggle()
+        _ = show.stage.puppet.snag(Bone.all[rng.below(Bone.all.size)])
+        show.toggle()
+      }
+      3..=8 => show.proceed()
+      else => for _ in 0..rng.below(100) {
+        if cue_on_mark(show) is some((_, arrow)) { show.steer(arrow) }
+        show.tick()
+      }
+    }
+
+    if act is :belfry and show.act is :churchyard { best = List.filled(Act.all.size, 0) }
+    if show.phase is :verdict(_) and show.act_pay() >= act.target {
+      best[Int(act)] = max(best[Int(act)], show.act_pay())
+    }
+
+    expect show.total() == best.sum()
+  }
+}
