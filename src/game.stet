@@ -56,7 +56,7 @@ pub type Game {
   }
 
   // Until the next try, no key or tick gives back a snagged bone, except by a ribbon.
-  claim every method {
+  claim every method except [restart] {
     every bone: Bone {
       if (old @stage).state(bone) is :snagged and @stage.state(bone) is not :snagged {
         ((old @phase) is :rolling and was_untied(bone, old @stage, @stage))
@@ -79,24 +79,23 @@ pub type Game {
     every bone: Bone { @stage.state(bone) is not :snagged }
   }
 
-  // Every try begins with a whole skeleton.
+  // Every try begins afresh, with a whole skeleton.
   claim every method {
-    if (old @phase) is :verdict(_) and @phase is not :verdict(_) {
-      @phase is :playbill and @stage.puppet.skeleton.is_whole()
-    }
+    if (old @phase) is :verdict(_) and @phase is not :verdict(_) { @is_new_try() }
   }
 
-  // A run ends only in a dance, and there's no verdict without one.
-  claim every method {
+  // Unless it's given up, a run ends only in a dance, and there's no verdict without one.
+  claim every method except [restart] {
     if (old @phase) is :rolling { @phase is :rolling | :dancing(_) }
   }
   claim every method {
     if @phase is :verdict(_) { (old @phase) is :dancing(_) | :verdict(_) }
   }
 
-  // Only a run or a dance can be paused, and it goes on from just where it stopped.
+  // Only a run or a dance can be paused, and unless it's given up, it goes on from just where it
+  // stopped.
   claim if @is_paused { @phase is :rolling | :dancing(_) }
-  claim every method {
+  claim every method except [restart] {
     if @is_paused or (old @is_paused) {
       identical(@phase, old @phase) and identical(@stage, old @stage)
     }
@@ -104,12 +103,31 @@ pub type Game {
 
   // No act is paid twice, or before its verdict.
   claim every method {
-    @takings == old @takings or ((old @phase) is :verdict(_) and @phase is :playbill)
+    (@takings == old @takings and @banked == old @banked)
+      or ((old @phase) is :verdict(_) and @phase is :playbill)
   }
-  claim @takings <= 152 * Int(@act)
+  claim @takings <= 152 * Int(@act) and @banked <= 152
+
+  // Coins that have gone into the total are never taken back, until a new show starts.
+  claim every method {
+    @total() >= (old self).total() or ((old @act) is :belfry and @act is :churchyard)
+  }
+
+// Nothing is left of an earlier try.
+spec fn Game.is_new_try(self) -> Bool {
+  @phase is :playbill
+    and not @is_paused
+    and @tips() == 0
+    and @stage.puppet.skeleton.is_whole()
+    and @stage.puppet.grip is :drawn_in
+    and @stage.puppet.stumble_ticks == 0
+    and @stage.news is none
+    and @stage.stunned_until <= @stage.ticks
+    and @stage.rolled == 0.0
+}
 
 pub fn Game.new(seed: u64) -> Game {
-  claim result.stage.puppet.skeleton.is_whole() and result.takings == 0
+  claim result.is_new_try() and result.takings == 0 and result.banked == 0
 
   var rng = random.new(seed)
   Game { act: :churchyard, stage: Act.churchyard.stage(rng.next()), rng }
@@ -171,9 +189,9 @@ pub fn Game.total(self) -> Size {
   claim result
     == @takings
       + if @phase is :verdict(_) and pay(@stage.puppet.skeleton) + @tips() >= @act.target {
-        pay(@stage.puppet.skeleton) + @tips()
+        max(@banked, pay(@stage.puppet.skeleton) + @tips())
       } else {
-        0
+        @banked
       }
 
   accepted = if @phase is :verdict(_) and @has_met_target() { @act_pay() } else { 0 }
@@ -252,16 +270,18 @@ pub fn Game.tick(edit self) {
 
 // Goes on to whatever comes next. After the last act, that's a new show.
 pub fn Game.proceed(edit self) {
-  // An act that meets its target adds its pay and tips to the takings. Any other is played again.
+  // An act that meets its target adds its best try to the takings. Any other is played again.
   spec earned = pay(old @stage.puppet.skeleton) + (old self).tips()
   claim if (old @phase) is :verdict(_) and earned >= (old @act).target {
     if (old @act) is :belfry {
-      @act is :churchyard and @takings == 0
+      @act is :churchyard and @takings == 0 and @banked == 0
     } else {
-      Int(@act) == Int(old @act) + 1 and @takings == old @takings + earned
+      Int(@act) == Int(old @act) + 1
+        and @takings == old @takings + max(old @banked, earned)
+        and @banked == 0
     }
   } else {
-    @act == old @act and @takings == old @takings
+    @act == old @act and @takings == old @takings and @banked == old @banked
   }
 
   // It ends a pause and never interrupts a run, and only a new try changes the stage.
@@ -272,9 +292,6 @@ pub fn Game.proceed(edit self) {
   }
 
   claim if (old @phase) is not :verdict(_) { identical(@stage, old @stage) }
-
-  // Coins that have gone into the total are never taken back, until a new show starts.
-  claim @total() >= (old self).total() or ((old @act) is :belfry and @act is :churchyard)
 
   if @is_paused {
     @is_paused = false
@@ -303,6 +320,11 @@ pub fn Game.proceed(edit self) {
 
 // Gives up this try, and brings up the same act's playbill for a new one.
 pub fn Game.restart(edit self) {
+  claim @is_new_try() and @act == old @act
+
+  // It neither costs nor earns a coin, and this act's coins stay apart from the earlier acts'.
+  claim @total() == (old self).total() and @takings == old @takings
+
   @banked = @total() - @takings
   @is_paused = false
   @stage = @act.stage(@rng.next())
