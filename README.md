@@ -72,16 +72,20 @@ These hold after every tick and every key, however the game is played.
 - A hook that steals takes one bone that it touches and that was already dangling before that tick.
   Every joined bone stays joined.
 - Within a try, a snagged bone comes back only from a ribbon that it was on and that a connected
-  bone touches. Every new try begins with a whole skeleton.
+  bone touches. Every new try, by Enter or by `r`, begins on the playbill with a whole skeleton and
+  the strings drawn in, and with no pause, tips, news, crash or stumble.
 - If a bone was on a ribbon before a tick of a run, and a connected bone touches that ribbon after
   it, the bone has been won back, whatever lost it.
 - The dance never starts before the scenery has rolled its length, with the strings wide, or while a
-  bone that could rejoin is left out. A run ends only in a dance, and there's no verdict without one.
+  bone that could rejoin is left out. Unless you give it up by `r`, a run ends only in a dance, and
+  there's no verdict without one.
 - Which jump is chosen on the boards, which moves are in the dance, and the coins for each follow
   the table above. A jump in midair is always a flap, with both hands connected.
 - An act's pay is the sum of those moves' prices, and only a whole skeleton's comes to 100. An act
   whose pay and tips meet its target adds both to the takings and to the final total, once, and any
-  other pays nothing.
+  other pays nothing. If several tries at an act meet its target, just the best one counts.
+- `r` keeps you in the same act, and neither adds a coin to the takings nor takes one away. Nothing
+  lowers the takings until a new show starts.
 - An arrow hits a cue just if it's the right one, it's the first in that beat, the cue is in the
   light and the dance isn't paused. That the cue and the light are drawn there is only tested.
 - A move is tipped half its price, rounded up, just when you have its bones and hit both its cues,
@@ -91,7 +95,7 @@ These hold after every tick and every key, however the game is played.
 - No pose of a dance, a stumble or a curtain call puts an attached or dangling bone below the boards.
   That the bone is drawn within that limit is only tested.
 - Only a run or a dance can be paused, and nothing on the stage or in the dance changes until it goes
-  on. The Enter that ends a pause doesn't skip.
+  on or you press `r`. The Enter that ends a pause doesn't skip.
 
 Apart from those poses, the proofs stop at where things are. They take the game's word for whether a
 bone touches a flat, a hook or a ribbon, how long it has been pressed on a flat, whether it's near
@@ -111,6 +115,9 @@ tick takes those steps is only tested, and so is the hanging of lost bones on ri
 - **The dance:** its count-in and pace, which arrows the cues are and that each try has new ones, when
   and how the puppet stumbles, and the tips that could still be earned, which color the header.
   Dances with random keys are compared with a plain model of the rules.
+- **Beginning again:** that `r` is the key, that it does nothing in a window that's too small, and
+  that it puts the puppet on its mark with new heights and cues. Random shows with restarts check
+  the takings against the sum of each act's best try.
 - **The keys and the screen:** that flats, hooks and bones are drawn where they are, the bones'
   colors, the jumps and moves under the stage, the header, the cards, each act's backdrop and that
   a snagged bone has no string. Random play checks that no card hides an attached or dangling bone,
