@@ -176,6 +176,13 @@ pub proof fn losing_bones_never_pays_with_tips(fewer: Game, more: Game) {
   }
 
   claim fewer.act_pay() <= more.act_pay()
+
+  // Every move that's paid with fewer bones is paid with more.
+  prove every move: Move {
+    if move.is_open_to(fewer.stage.puppet.skeleton) { move.is_open_to(more.stage.puppet.skeleton) }
+  }
+
+  prove pay(fewer.stage.puppet.skeleton) <= pay(more.stage.puppet.skeleton)
 }
 
 pub fn Game.has_met_target(self) -> Bool {
