@@ -63,45 +63,55 @@ columns wide in acts 1 to 5.
   meets the target, gold if the tips that you could still earn would get it there, and red otherwise.
 
 ## What's proved
-These hold after every tick and every key, however the game is played.
+These hold after every tick and every key, however the game is played. A tick is a thirtieth of a
+second, and a try is one go at an act, from its opening card, the playbill, to its verdict.
+
+**Bones**
 - Each bone is attached, dangling or snagged, and every attached bone has an unbroken chain to the
   skull. A bone rejoins only if it dangles and its own neighbor is connected.
-- Only a crash, a flat or a hook costs a bone, and none is lost while you try the strings.
+- Only a crash, a flat (a wall of scenery) or a hook costs a bone. None is lost on the playbill or in
+  a dance.
 - Only the skull is attached while the strings are wide. A joint parts only when they go wide, by
   Space or a crash, and a crash itself snags one bone at most.
-- A hook that steals takes one bone that it touches and that was already dangling before that tick.
-  Every joined bone stays joined.
-- Within a try, a snagged bone comes back only from a ribbon that it was on and that a connected
-  bone touches. Every new try, by Enter or by `r`, begins on the playbill with a whole skeleton and
-  the strings drawn in, and with no pause, tips, news, crash or stumble.
-- If a bone was on a ribbon before a tick of a run, and a connected bone touches that ribbon after
-  it, the bone has been won back, whatever lost it.
-- The dance never starts before the scenery has rolled its length, with the strings wide, or while a
-  bone that could rejoin is left out. Unless you give it up by `r`, a run ends only in a dance, and
-  there's no verdict without one.
-- Which jump is chosen on the boards, which moves are in the dance, and the coins for each follow
-  the table above. A jump in midair is always a flap, with both hands connected.
-- An act's pay is the sum of those moves' prices, and only a whole skeleton's comes to 100. An act
-  whose pay and tips meet its target adds both to the takings and to the final total, once, and any
-  other pays nothing. If several tries at an act meet its target, just the best one counts.
-- `r` keeps you in the same act, and neither adds a coin to the takings nor takes one away. Nothing
-  lowers the takings until a new show starts.
-- An arrow hits a cue just if it's the right one, it's the first in that beat, the cue is in the
-  light and the dance isn't paused. That the cue and the light are drawn there is only tested.
+- A hook steals just one bone, which it touches and which was already dangling before that tick. It
+  never takes a joined one.
+- Within a try, a snagged bone comes back only from the end of a ribbon, where it hangs in green. It
+  does so whenever a connected bone touches it there during a run, however it was lost.
+- Your jump from the boards is the highest that the table above allows. A jump in midair is always a
+  flap, and needs both hands.
+
+**The dance**
+- The dance never starts before the scenery has rolled the act's full distance, with the strings
+  wide, or while a bone that could rejoin is left out. Unless you give it up by `r`, a run ends only
+  in a dance, and there's no verdict without one. That the dance does start is only tested.
+- Its moves and their prices follow the table above. An act's pay is the sum of those prices, and
+  only a whole skeleton's comes to 100.
+- An arrow hits a cue just if it's the right one, the cue is in the light and still unanswered, and
+  the dance isn't paused. No arrow after the first in a beat can hit. That a cue stays unanswered
+  until you press an arrow or it leaves the light is only tested.
 - A move is tipped half its price, rounded up, just when you have its bones and hit both its cues,
   and only once. Every dance starts with no tips, and none is taken back before the next try.
-- A dance costs no bone, and never earns less than skipping all of it. With the same cues hit, fewer
-  connected bones never earn more.
-- No pose of a dance, a stumble or a curtain call puts an attached or dangling bone below the boards.
-  That the bone is drawn within that limit is only tested.
+- A dance never earns less than skipping all of it. With the same cues hit, fewer connected bones
+  never earn more.
+- No pose of a dance, a stumble or a verdict puts an attached or dangling bone below the boards.
+
+**The show**
+- If a try's pay and tips meet the act's target, both go into the takings. Any other try pays
+  nothing. Each act is paid once, for its best try.
+- `r` keeps you in the same act, and neither adds a coin to the takings nor takes one away. Nothing
+  lowers the takings until a new show starts.
+- Every new try, by Enter or by `r`, begins on the playbill with a whole skeleton and the strings
+  drawn in, and with no pause, tips, news, crash or stumble.
 - Only a run or a dance can be paused, and nothing on the stage or in the dance changes until it goes
   on or you press `r`. The Enter that ends a pause doesn't skip.
 
-Apart from those poses, the proofs stop at where things are. They take the game's word for whether a
-bone touches a flat, a hook or a ribbon, how long it has been pressed on a flat, whether it's near
-its place, and whether the puppet is standing. They also stop at the screen and the keyboard. The
-steps that snap a near joint and let a hook steal are each proved to act when they should. That a
-tick takes those steps is only tested, and so is the hanging of lost bones on ribbons.
+**Where the proofs stop**
+- They don't cover the keyboard or the screen, such as where a cue, the light or a bone is drawn.
+- Apart from the poses above, they don't cover where things are. They take the game's word for
+  whether a bone touches a flat, a hook or a ribbon, how long it has been pressed on a flat, whether
+  it's near enough to rejoin, and whether the puppet is standing.
+- It's only tested that bones do rejoin when you draw the strings in, that hooks do steal, and that
+  lost bones are hung on ribbons.
 
 ## What's only tested
 - **Movement:** steering, swinging, the heights of jumps, swaying gaps and bobbing hooks, what
