@@ -33,3 +33,39 @@ None of these breaks a written rule, but each can cost a player something.
 I made two slips in a copy, and all 119 claims were still proved: a tick that marks a cue as missed
 before any arrow, and an act 5 whose dance never starts. The program has neither, but README.md
 could be read as ruling them out by proof. It now says that those parts are only tested.
+
+## 2027-01-07, a second review, of 51c7c26
+No bug found.
+
+### What I tried
+- **What's seen against what happens:** in 1,500 runs with random keys, every crash, and every snag
+  on a flat that was still in sight, came within two pixels of the flat as it's drawn. No bone hung
+  on two ribbons in sight, or on one after it was won back. About 4,000 bones were won back, and 24
+  were grazed and missed, by an overlap of three pixels at most. No lost bone was left on the stage
+  for a dance.
+- **The figures on the screen:** in 300 random dances, "Dance", "Coins", "Takings" and the verdict
+  agreed with the pay.
+- **One key alone:** in 2,000 runs that repeat just Space or one arrow, at four rates, none passed
+  an act, and each reached its dance.
+- **Odd keys, in the built game:** function keys and keypad codes that end in a letter of play, Alt
+  with `q`, a paste, a terminal's replies, a mouse report, bytes that aren't UTF-8, Ctrl-S and
+  Ctrl-D. None quit the show or moved the puppet. The keypad's Enter and the arrows' other codes work.
+- **Odd terminals:** five other values of `TERM`, no terminal, and four signals, each of which put
+  the terminal back. Act 1 takes its usual 45 seconds in a window of 400 by 120, and in a flood of
+  keys. After SIGSTOP it goes on from where it was.
+
+### For the owner to decide
+1. **A ribbon can pass through the skull and give nothing back.** With `Game.new(1)`, press Enter and
+   then nothing. At tick 606 the pelvis's green ribbon runs through the middle of the skull, and the
+   pelvis stays lost. README.md says that only a ribbon's end counts, and that looks deliberate. But
+   rule 9 in NOTES.md says "A connected bone that touches a ribbon wins back the bone on it". Should
+   the rule say "a ribbon's end", or should the whole ribbon count?
+2. **The show plays on while the terminal is frozen.** I stopped reading its output for eight
+   seconds in a run, as a stalled remote login would, and the run ended just 0.6 seconds late. So
+   scenery goes by unseen. Should it pause? A run also writes about 200 kB a second. At 50 kB a
+   second, act 1's run hadn't ended after 100 seconds.
+3. **A delayed ← steers right.** If its first byte comes 60 ms or more before the rest, as it might
+   on a poor link, its last byte is read as the key `D`. At 40 ms it steers left.
+4. **In 16 colors, the header's gold is the same as its ivory.** With `TERM=xterm`, "Dance 35" and
+   "Dance 17" against "Target 25" are both bright yellow, and "Dance 2" is bright red on red. The
+   figures are right, and README.md says only that the game "looks best in 256 colors".
