@@ -984,3 +984,37 @@ test "r at the end of the show plays the last act again, and a new show still st
   _ = seat.press("\r")
   seat.expect_new_try(:churchyard, takings: 0)
 }
+
+const question = "Press q again to quit."
+
+test "q stops a run and asks, another key takes the question down, and a second q quits" {
+  var seat = seat_at_dance()
+  _ = seat.press("\r\r\r")
+  _ = seat.wait(2 * ticks_per_second)
+  before = seat.frame()
+  _ = seat.press("q")
+  expect not seat.session.has_quit()
+  expect boards(seat.wait(5)).contains(question)
+  expect stage_cells(seat.frame()) == stage_cells(before)
+
+  expect boards(seat.press("w")).contains(intermission)
+  expect seat.press("p").contains("Takings 100\n") and seat.frame().runs() == before.runs()
+  _ = seat.wait(1)
+  expect seat.game.act is :crypt and seat.game.stage.ticks == 2 * ticks_per_second + 1
+
+  _ = seat.press("qQ")
+  expect seat.session.has_quit()
+}
+
+test "on a playbill, Space takes the question down and scatters the bones, and q asks again" {
+  var seat = Seat()
+  expect boards(seat.press("q")).contains(question)
+  expect not seat.press(" ").contains(question) and seat.game.stage.puppet.grip is :wide
+  expect boards(seat.press("q")).contains(question) and not seat.session.has_quit()
+}
+
+test "one q quits a new game in a window that's too small, however small" {
+  var seat = Seat(each((60, 20), (1, 1), (0, 0)))
+  _ = seat.press("q")
+  expect seat.session.has_quit()
+}
