@@ -207,23 +207,34 @@ test "during a run with the strings drawn in, W jumps" {
   expect seat.skull().y < start.y - 10.0
 }
 
-test "every capital does just what its small letter does, in every part of the show" {
+type Part = playbill | run | pause | count_in | dance | verdict
+
+fn game_at(part: Part) -> Game {
   var game = Game.new(1)
-  match each("playbill", "run", "pause", "count-in", "dance", "verdict") {
-    "run" => game.proceed()
-    "pause" => {
+  match part {
+    :playbill => {}
+    :run => game.proceed()
+    :pause => {
       game.proceed()
       game.pause()
     }
-    "count-in" => play_to_dance(edit game)
-    "dance" => {
+    :count_in => play_to_dance(edit game)
+    :dance => {
       play_to_dance(edit game)
       for _ in 0..dance.count_in_ticks + 8 { game.tick() }
     }
-    "verdict" => play_well(edit game)
-    else => {}
+    :verdict => play_well(edit game)
   }
 
+  game
+}
+
+fn Seat.at(part: Part) -> Seat {
+  Seat { session: ui.Session.new((80, 24)), game: game_at(part) }
+}
+
+test "every capital does just what its small letter does, in every part of the show" {
+  var game = game_at(each(Part.all))
   if each(false, true) { game.toggle() }
   size = each((80, 24), (79, 24))
   for letter in "abcdefghijklmnopqrstuvwxyz".chars {
@@ -1017,4 +1028,47 @@ test "one q quits a new game in a window that's too small, however small" {
   var seat = Seat(each((60, 20), (1, 1), (0, 0)))
   _ = seat.press("q")
   expect seat.session.has_quit()
+}
+
+const letters_of_play = "wasdhjklprWASDHJKLPR"
+const other_keys_of_play = [" ", "\r", left_arrow, right_arrow, "\x1b[A", "\x1b[B"]
+
+fn keys_of_play() -> List<Text> {
+  letters_of_play.chars.map(letter => "{letter}") + other_keys_of_play.map(key => "{key}")
+}
+
+type Touch = q | capital_q | key_of_play(u8) | idle_key | tick
+
+// The twin gets the same keys and ticks, but is only paused by a q.
+test "at any time, only a q that answers the question quits, and other keys do their usual job" (
+  part: Part,
+  touches: List<Touch>,
+) {
+  var seat = Seat.at(part), twin = Seat.at(part), is_asked = false
+  for touch in touches {
+    match touch {
+      :q | :capital_q => {
+        _ = seat.press(if touch is :q { "q" } else { "Q" })
+        expect seat.session.has_quit() == is_asked
+        if is_asked { return }
+        twin.game.pause()
+        is_asked = true
+      }
+      :key_of_play(number) => {
+        key = keys_of_play()[number % keys_of_play().size]
+        _ = (seat.press(key), twin.press(key))
+        is_asked = false
+      }
+      :idle_key => _ = seat.press("x")
+      :tick => {
+        seat.pass(1)
+        twin.pass(1)
+      }
+    }
+
+    expect not seat.session.has_quit() and boards(seat.screen()).contains(question) == is_asked
+    expect stage_cells(seat.frame()) == stage_cells(twin.frame())
+    expect seat.game.phase == twin.game.phase and seat.game.stage == twin.game.stage
+    expect seat.game.is_paused == twin.game.is_paused and seat.game.total() == twin.game.total()
+  }
 }
