@@ -24,6 +24,7 @@
 18. A try that's begun by r starts as any other does: whole, unpaused and with no tips.
 19. r never costs me a coin of my takings, and "Takings" reads the same after it as before.
 20. No act is paid twice in a show.
+21. While the stage is on the screen, no single key of play quits.
 
 ## Other rules
 - A flat snags at most two dangling bones, each after it has been pressed there for 0.6 seconds. The others, and the skull, are dragged through the gap.
@@ -46,4 +47,5 @@
 - If r begins an act again after it has been paid, the new try still has to meet the target for the show to go on. If it does, its card says "Only your best try is paid."
 - The playbill, the tally and the verdict keep their places on the right. Attached and dangling bones stand in front of them, in their usual colors. Strings, scenery and snagged bones stay behind.
 - A run, a count-in or a dance can be paused. A pause has no card. The stage and the tally look just as they did, and the boards say "Intermission. The audience will wait." in place of any news, or of the cues and their light. The Enter that ends a pause doesn't skip the dance.
+- "Press q again to quit." takes the place of any other words on the boards. It stays up, however long I wait, until a key of play takes it down. The pause that it began goes on until p, Enter or r ends it.
 - The show stands still while the window is too small, and no key of play works, not even r. Nothing is saved between runs.

@@ -16,7 +16,11 @@ It needs a terminal of at least 80 by 24, with Unicode, and looks best in 256 co
 | ↓ (or `s`, `j`) | | Lower them |
 
 In a dance, the arrows and their letters answer the cues. Enter begins an act, skips a dance or goes
-on, `p` pauses a run or a dance, `r` begins the act again, and `q` quits. Capitals work too.
+on, `p` pauses a run or a dance, and `r` begins the act again. Capitals work too.
+
+`q` asks whether to quit, and pauses a run or a dance. A second `q` quits, and any other key of play
+takes the question down and does its usual job. Ctrl-C quits at once, and so does `q` in a window
+that's too small.
 
 ## How to play
 - **Scatter for gaps.** A joined skeleton that runs into the scenery loses the bone that hit. Loose

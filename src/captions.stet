@@ -76,6 +76,7 @@ fn put_boards(edit frame: Frame, show: Game) {
   if show.phase is :dancing(routine) and not show.is_paused { put_cues(edit frame, routine) }
 
   notice: Text? = match show.phase {
+    _ if show.is_asking_to_quit => "Press q again to quit."
     _ if show.is_paused => "Intermission. The audience will wait."
     :rolling => announcement(show.stage)
     else => none

@@ -17,6 +17,7 @@ pub type Game {
   pub readonly stage: Stage,
   pub readonly phase: Phase = :playbill,
   pub readonly is_paused: Bool = false,
+  pub readonly is_asking_to_quit: Bool = false,
   // The pay and tips for the acts before this one.
   pub readonly takings: Size = 0,
   // The most that an earlier try at this act was paid, before the player chose to begin it again.
@@ -100,6 +101,11 @@ pub type Game {
       identical(@phase, old @phase) and identical(@stage, old @stage)
     }
   }
+
+  // A run or a dance waits while the player is asked whether to quit. Any other key takes the
+  // question down.
+  claim if @is_asking_to_quit and @phase is :rolling | :dancing(_) { @is_paused }
+  claim every method except [ask_to_quit, tick] { not @is_asking_to_quit }
 
   // No act is paid twice, or before its verdict.
   claim every method {
@@ -208,6 +214,7 @@ pub fn Game.total(self) -> Size {
 pub fn Game.toggle(edit self) {
   claim identical(@phase, old @phase)
 
+  @is_asking_to_quit = false
   if @is_paused { return }
   if @phase is :playbill | :rolling { @stage.toggle() }
 }
@@ -229,6 +236,7 @@ pub fn Game.steer(edit self, direction: Direction) {
     identical(@phase, old @phase)
   }
 
+  @is_asking_to_quit = false
   if @is_paused { return }
   match edit @phase {
     :playbill | :rolling => @stage.steer(direction)
@@ -241,12 +249,22 @@ pub fn Game.pause(edit self) {
   claim identical(@stage, old @stage) and identical(@phase, old @phase)
   claim @is_paused == (@phase is :rolling | :dancing(_))
 
+  @is_asking_to_quit = false
   if @phase is :rolling | :dancing(_) { @is_paused = true }
+}
+
+pub fn Game.ask_to_quit(edit self) {
+  // Asking costs the player nothing.
+  claim identical(self, Game { ..old self, is_paused: @is_paused, is_asking_to_quit: true })
+
+  @pause()
+  @is_asking_to_quit = true
 }
 
 pub fn Game.tick(edit self) {
   claim @takings == old @takings and @act == old @act and @tips() == (old self).tips()
   claim if (old @phase) is not :rolling { @stage.puppet.grip == old @stage.puppet.grip }
+  claim @is_asking_to_quit == old @is_asking_to_quit
 
   // No cue is hit without an arrow.
   claim if (old @phase) is :dancing(before) and @phase is :dancing(after) | :verdict(after) {
@@ -293,13 +311,17 @@ pub fn Game.proceed(edit self) {
 
   // It ends a pause and never interrupts a run, and only a new try changes the stage.
   claim not @is_paused
-  claim if (old @phase) is :rolling { identical(self, Game { ..old self, is_paused: false }) }
+  claim if (old @phase) is :rolling {
+    identical(self, Game { ..old self, is_paused: false, is_asking_to_quit: false })
+  }
+
   claim if (old @phase) is :dancing(skipped) and not (old @is_paused) {
     @phase is :verdict(judged) and judged == skipped
   }
 
   claim if (old @phase) is not :verdict(_) { identical(@stage, old @stage) }
 
+  @is_asking_to_quit = false
   if @is_paused {
     @is_paused = false
     return
@@ -333,6 +355,7 @@ pub fn Game.restart(edit self) {
   claim @total() == (old self).total() and @takings == old @takings
 
   @banked = @total() - @takings
+  @is_asking_to_quit = false
   @is_paused = false
   @stage = @act.stage(@rng.next())
   @phase = :playbill

@@ -10,27 +10,27 @@ with Env = FakeEnv.new(),
   Stdout, Console = FakeStdout.new(),
   Terminal = FakeTerminal.new()
 
-test "q quits, and the terminal is put back" {
-  // If the q were lost, the program would rightly keep running.
+test "a second q quits, and the terminal is put back" {
+  // If a q were lost, the program would rightly keep running.
   run_as_written()
-  Stdin.after(2s, "q")
+  Stdin.after(2s, "qq")
   expect main() == 0 and Terminal.mode is :normal
   expect Stdout.out.contains("█")
 }
 
-test "Q quits on the playbill, during a run, and while the window is too small" {
+test "a second Q quits on the playbill or in a run, and the first if the window is too small" {
   run_as_written()
   (keys, columns, shown) = each(("", 80, "Enter begin"), ("\r", 80, "p pause"), ("", 79, "Enlarge"))
   Terminal.columns = columns
   Stdin.after(1s, keys)
-  Stdin.after(2s, "Q")
+  Stdin.after(2s, if columns == 80 { "QQ" } else { "Q" })
   Stdin.after(3s, "\x03")  // If the Q is ignored, this ends the test with another status.
   expect main() == 0 and Stdout.out.contains(shown)
 }
 
-test "Ctrl-C isn't a success" {
+test "Ctrl-C quits at once, whether or not q has asked, and isn't a success" {
   run_as_written()
-  Stdin.after(1s, "\x03")
+  Stdin.after(1s, each("\x03", "q\x03"))
   expect main() == 130
 }
 
@@ -51,7 +51,7 @@ test "an act runs on the clock, from the playbill to the verdict" {
   set_time_limit(120s)
   Stdin.after(1s, " \r")
   Stdin.after(50s, " ")
-  Stdin.after(65s, "q")
+  Stdin.after(65s, "qq")
   expect main() == 0
   expect Stdout.out.contains("Draw the strings in to dance!") and Stdout.out.contains("Boo!")
 }
@@ -60,7 +60,7 @@ test "an act runs on the clock, from the playbill to the verdict" {
 fn opening() -> List<u8> {
   start = Stdout.out.size
   Stdin.after(1s, "\r")
-  Stdin.after(3s, "q")
+  Stdin.after(3s, "qq")
   expect main() == 0
   copy Stdout.out[start..]
 }

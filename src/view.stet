@@ -30,11 +30,11 @@ pub fn show(edit game: Game) {
   claim never uses Skeleton.scatter except [Game.toggle, Stage.crash]
   claim never uses Skeleton.snag except [Stage.crash, Stage.press_on_flats, stage.steal]
 
-  if is_pressed(:char('q')) { ui.quit() }
   ui.with_size((columns, rows) => {
     if columns < stage_width or rows < screen_rows {
       // Without its timer and its keys, the show stands still.
       ui.text("The stage needs a window of {stage_width} by {screen_rows}. Enlarge it, or press q.")
+      if is_pressed(:char('q')) { ui.quit() }
     } else {
       handle_events(edit game)
       ui.canvas((edit frame) => {
@@ -45,6 +45,10 @@ pub fn show(edit game: Game) {
 }
 
 fn handle_events(edit game: Game) {
+  if is_pressed(:char('q')) {
+    if game.is_asking_to_quit { ui.quit() } else { game.ask_to_quit() }
+  }
+
   if is_pressed(:char(' ')) { game.toggle() }
   if is_pressed(:enter) { game.proceed() }
   if is_pressed(:char('r')) { game.restart() }

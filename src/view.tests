@@ -241,7 +241,8 @@ test "every capital does just what its small letter does, in every part of the s
     outcomes = ["{letter}", "{letter}".upper_ascii()].map(key => {
       var seat = Seat { session: ui.Session.new(size), game }
       _ = seat.press(key)
-      (seat.session.has_quit(), seat.game.phase, seat.game.is_paused, seat.game.stage)
+      now = seat.game
+      (seat.session.has_quit(), now.is_asking_to_quit, now.phase, now.is_paused, now.stage)
     })
 
     expect (letter, outcomes[0] == outcomes[1]) == (letter, true)
