@@ -1073,3 +1073,27 @@ test "at any time, only a q that answers the question quits, and other keys do t
     expect seat.game.is_paused == twin.game.is_paused and seat.game.total() == twin.game.total()
   }
 }
+
+// Returns a seat at the count-in of the last dance, after four acts in which every cue was hit.
+fn seat_with_608() -> Seat {
+  var seat = Seat()
+  play_to_dance(edit seat.game)
+  while seat.game.act is not :belfry {
+    dance_until(edit seat.game, 20)
+    seat.game.proceed()
+    play_to_dance(edit seat.game)
+  }
+
+  expect seat.screen().contains("Takings 608\n")
+  seat
+}
+
+test "two quick Enters in the last dance leave the final score up" {
+  var seat = seat_with_608()
+  _ = seat.press("\r")
+  _ = seat.wait(5)
+  expect seat.press("\r").contains("The End. Takings: 708 coins")
+  expect seat.wait(3 * ticks_per_second).contains("The End. Takings: 708 coins")
+  expect seat.press("\r").contains("Earn 25 coins to go on.")
+  seat.expect_new_try(:churchyard, takings: 0)
+}
