@@ -285,3 +285,26 @@ test "however a show is played and restarted, its total is the sum of each act's
     expect show.total() == best.sum()
   }
 }
+
+test "however The End is reached, Enter leaves it after two seconds and no sooner" (seed: u64) {
+  var show = Game.new(seed), rng = random.new(seed), ticks_at_end = 0
+  for _ in 0..400 {
+    // A run is cut to a few ticks, so that the show gets through its acts.
+    show.stage.length = 2.0
+    is_at_end = show.act is :belfry and show.phase is :verdict(_)
+    if not is_at_end { ticks_at_end = 0 }
+    match rng.below(16) {
+      0 => show.restart()
+      1 => show.ask_to_quit()
+      2..=8 => {
+        total = show.total()
+        show.proceed()
+        expect (show.total() < total) == (ticks_at_end >= 2 * puppet.ticks_per_second)
+      }
+      else => for _ in 0..(rng.choice([1, 2, 29, 200]) else panic("there are four")) {
+        if show.act is :belfry and show.phase is :verdict(_) { ticks_at_end += 1 }
+        show.tick()
+      }
+    }
+  }
+}
