@@ -20,7 +20,7 @@ on, `p` pauses a run or a dance, and `r` begins the act again. Capitals work too
 
 `q` asks whether to quit, and pauses a run or a dance. A second `q` quits, and any other key of play
 takes the question down and does its usual job. Ctrl-C quits at once, and so does `q` in a window
-that's too small.
+that's too small. Enter does nothing for the first two seconds of "The End".
 
 ## How to play
 - **Scatter for gaps.** A joined skeleton that runs into the scenery loses the bone that hit. Loose

@@ -4,9 +4,12 @@ import ./acts { Act }
 import ./dance { Dance }
 import ./moves { Move, full_tips, pay }
 import ./pose
-import ./puppet { Direction, Puppet }
+import ./puppet { Direction, Puppet, ticks_per_second }
 import ./skeleton { Bone }
 import ./stage { Stage, was_untied }
+
+// Enter skips the last dance too, so a double press mustn't clear the score before it can be read.
+const ticks_to_read_score = 2 * ticks_per_second
 
 // The scenery stands still during the playbill, so that the player can try the strings. A
 // verdict keeps the dance as it was when it ended or was skipped.
@@ -22,6 +25,8 @@ pub type Game {
   pub readonly takings: Size = 0,
   // The most that an earlier try at this act was paid, before the player chose to begin it again.
   pub readonly banked: Size = 0,
+  // How long the verdict has been up.
+  verdict_ticks: Size = 0,
   rng: random.Rng,
 }
   // Nobody is judged while a bone that could rejoin still dangles.
@@ -114,10 +119,14 @@ pub type Game {
   }
   claim @takings <= 152 * Int(@act) and @banked <= 152
 
-  // Coins that have gone into the total are never taken back, until a new show starts.
+  // Coins that have gone into the total are never taken back, until a new show starts. That's
+  // only after the last verdict has been up for two seconds.
   claim every method {
-    @total() >= (old self).total() or ((old @act) is :belfry and @act is :churchyard)
+    @total() >= (old self).total()
+      or ((old @act) is :belfry and @act is :churchyard and old @verdict_ticks >= 60)
   }
+  claim if @phase is not :verdict(_) { @verdict_ticks == 0 }
+  claim every method except [tick] { @verdict_ticks <= old @verdict_ticks }
 
 // Nothing is left of an earlier try.
 spec fn Game.is_new_try(self) -> Bool {
@@ -265,6 +274,7 @@ pub fn Game.tick(edit self) {
   claim @takings == old @takings and @act == old @act and @tips() == (old self).tips()
   claim if (old @phase) is not :rolling { @stage.puppet.grip == old @stage.puppet.grip }
   claim @is_asking_to_quit == old @is_asking_to_quit
+  claim @verdict_ticks == if (old @phase) is :verdict(_) { old @verdict_ticks + 1 } else { 0 }
 
   // No cue is hit without an arrow.
   claim if (old @phase) is :dancing(before) and @phase is :dancing(after) | :verdict(after) {
@@ -288,8 +298,10 @@ pub fn Game.tick(edit self) {
       @stage.puppet.perform(routine.pose())
       if routine.is_over() { @phase = :verdict(routine) }
     }
-    :verdict(_) =>
+    :verdict(_) => {
+      @verdict_ticks += 1
       @stage.puppet.perform(pose.curtain_call(@has_met_target(), @stage.puppet.seconds))
+    }
   }
 }
 
@@ -298,7 +310,9 @@ pub fn Game.proceed(edit self) {
   // An act that meets its target adds its best try to the takings. Any other is played again.
   spec earned = pay(old @stage.puppet.skeleton) + (old self).tips()
   claim if (old @phase) is :verdict(_) and earned >= (old @act).target {
-    if (old @act) is :belfry {
+    if (old @act) is :belfry and old @verdict_ticks < 60 {
+      identical(self, Game { ..old self, is_asking_to_quit: false })
+    } else if (old @act) is :belfry {
       @act is :churchyard and @takings == 0 and @banked == 0
     } else {
       Int(@act) == Int(old @act) + 1
@@ -333,6 +347,7 @@ pub fn Game.proceed(edit self) {
     :dancing(routine) => @phase = :verdict(routine)
     :verdict(_) => {
       if @has_met_target() {
+        if @act.next() is none and @verdict_ticks < ticks_to_read_score { return }
         (@act, @takings) = match @act.next() {
           some(next) => (next, @total())
           none => (Act.churchyard, 0)
@@ -341,6 +356,7 @@ pub fn Game.proceed(edit self) {
         @banked = 0
       }
 
+      @verdict_ticks = 0
       @stage = @act.stage(@rng.next())
       @phase = :playbill
     }
@@ -357,6 +373,7 @@ pub fn Game.restart(edit self) {
   @banked = @total() - @takings
   @is_asking_to_quit = false
   @is_paused = false
+  @verdict_ticks = 0
   @stage = @act.stage(@rng.next())
   @phase = :playbill
 }

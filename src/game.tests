@@ -13,6 +13,7 @@ test "a faultless show earns 100 an act, and then starts again" {
     expect show.act == act and show.takings == 100 * number
     play_well(edit show)
     expect show.act_pay() == 100
+    if act is :belfry { show.wait(2) }
     show.proceed()
   }
 

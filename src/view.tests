@@ -993,6 +993,7 @@ test "r at the end of the show plays the last act again, and a new show still st
     "Enter starts a new show.",
   ]
 
+  seat.pass(2 * ticks_per_second)
   _ = seat.press("\r")
   seat.expect_new_try(:churchyard, takings: 0)
 }
