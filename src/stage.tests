@@ -222,6 +222,23 @@ test "a walker who trips on a gravestone under a rake is told of the crash, and 
   expect stage.lost() == [:right_shin]
 }
 
+test "a hook steals while its last column is on the stage, and not after" {
+  (x, is_stolen) = each((-1.4, true), (-1.6, false))
+  var stage = stage_with_hooks([Hook { x, y: 10.0 }])
+  stage.toggle()
+  stage.puppet.body(:left_hand).at = Point { x: -1.0, y: 10.0 }
+  stage.pass_hooks()
+  expect stage.lost().has(:left_hand) == is_stolen
+}
+
+test "a joined bone crashes into a flat while its last column is on the stage, and not after" {
+  (x, is_crash) = each((-3.4, true), (-3.6, false))
+  var stage = stage_with(window(:brick, x, 8.0, 6.0))
+  stage.puppet.body(:left_hand).at.x = -1.0
+  stage.crash()
+  expect stage.lost().has(:left_hand) == is_crash and (stage.puppet.grip is :wide) == is_crash
+}
+
 // The lost bones have left the stage by the time that the ribbons come on.
 fn stage_with_ribbons(lost: [Bone]) -> Stage {
   var stage = Stage.new(Scenery { ribbons: lost_property(170.0) }, 20.0, length: 200.0)

@@ -1098,3 +1098,15 @@ test "two quick Enters in the last dance leave the final score up" {
   expect seat.press("\r").contains("Earn 25 coins to go on.")
   seat.expect_new_try(:churchyard, takings: 0)
 }
+
+test "a flat that has gone off the left edge doesn't snag the shin that it was holding back" {
+  var seat = Seat { session: ui.Session.new((80, 24)), game: Game.new(7) }
+  _ = seat.press(" " + left_arrow + "\r")
+  seat.pass(1313)
+  expect seat.game.stage.state(:left_shin) is :dangling
+  expect not boards(seat.wait(1)).contains("left shin")
+
+  seat.pass(ticks_per_second)
+  expect seat.game.stage.state(:left_shin) is :dangling
+  expect seat.game.stage.puppet.body(:left_shin).at.x > 0.0
+}
