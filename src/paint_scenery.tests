@@ -42,3 +42,16 @@ test "a hook is drawn in red, where it catches bones" {
     expect F64((y - nearest(hook.barb().y)).abs()) <= hook_extent.y
   }
 }
+
+test "a flat or a hook has left the stage just when none of it is drawn" {
+  x = F64(each(-16..=16)) / 4.0
+  for flat in [window(:brick, x, 20.0, 7.0), gravestone(x)] {
+    expect flat.has_left_stage() == shown(Scenery { flats: [flat] }).solid().is_empty()
+  }
+
+  // The acts hang no hook higher or lower than these.
+  for y in [-0.5, 20.0, 40.5] {
+    hook = Hook { x, y }
+    expect hook.has_left_stage() == shown(Scenery { hooks: [hook] }).solid().is_empty()
+  }
+}

@@ -2,6 +2,9 @@
 import ./geometry { Point, floor_y, point }
 import ./skeleton { Bone }
 
+// Things are drawn at the nearest whole pixel, so the stage's first column begins here.
+const left_edge = -0.5
+
 pub type Material = hedge | brick | books | planks | bells | gravestone
 
 // A flat is a panel as tall as the stage, solid everywhere but at its gap.
@@ -25,6 +28,8 @@ pub fn window(material: Material, x: F64, center_y: F64, half_gap: F64) -> Flat 
 pub fn gravestone(x: F64) -> Flat {
   Flat { material: :gravestone, x, half_width: 2.0, gap_top: -floor_y, gap_bottom: floor_y - 5.0 }
 }
+
+pub fn Flat.has_left_stage(self) -> Bool { @x + @half_width < left_edge }
 
 // Returns the first and last open pixels, as they are now.
 pub fn Flat.gap(self) -> (F64, F64) {
@@ -54,6 +59,8 @@ pub data Hook { x: F64, y: F64, bob: F64 = 0.0, is_full: Bool = false }
 pub const hook_extent = Point { x: 1.0, y: 2.0 }
 
 pub fn Hook.barb(self) -> Point { point(@x, @y + @bob * (@x / 9.0).sin()) }
+
+pub fn Hook.has_left_stage(self) -> Bool { @x + hook_extent.x < left_edge }
 
 // A row of hooks so close that scattered bones can't pass it at any height.
 pub fn rake(x: F64) -> List<Hook> {

@@ -2,7 +2,7 @@
 import ./geometry { Point, stage_width }
 import ./pose { extent }
 import ./puppet { Body, Direction, Puppet, above_boards, tick_seconds, ticks_per_second }
-import ./scenery { Hook, Scenery, hook_extent, ribbon_extent }
+import ./scenery { Flat, Hook, Scenery, hook_extent, ribbon_extent }
 import ./skeleton { Bone, Skeleton, State, bone_count, is_connected, way_to_skull }
 
 // A bone that overlaps the edge of a gap by this much still slips in.
@@ -173,6 +173,15 @@ fn Stage.crash(edit self) {
     }
   }
 
+  // The flat that takes it hasn't left the stage.
+  claim every bone: Bone {
+    if @state(bone) is :snagged and (old self).state(bone) is not :snagged {
+      any flat in @scenery.flats {
+        not flat.has_left_stage() and strikes(old @puppet, bone, flat)
+      }
+    }
+  }
+
   if @puppet.grip is :wide { return }
   struck = Bone.all.last_where(bone => @puppet.skeleton.has(bone) and @is_in_flat(bone))
   bone = struck else return
@@ -187,8 +196,12 @@ spec fn Stage.is_striking_flat(self) -> Bool {
 }
 
 fn Stage.is_in_flat(self, bone: Bone) -> Bool {
+  @scenery.flats.any(flat => strikes(@puppet, bone, flat))
+}
+
+fn strikes(held: Puppet, bone: Bone, flat: Flat) -> Bool {
   core = extent(bone).minus(Point { x: graze, y: graze })
-  @scenery.flats.any(flat => flat.way_out(@puppet.body(bone).at, core) is not none)
+  flat.way_out(held.body(bone).at, core) is not none
 }
 
 fn Stage.pass_flats(edit self, before_swing: [Body; bone_count]) {
@@ -205,6 +218,14 @@ fn Stage.press_on_flats(edit self, bone: Bone, from_x: F64) {
   claim every other: Bone {
     if @state(other) != (old self).state(other) {
       other == bone and (old @ticks_pressed)[Int(bone)] + 1 >= ticks_to_snag
+    }
+  }
+
+  // A flat spends a nail on each bone that it snags, and none once it has left the stage.
+  claim @scenery.flats.size == old @scenery.flats.size
+  claim if @state(bone) != (old self).state(bone) {
+    any at, flat in old @scenery.flats {
+      not flat.has_left_stage() and @scenery.flats[at].nails < flat.nails
     }
   }
 
@@ -263,6 +284,9 @@ fn steal(edit hook: Hook, edit from: Puppet) -> Bone? {
   }
 
   claim if result is not none { hook.is_full and not (old hook).is_full }
+
+  // A hook that has left the stage steals nothing.
+  claim if result is not none { not (old hook).has_left_stage() }
 
   // An empty hook steals just when it touches a dangling bone, and takes one that it touches.
   claim if result is some(bone) { is_exposed(old from, bone, old hook) }

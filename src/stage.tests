@@ -2,7 +2,9 @@ import random
 import ./acts { Act }
 import ./geometry { floor_y }
 import ./helpers { sunken }
+import ./paint_scenery { paint_scenery }
 import ./scenery { Flat, Ribbon, gravestone, lost_property, rake, window }
+import ./screen { painted }
 
 fn stage_with(flat: Flat) -> Stage { Stage.new(Scenery { flats: [flat] }, 20.0, length: 200.0) }
 
@@ -346,9 +348,30 @@ fn is_open_at(flat: Flat, y: F64) -> Bool { flat.gap().0 <= y <= flat.gap().1 }
 
 fn Stage.full_hooks(self) -> Int { @scenery.hooks.count(hook => hook.is_full) }
 
+fn is_drawn(laid: Scenery) -> Bool {
+  not painted((edit canvas) => paint_scenery(edit canvas, laid)).solid().is_empty()
+}
+
+// Expects that whatever took a bone in this tick is on the screen.
+fn expect_taken_in_sight(before: Stage, after: Stage) {
+  var taken = after.lost().filter(bone => before.state(bone) is not :snagged)
+  for number, hook in after.scenery.hooks {
+    if not hook.is_full or before.scenery.hooks[number].is_full { continue }
+    expect is_drawn(Scenery { hooks: [hook] })
+    taken.retain(bone => after.puppet.body(bone).at.x != hook.x)
+  }
+
+  for bone in taken {
+    x = after.puppet.body(bone).at.x
+    flat = after.scenery.flats.min_by(flat => (flat.x - x).abs()) else panic("nothing took it")
+    expect is_drawn(Scenery { flats: [flat] })
+  }
+}
+
 // Expects what a player should see of any tick.
 fn expect_fair(before: Stage, after: Stage) {
   expect sunken(after.puppet) == []
+  expect_taken_in_sight(before, after)
   for bone in Bone.all {
     (was, at) = (before.puppet.body(bone).at, after.puppet.body(bone).at)
     is_snagged = after.state(bone) is :snagged
@@ -360,6 +383,9 @@ fn expect_fair(before: Stage, after: Stage) {
       earlier = before.scenery.flats[number]
       has_crossed = (was.x < earlier.x) != (at.x < flat.x)
       if has_crossed { expect is_open_at(earlier, was.y) or is_open_at(flat, at.y) }
+
+      // A bone that was held back has returned by the time that the flat is 8 pixels off the stage.
+      if flat.x + flat.half_width < -8.0 { expect at.x > flat.x }
     }
   }
 
@@ -400,7 +426,7 @@ fn fumble_through(take stage: Stage, fumbles: [Fumble], ticks_per_key: Int) {
   }
 }
 
-test "however it's played, no bone gets through a flat or the boards, and a loss makes news" (
+test "however it's played, no bone gets through a flat or the boards, and a loss is seen and told" (
   act: Act,
   seed: u64,
   fumbles: List<Fumble>,
@@ -424,6 +450,13 @@ fn flurry(seed: u64) -> List<Fumble> {
 
 test "the same holds in a long flurry of keys" (act: Act, seed: u64, pace: u8) {
   fumble_through(act.stage(seed), flurry(seed), ticks_per_key: Int(pace) % 8 + 1)
+}
+
+test "the same holds for bones that are left scattered by the left edge" (act: Act, seed: u64) {
+  var stage = act.stage(seed)
+  stage.toggle()
+  stage.steer(:left)
+  fumble_through(stage, [], ticks_per_key: 1)
 }
 
 test "scattering in a fall, in the last act, doesn't sink the skull into the boards" {
