@@ -25,9 +25,11 @@
 19. r never costs me a coin of my takings, and "Takings" reads the same after it as before.
 20. No act is paid twice in a show.
 21. While the stage is on the screen, no single key of play quits.
+22. Only scenery that I can see takes a bone.
 
 ## Other rules
 - A flat snags at most two dangling bones, each after it has been pressed there for 0.6 seconds. The others, and the skull, are dragged through the gap.
+- A flat or a hook has left the stage when its last column has. Nothing crashes into it after that. A loose bone that a flat was holding back goes through the gap at once, and returns on its string.
 - A crash throws the strings wide. For half a second after it, Space is ignored and hooks take nothing. If only the skull hit, no bone is lost by the crash itself.
 - Landing on a gravestone is a crash.
 - A hook holds one bone. It can take a bone that dangles with nothing to rejoin, even while the strings are drawn in.

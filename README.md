@@ -25,7 +25,8 @@ that's too small. Enter does nothing for the first two seconds of "The End".
 ## How to play
 - **Scatter for gaps.** A joined skeleton that runs into the scenery loses the bone that hit. Loose
   bones that miss a gap snag, unless you steer to it quickly.
-- **Steer around the red hooks, or draw in.** They steal only loose bones.
+- **Steer around the red hooks, or draw in.** They steal only loose bones. A flat or a hook that has
+  left the stage takes nothing.
 - **Keep the chain.** Bones are white if they're attached, blue if they dangle and red if they're
   snagged. A gray one dangles with nothing to rejoin, like a hand whose arm is gone.
 - **Win bones back.** Lost ones come round again in green. Touch one with the skull or a joined bone.

@@ -196,7 +196,7 @@ spec fn Stage.is_striking_flat(self) -> Bool {
 }
 
 fn Stage.is_in_flat(self, bone: Bone) -> Bool {
-  @scenery.flats.any(flat => strikes(@puppet, bone, flat))
+  @scenery.flats.any(flat => not flat.has_left_stage() and strikes(@puppet, bone, flat))
 }
 
 fn strikes(held: Puppet, bone: Bone, flat: Flat) -> Bool {
@@ -236,6 +236,13 @@ fn Stage.press_on_flats(edit self, bone: Bone, from_x: F64) {
   for edit flat in @scenery.flats {
     edit body = @puppet.bodies[Int(bone)]
     way_out = flat.way_out(body.at, extent(bone), from_x) else continue
+
+    // A flat that has left the stage lets a bone that's behind it straight into its gap.
+    if flat.has_left_stage() {
+      if way_out.x < 0.0 { (body.at.y, body.velocity.y) = (body.at.y + way_out.y, 0.0) }
+      continue
+    }
+
     if way_out.y.abs() <= max(slack, way_out.x.abs()) {
       body.at.y += way_out.y
       body.velocity.y = 0.0
@@ -288,13 +295,13 @@ fn steal(edit hook: Hook, edit from: Puppet) -> Bone? {
   // A hook that has left the stage steals nothing.
   claim if result is not none { not (old hook).has_left_stage() }
 
-  // An empty hook steals just when it touches a dangling bone, and takes one that it touches.
+  // Until then, an empty hook steals just when it touches a dangling bone, and takes such a bone.
   claim if result is some(bone) { is_exposed(old from, bone, old hook) }
-  claim if result is none and not (old hook).is_full {
+  claim if result is none and not (old hook).is_full and not (old hook).has_left_stage() {
     every bone: Bone { not is_exposed(old from, bone, old hook) }
   }
 
-  if hook.is_full { return none }
+  if hook.is_full or hook.has_left_stage() { return none }
   barb = hook.barb()
   bone = try Bone.all.last_where(bone => {
     from.skeleton.state(bone) is :dangling and from.touches(bone, barb, hook_extent)

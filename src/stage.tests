@@ -362,7 +362,8 @@ fn expect_taken_in_sight(before: Stage, after: Stage) {
   }
 
   for bone in taken {
-    x = after.puppet.body(bone).at.x
+    // It may be on a ribbon already, so this goes by where it was.
+    x = before.puppet.body(bone).at.x
     flat = after.scenery.flats.min_by(flat => (flat.x - x).abs()) else panic("nothing took it")
     expect is_drawn(Scenery { flats: [flat] })
   }
