@@ -1110,3 +1110,46 @@ test "a flat that has gone off the left edge doesn't snag the shin that it was h
   expect seat.game.stage.state(:left_shin) is :dangling
   expect seat.game.stage.puppet.body(:left_shin).at.x > 0.0
 }
+
+// Plays from the playbill to the verdict without steering, which leaves a bare skull.
+fn Seat.flop(edit self) -> List<Text> {
+  drift(edit @game)
+  @game.toggle()
+  while @game.phase is not :verdict(_) { @game.tick() }
+  expect @screen().contains("Dance 2  ") and @screen().contains("╰")
+  card_text(@screen())
+}
+
+test "an act stays passed after r and a flop, and the next one still has to be earned" {
+  var seat = seat_at_dance()
+  playbill = seat.press("\rr")
+  expect playbill.contains("Passed. Your best is 100.") and not playbill.contains("Earn")
+  expect seat.flop().last_items(3)
+    == ["Boo! The house wanted 25.", "These coins aren't kept.", "Next: The Crypt"]
+
+  expect seat.press("\r").contains("Earn 35 coins to go on.")
+  seat.expect_new_try(:crypt, takings: 100)
+  expect seat.flop().last() == "Enter plays the act again."
+  expect seat.press("\r").contains("Earn 35 coins to go on.")
+  seat.expect_new_try(:crypt, takings: 100)
+}
+
+test "a flop in the last act still ends the show if that act has been passed" {
+  var seat = seat_with_608()
+  expect seat.press("\r").contains("The End. Takings: 708 coins")
+  seat.pass(3 * ticks_per_second)
+  expect seat.press("r").contains("Passed. Your best is 100.")
+  card = seat.flop()
+  expect card.last_items(4) == [
+    "Boo! The house wanted 60.",
+    "These coins aren't kept.",
+    "The End. Takings: 708 coins",
+    "Enter starts a new show.",
+  ]
+
+  seat.pass(2 * ticks_per_second - 1)
+  expect card_text(seat.press("\r")) == card
+  seat.pass(1)
+  expect seat.press("\r").contains("Earn 25 coins to go on.")
+  seat.expect_new_try(:churchyard, takings: 0)
+}
