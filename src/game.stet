@@ -323,6 +323,11 @@ pub fn Game.proceed(edit self) {
     @act == old @act and @takings == old @takings and @banked == old @banked
   }
 
+  // Only r makes the player play an act again once it has been paid.
+  claim if (old @phase) is :verdict(_) and @phase is not :verdict(_) {
+    (@act == old @act) == ((old self).total() == old @takings)
+  }
+
   // It ends a pause and never interrupts a run, and only a new try changes the stage.
   claim not @is_paused
   claim if (old @phase) is :rolling {

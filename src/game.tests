@@ -309,3 +309,28 @@ test "however The End is reached, Enter leaves it after two seconds and no soone
     }
   }
 }
+
+data Try { is_flop: Bool, is_given_up: Bool, ends_by_restart: Bool }
+
+test "whatever tries come after it, a pass lasts until Enter goes on from it" (tries: List<Try>) {
+  var show = Game.new(7), is_passed = false
+  for attempt in tries {
+    act = show.act
+    show.stage = run_without(if attempt.is_flop { [:ribs] } else { [] }).stage
+    show.proceed()
+    while show.phase is :rolling { show.tick() }
+    if attempt.is_given_up {
+      show.restart()
+      continue
+    }
+
+    show.proceed()
+    show.wait(2)
+    is_passed = is_passed or not attempt.is_flop
+    if attempt.ends_by_restart { show.restart() } else { show.proceed() }
+    goes_on = is_passed and not attempt.ends_by_restart
+    expect show.phase is :playbill
+    expect show.act == if goes_on { act.next() else :churchyard } else { act }
+    if goes_on { is_passed = false }
+  }
+}
