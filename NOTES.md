@@ -26,6 +26,7 @@
 20. No act is paid twice in a show.
 21. While the stage is on the screen, no single key of play quits.
 22. Only scenery that I can see takes a bone.
+23. An act that I've passed stays passed until a new show starts.
 
 ## Other rules
 - A flat snags at most two dangling bones, each after it has been pressed there for 0.6 seconds. The others, and the skull, are dragged through the gap.
@@ -44,9 +45,9 @@
 - "Coins" counts a tip at the second hit, and the price when the move ends.
 - For the header's color, a lost bone counts as lost until it's won back, and at the verdict there are no more tips to earn.
 - An act's pieces come in a fixed order, and their heights are new at each try.
-- Each act has a target, and is played again until its dance meets it. There's no limit on tries, so the card for a miss says "These coins aren't kept."
+- Each act has a target, and is played again until a dance has met it. There's no limit on tries, so the card for a miss says "These coins aren't kept."
 - r brings up the playbill of the act in the header, from any part of the show, even the last verdict. A run or a dance that's given up pays nothing, and its tips, news, crash, stumble and pause go with it.
-- If r begins an act again after it has been paid, the new try still has to meet the target for the show to go on. If it does, its card says "Only your best try is paid."
+- Once an act is passed, its playbill says "Passed. Your best is 100.", with my best try's coins. A later try that meets the target says "Only your best try is paid." One that misses it is booed and unpaid, but its card names the next act, or gives "The End". The header's color goes by this try alone.
 - The playbill, the tally and the verdict keep their places on the right. Attached and dangling bones stand in front of them, in their usual colors. Strings, scenery and snagged bones stay behind.
 - A run, a count-in or a dance can be paused. A pause has no card. The stage and the tally look just as they did, and the boards say "Intermission. The audience will wait." in place of any news, or of the cues and their light. The Enter that ends a pause doesn't skip the dance.
 - "Press q again to quit." takes the place of any other words on the boards. It stays up, however long I wait, until a key of play takes it down. The pause that it began goes on until p, Enter or r ends it.

@@ -35,7 +35,8 @@ that's too small. Enter does nothing for the first two seconds of "The End".
   the jumps and moves that you have left.
 - **Try again.** At any time, `r` brings back the act's playbill, with a whole skeleton and new
   heights and cues. The run or dance that you give up pays nothing, but you keep your takings. If you
-  play an act again after it has been paid, only your best try counts.
+  play an act again after it has been paid, only your best try counts. The act stays passed, so
+  Enter goes on even from a flop.
 
 | Needs, connected to the skull | Jump | Dance moves, and their coins |
 |-|-|-|

@@ -31,10 +31,11 @@ table advice(act: Act) -> Str {
 pub fn put_card(edit frame: Frame, show: Game) {
   lines = match show.phase {
     :rolling => return
-    :playbill => playbill(show.act)
+    :playbill => playbill(show)
     :dancing(routine) =>
       tally(routine, routine.danced(), routine.current(), routine.earned()) + count_in(routine)
-    :verdict(routine) => tally(routine, Move.all, none, show.act_pay()) + verdict(show)
+    :verdict(routine) =>
+      tally(routine, Move.all, none, show.act_pay()) + verdict(show) + way_on(show)
   }
 
   // A tally starts at the top, so that it stays put when the verdict is added.
@@ -64,11 +65,18 @@ fn printed_card(lines: [Line]) -> Frame {
   card
 }
 
-fn playbill(act: Act) -> List<Line> {
+fn playbill(show: Game) -> List<Line> {
+  act = show.act
+  goal = if show.has_passed_act() {
+    "Passed. Your best is {show.banked}."
+  } else {
+    "Earn {act.target} coins to go on."
+  }
+
   var lines: List<Line> = [heading("B O N E S   on   S T R I N G S"), line("")]
   lines.extend([heading("Act {Int(act) + 1}: {act.title}"), line("")])
   lines.append(advice(act).lines().map(text => line(text)))
-  lines.extend([line(""), line("Earn {act.target} coins to go on.", gold), line("")])
+  lines.extend([line(""), line(goal, gold), line("")])
   lines.extend([line("Try the strings, and then", gray), line("press Enter to begin.", gray)])
   lines
 }
@@ -109,22 +117,19 @@ fn verdict(show: Game) -> List<Line> {
       line(""),
       line("Boo! The house wanted {show.act.target}.", rust),
       line("These coins aren't kept.", rust),
-      line("Enter plays the act again.", gray),
     ]
   }
 
   cheer = if show.stage.puppet.skeleton.is_whole() { "A standing ovation!" } else { "Bravo!" }
   note = line(if show.banked > 0 { "Only your best try is paid." } else { "" }, gray)
-  if show.act.next() is some(next) {
-    return [note, heading(cheer), line("Next: {next.title}", gray)]
-  }
+  [note, heading(cheer)]
+}
 
-  [
-    note,
-    heading(cheer),
-    heading("The End. Takings: {show.total()} coins"),
-    line("Enter starts a new show.", gray),
-  ]
+// Says where Enter leads from a verdict.
+fn way_on(show: Game) -> List<Line> {
+  if not show.has_passed_act() { return [line("Enter plays the act again.", gray)] }
+  if show.act.next() is some(next) { return [line("Next: {next.title}", gray)] }
+  [heading("The End. Takings: {show.total()} coins"), line("Enter starts a new show.", gray)]
 }
 
 test "the advice fits on the card" {

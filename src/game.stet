@@ -128,6 +128,12 @@ pub type Game {
   claim if @phase is not :verdict(_) { @verdict_ticks == 0 }
   claim every method except [tick] { @verdict_ticks <= old @verdict_ticks }
 
+  // An act is passed just by a try that meets its target, and stays so until the show goes on.
+  claim @banked == 0 or @banked >= @act.target
+  claim every method {
+    if (old self).has_passed_act() and @act == old @act { @has_passed_act() }
+  }
+
 // Nothing is left of an earlier try.
 spec fn Game.is_new_try(self) -> Bool {
   @phase is :playbill
@@ -220,6 +226,13 @@ pub fn Game.total(self) -> Size {
   @takings + max(@banked, accepted)
 }
 
+// Returns whether the audience has accepted this try at the act, or an earlier one.
+pub fn Game.has_passed_act(self) -> Bool {
+  claim result == (@total() > @takings)
+
+  @banked > 0 or (@phase is :verdict(_) and @has_met_target())
+}
+
 pub fn Game.toggle(edit self) {
   claim identical(@phase, old @phase)
 
@@ -307,17 +320,17 @@ pub fn Game.tick(edit self) {
 
 // Goes on to whatever comes next. After the last act, that's a new show.
 pub fn Game.proceed(edit self) {
-  // An act that meets its target adds its best try to the takings. Any other is played again.
+  // An act that has met its target in any try adds its best to the takings. Any other is played
+  // again.
   spec earned = pay(old @stage.puppet.skeleton) + (old self).tips()
-  claim if (old @phase) is :verdict(_) and earned >= (old @act).target {
+  spec best = max(old @banked, earned)
+  claim if (old @phase) is :verdict(_) and best >= (old @act).target {
     if (old @act) is :belfry and old @verdict_ticks < 60 {
       identical(self, Game { ..old self, is_asking_to_quit: false })
     } else if (old @act) is :belfry {
       @act is :churchyard and @takings == 0 and @banked == 0
     } else {
-      Int(@act) == Int(old @act) + 1
-        and @takings == old @takings + max(old @banked, earned)
-        and @banked == 0
+      Int(@act) == Int(old @act) + 1 and @takings == old @takings + best and @banked == 0
     }
   } else {
     @act == old @act and @takings == old @takings and @banked == old @banked
@@ -351,7 +364,7 @@ pub fn Game.proceed(edit self) {
     :rolling => {}
     :dancing(routine) => @phase = :verdict(routine)
     :verdict(_) => {
-      if @has_met_target() {
+      if @has_passed_act() {
         if @act.next() is none and @verdict_ticks < ticks_to_read_score { return }
         (@act, @takings) = match @act.next() {
           some(next) => (next, @total())

@@ -909,7 +909,7 @@ test "after r, a crash no longer keeps Space from working" {
   expect Bone.all[1..].all(bone => seat.game.stage.state(bone) is :dangling)
 }
 
-test "after a flop, r does just what Enter does" {
+test "after a flop in an act that hasn't been passed, r does just what Enter does" {
   var seat = Seat()
   drift(edit seat.game)
   seat.game.toggle()
@@ -960,6 +960,8 @@ test "r after a cheer keeps the act's coins, and the act is paid once, for its b
   play_to_dance(edit seat.game)
   second = seat.dance_and_skip(hits)
   expect second.contains("Takings {takings}\n") and second.contains("Only your best try is paid.")
+  var again = Seat { session: ui.Session.new((80, 24)), game: seat.game }
+  expect again.press("r").contains("Passed. Your best is {takings}.")
   _ = seat.press("\r")
   seat.expect_new_try(:crypt, takings)
 
@@ -968,14 +970,14 @@ test "r after a cheer keeps the act's coins, and the act is paid once, for its b
   expect next.contains("Takings {takings + 100}\n") and not next.contains("best try")
 }
 
-test "a flop in an act that has been paid costs nothing, and is played again" {
+test "a flop in an act that has been paid costs nothing, and r gives another try" {
   var seat = seat_at_dance()
   _ = seat.press("\rr")
   drift(edit seat.game)
   seat.game.toggle()
   while seat.game.phase is not :verdict(_) { seat.game.tick() }
   expect seat.screen().contains("Boo!") and seat.screen().contains("Takings 100\n")
-  _ = seat.press(each("r", "\r"))
+  expect seat.press("r").contains("Passed. Your best is 100.")
   seat.expect_new_try(:churchyard, takings: 100)
 }
 
