@@ -23,6 +23,30 @@ pub fn hue(color: Color) -> Hue {
   if blue > red { :blue } else { :other }
 }
 
+// Returns the frame as it's shown by a terminal that has just 16 colors.
+pub fn in_16_colors(frame: Frame) -> Frame {
+  var display = tui.Display.new(tui.Modes { palette: :ansi16 })
+  var terminal = tui.Pane.new(frame.columns, frame.rows, 0)
+  _ = terminal.push(display.draw(frame).bytes)
+  terminal.frame(0)
+}
+
+// Returns the name of one of the 16 colors, whether it's bright or dark. Bright black is gray.
+pub fn basic_name(color: Color) -> Str {
+  match color {
+    :black | :numbered(0) => "black"
+    :numbered(8) => "gray"
+    :red | :numbered(1 | 9) => "red"
+    :green | :numbered(2 | 10) => "green"
+    :yellow | :numbered(3 | 11) => "yellow"
+    :blue | :numbered(4 | 12) => "blue"
+    :magenta | :numbered(5 | 13) => "magenta"
+    :cyan | :numbered(6 | 14) => "cyan"
+    :white | :numbered(7 | 15) => "white"
+    else => panic("it isn't one of the 16")
+  }
+}
+
 pub data Cell { glyph: Char, style: Style }
 
 pub type Screen { rows: List<List<Cell>>, stage_top: Int, backdrop: List<Color> }

@@ -4,7 +4,7 @@ import ./autopilot { dance_until, drift, fumble_to_verdict, play_to_dance, play_
 import ./captions { gold, ivory, rust }
 import ./game { run_without }
 import ./geometry { Point, nearest, point }
-import ./screen { Cell, Hue, Screen, hue, painted }
+import ./screen { Cell, Hue, Screen, basic_name, hue, in_16_colors, painted }
 import ./cues
 import ./dance
 import ./picture { stage_rows }
@@ -1154,4 +1154,24 @@ test "a flop in the last act still ends the show if that act has been passed" {
   seat.pass(1)
   expect seat.press("\r").contains("Earn 25 coins to go on.")
   seat.expect_new_try(:churchyard, takings: 0)
+}
+
+// Returns the colors of the header's figures and of their background, on a terminal that has 16.
+fn figures_in_16_colors(frame: Frame) -> (Text, Text) {
+  header = in_16_colors(frame).runs()[0]
+  figures = header.first_where(run => run.text.contains("Target")) else panic("it has no target")
+  (basic_name(figures.style.color), basic_name(figures.style.background))
+}
+
+test "in 16 colors, the header's figures are white, yellow or red, on none of those" {
+  (lost, figures, color) = each(
+    (List<Bone>(), "Dance 100  Target 25", "white"),
+    ([:pelvis, :left_arm], "Dance 17  Target 25", "yellow"),
+    ([:ribs], "Dance 2  Target 25", "red"),
+  )
+
+  var seat = seat_without(lost)
+  (ink, behind) = figures_in_16_colors(seat.frame())
+  expect seat.screen().contains(figures) and ink == color
+  expect behind is not "white" | "yellow" | "red"
 }
