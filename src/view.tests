@@ -1,12 +1,14 @@
 // A Session runs the view with no terminal.
+import random
 import ./acts { Act }
-import ./autopilot { dance_until, drift, fumble_to_verdict, play_to_dance, play_well }
+import ./autopilot { cue_on_mark, dance_until, drift, fumble_to_verdict, play_to_dance, play_well }
 import ./captions { gold, ivory, rust }
 import ./game { run_without }
 import ./geometry { Point, nearest, point }
 import ./screen { Cell, Hue, Screen, basic_name, hue, in_16_colors, painted }
 import ./cues
 import ./dance
+import ./moves
 import ./picture { stage_rows }
 import ./skeleton { Bone }
 
@@ -692,7 +694,7 @@ test "hitting every cue earns 152 an act, and 760 in all" {
 // Waits until the next cue is at tick 8 of its beat, and presses its arrow.
 fn Seat.hit_next_cue(edit self) -> Text {
   @game.tick()
-  while autopilot.cue_on_mark(@game) is none { @game.tick() }
+  while cue_on_mark(@game) is none { @game.tick() }
   (_, cue) = @lit_cue() else panic("a cue on the mark is in the light")
   @press(keys_under(cue.glyph)[0])
 }
@@ -768,7 +770,7 @@ test "in a run, the header is gold just if tips could save the act, even with th
 // Returns a seat at tick 8 of the first beat, without the pelvis and the left arm.
 fn seat_worth_17() -> Seat {
   var seat = seat_without([:pelvis, :left_arm])
-  while autopilot.cue_on_mark(seat.game) is none {
+  while cue_on_mark(seat.game) is none {
     expect seat.header_is("Dance 17  ", gold)
     seat.game.tick()
   }
@@ -1174,4 +1176,44 @@ test "in 16 colors, the header's figures are white, yellow or red, on none of th
   (ink, behind) = figures_in_16_colors(seat.frame())
   expect seat.screen().contains(figures) and ink == color
   expect behind is not "white" | "yellow" | "red"
+}
+
+// Returns the words and signs that have the same color as their background.
+fn unreadable(frame: Frame) -> List<Text> {
+  runs = frame.runs().flat_map(row => copy row)
+  written =
+    runs.filter(run => run.text.chars.any(glyph => glyph is not ' ' | '▀'..='▓' | '⠁'..='⣿'))
+  written.filter_map(run => {
+    if basic_name(run.style.color) == basic_name(run.style.background) { run.text } else { none }
+  })
+}
+
+test "in 16 colors, all the text of a try can be read, and the header's states stay apart" (
+  act: Act,
+  lost: List<Bone>,
+  seed: u64,
+) {
+  var game = run_without(lost.first_items(3), act, seed), rng = random.new(seed)
+  while game.phase is not :verdict(_) {
+    // Frames are slow to read back, so this looks at a sample of them.
+    for _ in 0..rng.below(120) {
+      if cue_on_mark(game) is some((_, arrow)) and rng.below(4) > 0 { game.steer(arrow) }
+      game.tick()
+    }
+
+    var shown = copy game
+    match rng.below(8) {
+      0 => shown.ask_to_quit()
+      1 => shown.restart()
+      else => {}
+    }
+
+    frame = theater(shown)
+    expect unreadable(in_16_colors(frame)) == []
+    prices = moves.pay(shown.stage.puppet.skeleton.gathered())
+    (color, behind) = figures_in_16_colors(frame)
+    expect (color == "white") == (prices + shown.tips() >= act.target)
+    expect (color == "red") == (prices + shown.best_tips() < act.target)
+    expect color is "white" | "yellow" | "red" and behind is not "white" | "yellow" | "red"
+  }
 }
