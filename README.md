@@ -65,8 +65,9 @@ columns wide in acts 1 to 5.
 - **Tips count toward the target,** and go into the takings with the pay. A flop keeps neither, and
   every try starts with no tips. If you skip, you keep the tips that you've earned, and the other
   moves pay just their price.
-- **Watch the header.** "Dance" is the price of your moves, with the tips so far. It's ivory if that
-  meets the target, gold if the tips that you could still earn would get it there, and red otherwise.
+- **Watch the header.** "Dance" is the price of your moves, with the tips so far. It's white if that
+  meets the target, yellow if the tips that you could still earn would get it there, and red
+  otherwise.
 
 ## What's proved
 These hold after every tick and every key, however the game is played. A tick is a thirtieth of a

@@ -17,12 +17,12 @@ const moves_row = boards_row + 1
 const keys_row = moves_row + 1
 pub const screen_rows = keys_row + 1
 
-const velvet: Ink = 52
 const wood: Ink = 94
 const black: Ink = 16
 const limelight: Ink = 229
 pub const gold: Ink = 220
 pub const ivory: Ink = 230
+pub const white: Ink = 231
 pub const gray: Ink = 246
 pub const rust: Ink = 167
 
@@ -51,19 +51,21 @@ fn put_centered(edit frame: Frame, row: Int, text: Str, style: Style) {
 
 fn put_header(edit frame: Frame, show: Game) {
   title = " Act {Int(show.act) + 1}/{Act.all.size} {show.act.title}"
-  frame.put(0, 0, title.pad_end(stage_width), inked(gold, velvet, bold: true))
+  frame.put(0, 0, title.pad_end(stage_width), inked(gold, black, bold: true))
 
   // The scenery rolls on after its last piece, until the strings are drawn in.
   done =
     (show.stage.rolled / show.stage.length * F64(progress_width)).to_int_clamped(0, progress_width)
-  frame.put(29, 0, "━".repeat(done) + "·".repeat(progress_width - done), inked(gold, velvet))
+  frame.put(29, 0, "━".repeat(done) + "·".repeat(progress_width - done), inked(gold, black))
 
   prices = pay(show.stage.puppet.skeleton.gathered())
   worth = prices + show.tips()
   money = "Dance {worth}  Target {show.act.target}  Takings {show.total()} "
   is_in_reach = prices + show.best_tips() >= show.act.target
-  ink = if worth >= show.act.target { ivory } else if is_in_reach { gold } else { rust }
-  frame.put(stage_width - money.size, 0, money, inked(ink, velvet))
+
+  // In 16 colors, ivory would be the same yellow as gold.
+  ink = if worth >= show.act.target { white } else if is_in_reach { gold } else { rust }
+  frame.put(stage_width - money.size, 0, money, inked(ink, black))
 }
 
 fn put_boards(edit frame: Frame, show: Game) {

@@ -2,7 +2,7 @@
 import random
 import ./acts { Act }
 import ./autopilot { cue_on_mark, dance_until, drift, fumble_to_verdict, play_to_dance, play_well }
-import ./captions { gold, ivory, rust }
+import ./captions { gold, rust, white }
 import ./game { run_without }
 import ./geometry { Point, nearest, point }
 import ./screen { Cell, Hue, Screen, basic_name, hue, in_16_colors, painted }
@@ -751,10 +751,10 @@ fn Seat.header_is(edit self, figures: Str, ink: picture.Ink) -> Bool {
 
 test "in a run, the header is gold just if tips could save the act, even with the strings wide" {
   cases: List<(List<Bone>, Act, Text, picture.Ink)> = [
-    ([:pelvis], :crypt, "Dance 37  Target 35", ivory),
+    ([:pelvis], :crypt, "Dance 37  Target 35", white),
     ([:pelvis, :left_arm], :churchyard, "Dance 17  Target 25", gold),
     ([:pelvis, :left_arm], :crypt, "Dance 17  Target 35", rust),
-    ([:left_hand, :right_shin], :ship, "Dance 50  Target 50", ivory),
+    ([:left_hand, :right_shin], :ship, "Dance 50  Target 50", white),
     ([:left_hand, :right_shin], :belfry, "Dance 50  Target 60", gold),
     ([:pelvis], :belfry, "Dance 37  Target 60", rust),
     ([:ribs], :churchyard, "Dance 2  Target 25", rust),
@@ -781,14 +781,14 @@ fn seat_worth_17() -> Seat {
 test "tips save an act that's eight coins short, though the Nod's is missed" {
   var seat = seat_worth_17()
   _ = seat.press("w")
-  for (worth, ink) in [(17, gold), (17, gold), (20, gold), (20, gold), (25, ivory)] {
+  for (worth, ink) in [(17, gold), (17, gold), (20, gold), (20, gold), (25, white)] {
     _ = seat.hit_next_cue()
     expect seat.header_is("Dance {worth}  ", ink)
   }
 
   screen = seat.wait(10)
   expect tally_figures(screen)[10] == "25" and screen.contains("Bravo!")
-  expect seat.header_is("Dance 25  Target 25  Takings 25", ivory)
+  expect seat.header_is("Dance 25  Target 25  Takings 25", white)
 }
 
 test "the header turns red at the miss that loses the act, by an arrow or by none" {
@@ -804,7 +804,7 @@ test "the header turns red at the miss that loses the act, by an arrow or by non
   expect tally_figures(screen)[10] == "23" and screen.contains("Boo! The house wanted 25.")
   expect seat.header_is("Dance 23  Target 25  Takings 0", rust)
   _ = seat.press("\r")
-  expect seat.header_is("Dance 100  Target 25  Takings 0", ivory)
+  expect seat.header_is("Dance 100  Target 25  Takings 0", white)
 }
 
 test "the header stays gold in a pause, and turns red if the tips that it counted on are skipped" {
@@ -826,7 +826,7 @@ test "the header is red from the moment that the ribcage goes" {
 fn Seat.expect_new_try(edit self, act: Act, takings: Int) {
   screen = @screen()
   expect screen.contains("Act {Int(act) + 1}/5 {act.title}") and screen.contains("············")
-  expect @header_is("Dance 100  Target {act.target}  Takings {takings}", ivory)
+  expect @header_is("Dance 100  Target {act.target}  Takings {takings}", white)
   expect screen.contains("Takings {takings}\n") and screen.contains("press Enter to begin.")
   expect boards(screen).chars.all(glyph => glyph is ' ' | '│')
   expect not @board_cells().any(is_in_light) and not @game.is_paused
@@ -870,7 +870,7 @@ test "R in the second act keeps the first act's pay and tips" {
 test "r gives up a dance, with its tips and its stumble" {
   var seat = seat_at_dance()
   for _ in 0..4 { _ = seat.hit_next_cue() }
-  expect seat.header_is("Dance 104  ", ivory)
+  expect seat.header_is("Dance 104  ", white)
   seat.pass(cues.ticks_per_beat)
   _ = seat.press("w")
   seat.pass(3)
