@@ -2,6 +2,7 @@
 import sockets { FakeSignals }
 import system { FakeEnv, FakeLog, FakeStdin, FakeStdout }
 import unix { FakeTerminal }
+import ./puppet
 
 with Env = FakeEnv.new(),
   Log = FakeLog.new(),
@@ -75,4 +76,19 @@ test "each run lays out its scenery from a random seed" {
   })
 
   expect openings[0] == openings[1] and openings[0] != openings[2]
+}
+
+test "a left arrow that comes in two parts never walks right, and a D after it does" {
+  run_as_written()
+  (first, rest) = each(("\x1b", "[D"), ("\x1b[", "D"), ("\x1b", "OD"), ("\x1bO", "D"))
+  Stdin.after(1s, first)
+  Stdin.after(1s + each(60ms, 100ms, 500ms), rest)
+  (typed, steps) = each(("", 0.0), ("D", 1.0))
+  Stdin.after(1600ms, typed)
+  Stdin.after(1700ms, "\x03")
+
+  var game = Game.new(1)
+  start = game.stage.puppet.aim.x
+  expect run_on_screen(edit game) is :interrupted
+  expect game.stage.puppet.aim.x == start + steps * puppet.step
 }
