@@ -235,6 +235,11 @@ fn Seat.at(part: Part) -> Seat {
   Seat { session: ui.Session.new((80, 24)), game: game_at(part) }
 }
 
+fn is_alike(one: Game, other: Game) -> Bool {
+  (one.act, one.phase, one.stage) == (other.act, other.phase, other.stage)
+    and (one.is_paused, one.is_asking_to_quit) == (other.is_paused, other.is_asking_to_quit)
+}
+
 test "every capital does just what its small letter does, in every part of the show" {
   var game = game_at(each(Part.all))
   if each(false, true) { game.toggle() }
@@ -1216,4 +1221,74 @@ test "in 16 colors, all the text of a try can be read, and the header's states s
     expect (color == "red") == (prices + shown.best_tips() < act.target)
     expect color is "white" | "yellow" | "red" and behind is not "white" | "yellow" | "red"
   }
+}
+
+const all_letters = "abcdefghijklmnopqrstuvwxyzABCDEFGHIJKLMNOPQRSTUVWXYZ"
+
+// How terminals begin the codes of arrows and function keys, with Ctrl or Alt or without.
+const openings = ["\x1b[", "\x1bO", "\x1b[1;5", "\x1bO5", "\x1b[[", "\x1b\x1b["]
+
+// Sends a key's code with a long wait before byte `at`, and before each byte whose bit is set.
+fn Seat.press_slowly(edit self, code: Str, at: Int, more_waits: u8 = 0) {
+  var sent = 0
+  for next in 1..=code.size {
+    if next == at or next == code.size or (more_waits >> next) & 1 == 1 {
+      _ = @press(code[sent..next])
+      sent = next
+    }
+  }
+}
+
+data SlowKey { opening: u8, letter: u8, wait_at: u8, more_waits: u8, then: u8? }
+
+// The twin gets just the keys of play that come between the slow ones.
+test "no code that comes in parts acts as a letter, or takes away the key after it" (
+  part: Part,
+  keys: List<SlowKey>,
+) {
+  var seat = Seat.at(part), twin = Seat.at(part)
+  for key in keys {
+    letter = all_letters[key.letter % all_letters.size]
+    code = "{openings[key.opening % openings.size]}{Char(letter)}"
+    seat.press_slowly(code, at: code.size - 1 - key.wait_at % 2, key.more_waits)
+    expect is_alike(seat.game, twin.game) and not seat.session.has_quit()
+
+    number = key.then else continue
+    next = keys_of_play()[number % keys_of_play().size]
+    _ = (seat.press(next), twin.press(next))
+    expect is_alike(seat.game, twin.game)
+  }
+}
+
+test "a slow F2 ends in Q, but doesn't quit, even at the question or in a small window" {
+  var seat = Seat(each((80, 24), (60, 20)))
+  seat.game.ask_to_quit()
+  seat.press_slowly("\x1bOQ", at: each(1, 2))
+  expect not seat.session.has_quit()
+  _ = seat.press("Q")
+  expect seat.session.has_quit()
+}
+
+test "an arrow's letter is no letter of play even after ten seconds and a resize" {
+  var seat = Seat()
+  _ = seat.press("\x1b[")
+  seat.session.resize((60, 20))
+  _ = seat.wait(10 * ticks_per_second)
+  seat.session.resize((80, 24))
+  _ = seat.screen()
+  _ = seat.press("D")
+  expect seat.game.stage.puppet.aim.x == 24.0
+}
+
+test "a letter of play still works after Esc alone, a [ or an O alone, or a code that has ended" {
+  var seat = Seat()
+  before = each("\x1b", "[", "O", "\x1bx[", "\x1b[3~", "\x1b[Z")
+  if each(false, true) {
+    for glyph in before.chars { _ = seat.press("{glyph}") }
+  } else {
+    _ = seat.press(before)
+  }
+
+  _ = seat.press("d")
+  expect seat.game.stage.puppet.aim.x == 28.0
 }
