@@ -52,4 +52,5 @@
 - A run, a count-in or a dance can be paused. A pause has no card. The stage and the tally look just as they did, and the boards say "Intermission. The audience will wait." in place of any news, or of the cues and their light. The Enter that ends a pause doesn't skip the dance.
 - "Press q again to quit." takes the place of any other words on the boards. It stays up, however long I wait, until a key of play takes it down. The pause that it began goes on until p, Enter or r ends it.
 - In the first two seconds of "The End", Enter only takes down the question about quitting. r and q work at once. The two seconds start afresh each time that the card comes up.
+- The letter that ends a slow code is dropped even if digits, semicolons or another [ come before it, as they do for Ctrl with an arrow. Any other key ends the wait for that letter, and does its usual job.
 - The show stands still while the window is too small, and no key of play works, not even r. Nothing is saved between runs.

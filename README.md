@@ -22,6 +22,10 @@ on, `p` pauses a run or a dance, and `r` begins the act again. Capitals work too
 takes the question down and does its usual job. Ctrl-C quits at once, and so does `q` in a window
 that's too small. Enter does nothing for the first two seconds of "The End".
 
+On a poor link, an arrow's bytes can come in parts. If they're more than about 50 ms apart, that
+arrow does nothing. The letter that comes next after Esc and `[`, or Esc and `O`, is never a letter
+of play, however late it is.
+
 ## How to play
 - **Scatter for gaps.** A joined skeleton that runs into the scenery loses the bone that hit. Loose
   bones that miss a gap snag, unless you steer to it quickly.

@@ -6,6 +6,7 @@ import ./captions { put_captions, screen_rows, stage_top }
 import ./cards { put_card }
 import ./game { Game }
 import ./geometry { stage_width }
+import ./key_codes { drop_late_letters }
 import ./paint_bones { paint_puppet, paint_ribbons }
 import ./paint_scenery { paint_scenery }
 import ./puppet { Direction, ticks_per_second }
@@ -30,6 +31,7 @@ pub fn show(edit game: Game) {
   claim never uses Skeleton.scatter except [Game.toggle, Stage.crash]
   claim never uses Skeleton.snag except [Stage.crash, Stage.press_on_flats, stage.steal]
 
+  drop_late_letters()
   ui.with_size((columns, rows) => {
     if columns < stage_width or rows < screen_rows {
       // Without its timer and its keys, the show stands still.
