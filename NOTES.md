@@ -1,7 +1,7 @@
 # Notes
 
 ## Open questions
-- What should an act pay if r begins it again after a verdict that met its target? By then its coins are in "Takings", and r mustn't take them back, but no act is paid twice. For now the act is paid for its best try: a better one adds just the difference, and a worse one costs nothing. Paying each try in full would let me earn any amount in act 1.
+None.
 
 ## Rules that must always hold
 1. Every bone is attached, dangling or snagged, and just one of those.
@@ -12,7 +12,7 @@
 6. A hook takes only a dangling bone, and never a joined one, even at the moment of a crash.
 7. I can get through every act without losing a bone, though most gaps are too small for the whole skeleton.
 8. Only the skull is attached while the strings are wide.
-9. Each try starts with a whole skeleton. Until the next, a snagged bone comes back only by a ribbon. A connected bone that touches a ribbon wins back the bone on it, whatever lost that bone.
+9. Each try starts with a whole skeleton. Until the next, a snagged bone comes back only by a ribbon. A connected bone that touches the green bone at a ribbon's end wins it back, whatever lost that bone. The ribbon's thread doesn't count.
 10. A bone gets past a flat only through its gap, and the gap is where I see it.
 11. No bone sinks into the boards, from the playbill to the verdict, even on a low hook.
 12. The skull can't be lost.
@@ -23,7 +23,7 @@
 17. A cue can be hit just while I see it in the light.
 18. A try that's begun by r starts as any other does: whole, unpaused and with no tips.
 19. r never costs me a coin of my takings, and "Takings" reads the same after it as before.
-20. No act is paid twice in a show.
+20. An act is paid once in a show, for its best try.
 21. While the stage is on the screen, no single key of play quits.
 22. Only scenery that I can see takes a bone.
 23. An act that I've passed stays passed until a new show starts.

@@ -6,7 +6,8 @@ dance with whichever bones made it past.
     stet build
     tmp/main
 
-It needs a terminal of at least 80 by 24, with Unicode, and looks best in 256 colors.
+It needs a terminal of at least 80 by 24, with Unicode, and looks best in 256 colors. The show
+doesn't wait for a frozen terminal, and slows down on a link that can't carry about 250 kB a second.
 
 | Key | Strings drawn in | Strings wide |
 |-|-|-|
@@ -34,6 +35,7 @@ of play, however late it is.
 - **Keep the chain.** Bones are white if they're attached, blue if they dangle and red if they're
   snagged. A gray one dangles with nothing to rejoin, like a hand whose arm is gone.
 - **Win bones back.** Lost ones come round again in green. Touch one with the skull or a joined bone.
+  Only the green bone counts, and not the thread that it hangs by.
 - **Dance.** Each of the five acts pays for the moves that you can still do, up to 100 coins and 52
   more in tips. Earn the act's target to keep the coins and go on. The line under the stage shows
   the jumps and moves that you have left.
