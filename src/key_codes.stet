@@ -41,9 +41,11 @@ fn Progress.follow(edit self, event: tui.Event) -> Bool {
   is_last_letter
 }
 
-// Keeps the letter at the end of a code from the rest of the view, however late it comes.
+// Keeps the letter at the end of a code from the rest of the view, however late it comes. Call
+// this before anything else looks for a key.
 pub fn drop_late_letters() {
   ui.with_state("key code", "", Progress.between_codes, from_bytes, to_bytes, (edit progress) => {
-    ui.intercept_keys(event => progress.follow(event))
+    // Unlike `intercept_keys`, this also gets a code that was cut off after its digits.
+    ui.on_event(event => progress.follow(event))
   })
 }

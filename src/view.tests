@@ -1260,6 +1260,13 @@ test "no code that comes in parts acts as a letter, or takes away the key after 
   }
 }
 
+test "a late D doesn't walk right, however its code began, even with Ctrl held" {
+  var seat = Seat()
+  _ = seat.press(each(openings))
+  _ = seat.press("D")
+  expect seat.game.stage.puppet.aim.x == 24.0
+}
+
 test "a slow F2 ends in Q, but doesn't quit, even at the question or in a small window" {
   var seat = Seat(each((80, 24), (60, 20)))
   seat.game.ask_to_quit()
