@@ -83,7 +83,8 @@ second, and a try is one go at an act, from its opening card, the playbill, to i
 - Each bone is attached, dangling or snagged, and every attached bone has an unbroken chain to the
   skull. A bone rejoins only if it dangles and its own neighbor is connected.
 - Only a crash, a flat (a wall of scenery) or a hook costs a bone. None is lost on the playbill or in
-  a dance.
+  a dance, and none to a flat or a hook that has left the stage. That a piece has left just when none
+  of it is drawn is only tested.
 - Only the skull is attached while the strings are wide. A joint parts only when they go wide, by
   Space or a crash, and a crash itself snags one bone at most.
 - A hook steals just one bone, which it touches and which was already dangling before that tick. It
@@ -112,11 +113,17 @@ second, and a try is one go at an act, from its opening card, the playbill, to i
 - If a try's pay and tips meet the act's target, both go into the takings. Any other try pays
   nothing. Each act is paid once, for its best try.
 - `r` keeps you in the same act, and neither adds a coin to the takings nor takes one away. Nothing
-  lowers the takings until a new show starts.
+  lowers the takings until a new show starts, and none starts until the last verdict has been up for
+  two seconds.
+- An act that has been passed stays passed. Enter goes on from its verdict, even after a later flop,
+  and never goes on from an act that hasn't been passed.
 - Every new try, by Enter or by `r`, begins on the playbill with a whole skeleton and the strings
   drawn in, and with no pause, tips, news, crash or stumble.
 - Only a run or a dance can be paused, and nothing on the stage or in the dance changes until it goes
   on or you press `r`. The Enter that ends a pause doesn't skip.
+- Asking whether to quit pauses a run or a dance, and changes nothing else. Time doesn't take the
+  question down, and anything else that you do in the game does. That it takes a second `q` to quit
+  is only tested.
 
 **Where the proofs stop**
 - They don't cover the keyboard or the screen, such as where a cue, the light or a bone is drawn.
@@ -130,8 +137,9 @@ second, and a try is one go at an act, from its opening card, the playbill, to i
 - **Movement:** steering, swinging, the heights of jumps, swaying gaps and bobbing hooks, what
   touches what, the times for a snag and a crash, ribbons, and that drawing in gathers the bones
   within a second if no flat is in the way. Random play checks that no bone gets through a flat
-  except by its gap, that none sinks into the boards from the playbill to the verdict, and that
-  hooks wait after a crash.
+  except by its gap, that none sinks into the boards from the playbill to the verdict, that hooks
+  wait after a crash, that whatever takes a bone is on the screen, and that a bone returns from
+  behind a flat that has left the stage.
 - **The acts:** their pieces, and that each try has new heights. An autopilot that presses five keys
   a second plays 20 layouts of each act, and some generated ones, without losing a bone. It isn't
   proved that every layout can be played that way.
@@ -145,6 +153,9 @@ second, and a try is one go at an act, from its opening card, the playbill, to i
   colors, the jumps and moves under the stage, the header, the cards, each act's backdrop and that
   a snagged bone has no string. Random play checks that no card hides an attached or dangling bone,
   and that a pause changes no cell of the stage. Every capital is compared with its small letter in
-  each part of the show. The look of the backdrops, the textures and the strings isn't checked.
+  each part of the show. Random keys check that no single key of play quits, and that a code that
+  comes in parts does nothing. Frames are read back in 16 colors, to check the header and that no
+  text has its background's color. The look of the backdrops, the textures and the strings isn't
+  checked.
 
 Indexes and arithmetic are checked at run time where they aren't proved.

@@ -133,6 +133,7 @@ pub type Game {
   claim every method {
     if (old self).has_passed_act() and @act == old @act { @has_passed_act() }
   }
+  claim every method except [proceed] { @act == old @act }
 
 // Nothing is left of an earlier try.
 spec fn Game.is_new_try(self) -> Bool {
