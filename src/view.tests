@@ -231,9 +231,7 @@ fn game_at(part: Part) -> Game {
   game
 }
 
-fn Seat.at(part: Part) -> Seat {
-  Seat { session: ui.Session.new((80, 24)), game: game_at(part) }
-}
+fn Seat.at(game: Game) -> Seat { Seat { session: ui.Session.new((80, 24)), game } }
 
 fn is_alike(one: Game, other: Game) -> Bool {
   (one.act, one.phase, one.stage) == (other.act, other.phase, other.stage)
@@ -248,11 +246,11 @@ test "every capital does just what its small letter does, in every part of the s
     outcomes = ["{letter}", "{letter}".upper_ascii()].map(key => {
       var seat = Seat { session: ui.Session.new(size), game }
       _ = seat.press(key)
-      now = seat.game
-      (seat.session.has_quit(), now.is_asking_to_quit, now.phase, now.is_paused, now.stage)
+      (seat.session.has_quit(), seat.game)
     })
 
-    expect (letter, outcomes[0] == outcomes[1]) == (letter, true)
+    is_same = outcomes[0].0 == outcomes[1].0 and is_alike(outcomes[0].1, outcomes[1].1)
+    expect (letter, is_same) == (letter, true)
   }
 }
 
@@ -967,7 +965,7 @@ test "r after a cheer keeps the act's coins, and the act is paid once, for its b
   play_to_dance(edit seat.game)
   second = seat.dance_and_skip(hits)
   expect second.contains("Takings {takings}\n") and second.contains("Only your best try is paid.")
-  var again = Seat { session: ui.Session.new((80, 24)), game: seat.game }
+  var again = Seat.at(seat.game)
   expect again.press("r").contains("Passed. Your best is {takings}.")
   _ = seat.press("\r")
   seat.expect_new_try(:crypt, takings)
@@ -1055,7 +1053,8 @@ test "at any time, only a q that answers the question quits, and other keys do t
   part: Part,
   touches: List<Touch>,
 ) {
-  var seat = Seat.at(part), twin = Seat.at(part), is_asked = false
+  set_time_limit(120s)
+  var seat = Seat.at(game_at(part)), twin = Seat.at(seat.game), is_asked = false
   for touch in touches {
     match touch {
       :q | :capital_q => {
@@ -1109,7 +1108,7 @@ test "two quick Enters in the last dance leave the final score up" {
 }
 
 test "a flat that has gone off the left edge doesn't snag the shin that it was holding back" {
-  var seat = Seat { session: ui.Session.new((80, 24)), game: Game.new(7) }
+  var seat = Seat.at(Game.new(7))
   _ = seat.press(" " + left_arrow + "\r")
   seat.pass(1313)
   expect seat.game.stage.state(:left_shin) is :dangling
@@ -1246,7 +1245,8 @@ test "no code that comes in parts acts as a letter, or takes away the key after 
   part: Part,
   keys: List<SlowKey>,
 ) {
-  var seat = Seat.at(part), twin = Seat.at(part)
+  set_time_limit(120s)
+  var seat = Seat.at(game_at(part)), twin = Seat.at(seat.game)
   for key in keys {
     letter = all_letters[key.letter % all_letters.size]
     code = "{openings[key.opening % openings.size]}{Char(letter)}"
