@@ -1,9 +1,5 @@
 import ./autopilot { fly }
-import ./skeleton { Bone }
-
-fn lost(played: Stage) -> List<Bone> {
-  Bone.all.filter(bone => played.puppet.skeleton.state(bone) is :snagged)
-}
+import ./helpers { lost_bones }
 
 test "every act can be played without a mishap" {
   set_time_limit(120s)
@@ -28,7 +24,7 @@ test "a player who never steers loses most of the limbs" {
   var played = each(Act.all).stage(u64(each(0..3)))
   if each(false, true) { played.toggle() }
   while not played.has_rolled_by() { played.tick() }
-  expect lost(played).size >= 5
+  expect lost_bones(played).size >= 5
 }
 
 test "the seed decides the layout" {

@@ -3,14 +3,13 @@ import random
 import ./cues
 import ./game { Game }
 import ./geometry { floor_y, stage_width }
+import ./presses { Press }
 import ./puppet { Direction, highest_aim, step, ticks_per_second }
 import ./scenery { Flat, Hook }
 import ./stage { Stage }
 
 const ticks_per_key = 6
 const longest_act = 90 * ticks_per_second
-
-type Press = toggle | steer(Direction)
 
 fn next_press(stage: Stage) -> Press? {
   if stage.ticks % ticks_per_key != 0 { return none }
@@ -48,12 +47,7 @@ fn safe_height(flat: Flat?, hooks: [Hook], now: F64) -> F64? {
 
 pub fn fly(edit stage: Stage) {
   while not stage.has_rolled_by() {
-    match next_press(stage) {
-      some(:toggle) => stage.toggle()
-      some(:steer(direction)) => stage.steer(direction)
-      none => {}
-    }
-
+    if next_press(stage) is some(press) { press.on_stage(edit stage) }
     stage.tick()
   }
 }
@@ -81,12 +75,8 @@ pub fn play_to_dance(
     is_careless = misses_last_flat
       and show.stage.news is none
       and show.stage.scenery.flats.all(flat => flat.x < 60.0)
-    match if is_careless { draw_in(show.stage) } else { next_press(show.stage) } {
-      some(:toggle) => show.toggle()
-      some(:steer(direction)) => show.steer(direction)
-      none => {}
-    }
-
+    chosen = if is_careless { draw_in(show.stage) } else { next_press(show.stage) }
+    if chosen is some(press) { press.on_game(edit show) }
     show.tick()
     if show.phase is :dancing(_) { return }
   }

@@ -1,5 +1,6 @@
 import ./autopilot { cue_on_mark, dance_until, drift, fumble_to_verdict, play_to_dance, play_well }
 import ./helpers { sunken }
+import ./presses { Press, press_due }
 import ./scenery { Scenery }
 import ./geometry
 
@@ -222,20 +223,12 @@ test "a bare skull that's booed rests on the boards" {
   expect flop.phase is :verdict(_) and flop.stage.puppet.body(:skull).at.y == geometry.floor_y - 2.0
 }
 
-type Fumble = toggle | steer(Direction)
-
-test "however it's played, an act ends in a dance" (seed: u64, fumbles: List<Fumble>, pace: u8) {
+test "however it's played, an act ends in a dance" (seed: u64, presses: List<Press>, pace: u8) {
   var show = Game.new(seed)
   show.proceed()
   while not show.stage.has_rolled_by() {
-    ticks_per_key = Int(pace) % 20 + 1
-    if not fumbles.is_empty() and show.stage.ticks % ticks_per_key == 0 {
-      match fumbles[show.stage.ticks / ticks_per_key % fumbles.size] {
-        :toggle => show.toggle()
-        :steer(direction) => show.steer(direction)
-      }
-    }
-
+    due = press_due(presses, show.stage.ticks, ticks_per_key: Int(pace) % 20 + 1)
+    if due is some(press) { press.on_game(edit show) }
     show.tick()
   }
 

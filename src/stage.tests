@@ -1,8 +1,9 @@
 import random
 import ./acts { Act }
 import ./geometry { floor_y }
-import ./helpers { sunken }
+import ./helpers { lost_bones, sunken }
 import ./paint_scenery { paint_scenery }
+import ./presses { Press, press_due }
 import ./scenery { Flat, Ribbon, gravestone, lost_property, rake, window }
 import ./screen { painted }
 
@@ -10,10 +11,6 @@ fn stage_with(flat: Flat) -> Stage { Stage.new(Scenery { flats: [flat] }, 20.0, 
 
 fn Stage.wait(edit self, seconds: F64) {
   for _ in 0..geometry.nearest(seconds / tick_seconds) { @tick() }
-}
-
-fn Stage.lost(self) -> List<Bone> {
-  Bone.all.filter(bone => @puppet.skeleton.state(bone) is :snagged)
 }
 
 test "scattered bones slip through a gap, and gather beyond it" {
@@ -29,7 +26,7 @@ test "scattered bones slip through a gap, and gather beyond it" {
 test "a joined skeleton crashes at the same gap, and loses the bone that hit" {
   var stage = stage_with(window(:brick, 80.0, 20.0, 6.0))
   stage.wait(4.5)
-  expect stage.lost() == [:right_hand] and stage.puppet.grip is :wide
+  expect lost_bones(stage) == [:right_hand] and stage.puppet.grip is :wide
 }
 
 test "a Space just after a crash is ignored" {
@@ -58,7 +55,7 @@ fn Stage.next_event(edit self) -> Event {
 test "a crash by the skull alone throws the strings wide, and costs no bone" {
   var stage = stage_with(window(:brick, 80.0, 31.0, 9.0))
   expect stage.next_event() == :crashed(:skull)
-  expect stage.puppet.grip is :wide and stage.lost().is_empty()
+  expect stage.puppet.grip is :wide and lost_bones(stage).is_empty()
 }
 
 test "landing on a gravestone is a crash" {
@@ -98,8 +95,8 @@ test "missing a gap costs the two bones in front, and the rest are dragged throu
   stage.toggle()
   for _ in 0..each(0, 3) { stage.steer(direction) }
   stage.wait(7.0)
-  expect stage.lost() == [:right_hand, :right_shin]
-  expect Bone.all.all(bone => stage.lost().has(bone) == (stage.puppet.body(bone).at.x < 0.0))
+  expect lost_bones(stage) == [:right_hand, :right_shin]
+  expect Bone.all.all(bone => lost_bones(stage).has(bone) == (stage.puppet.body(bone).at.x < 0.0))
 }
 
 test "bones that bump a flat are saved by steering in time" {
@@ -109,7 +106,7 @@ test "bones that bump a flat are saved by steering in time" {
   stage.wait(0.2)
   for _ in 0..2 { stage.steer(:down) }
   stage.wait(4.0)
-  expect stage.lost().is_empty()
+  expect lost_bones(stage).is_empty()
 }
 
 test "bumps that were each steered out of in time don't add up to a snag" {
@@ -134,7 +131,7 @@ test "drawing in too soon snags a bone that's still behind" {
   while stage.scenery.flats[0].x > 20.0 { stage.tick() }
   stage.toggle()
   stage.wait(2.0)
-  expect not stage.lost().is_empty()
+  expect not lost_bones(stage).is_empty()
 }
 
 test "a gravestone trips a walker, and a leap clears it" {
@@ -142,7 +139,7 @@ test "a gravestone trips a walker, and a leap clears it" {
   leaper.steer(:up)
   walker.wait(3.0)
   leaper.wait(3.0)
-  expect walker.lost() == [:right_shin]
+  expect lost_bones(walker) == [:right_shin]
   expect leaper.news is none
 }
 
@@ -159,7 +156,7 @@ test "a hook steals one bone and carries it off, and the bone beyond can't rejoi
   stage.wait(3.0)
   stage.toggle()
   stage.wait(2.0)
-  expect stage.lost() == [:right_arm] and stage.puppet.body(:right_arm).at.x < 0.0
+  expect lost_bones(stage) == [:right_arm] and stage.puppet.body(:right_arm).at.x < 0.0
   expect stage.puppet.skeleton.state(:right_hand) is :dangling
   expect stage.puppet.skeleton.is_gathered()
 }
@@ -170,7 +167,7 @@ test "a hook takes a bone with nothing to rejoin, even while the strings are dra
   expect stage.puppet.snag(:left_arm)
   stage.toggle()
   expect stage.next_event() == :stolen(:left_hand)
-  expect stage.puppet.grip is :drawn_in and stage.lost() == [:left_arm, :left_hand]
+  expect stage.puppet.grip is :drawn_in and lost_bones(stage) == [:left_arm, :left_hand]
 }
 
 test "a bobbing hook catches bones where its barb is, and then holds still with its catch" {
@@ -199,7 +196,7 @@ test "two steps are enough to steer around a hook" {
   direction = each(Direction.up, Direction.down)
   for _ in 0..2 { stage.steer(direction) }
   stage.wait(5.0)
-  expect stage.lost().is_empty()
+  expect lost_bones(stage).is_empty()
 }
 
 test "a rake robs scattered bones at every height" {
@@ -208,20 +205,20 @@ test "a rake robs scattered bones at every height" {
   direction = each(Direction.up, Direction.down)
   for _ in 0..each(0..=3) { stage.steer(direction) }
   stage.wait(5.0)
-  expect 1 <= stage.lost().size <= 2
+  expect 1 <= lost_bones(stage).size <= 2
 }
 
 test "a joined skeleton walks through a rake" {
   var stage = stage_with_hooks(rake(80.0))
   stage.wait(5.0)
-  expect stage.lost().is_empty()
+  expect lost_bones(stage).is_empty()
 }
 
 test "a walker who trips on a gravestone under a rake is told of the crash, and not of a theft" {
   laid = Scenery { flats: [gravestone(80.0)], hooks: rake(76.0) }
   var stage = Stage.new(laid, each(Act.all).speed, length: 200.0)
   expect stage.next_event() == :crashed(:right_shin)
-  expect stage.lost() == [:right_shin]
+  expect lost_bones(stage) == [:right_shin]
 }
 
 test "a hook steals while its last column is on the stage, and not after" {
@@ -230,7 +227,7 @@ test "a hook steals while its last column is on the stage, and not after" {
   stage.toggle()
   stage.puppet.body(:left_hand).at = Point { x: -1.0, y: 10.0 }
   stage.pass_hooks()
-  expect stage.lost().has(:left_hand) == is_stolen
+  expect lost_bones(stage).has(:left_hand) == is_stolen
 }
 
 test "a joined bone crashes into a flat while its last column is on the stage, and not after" {
@@ -238,7 +235,7 @@ test "a joined bone crashes into a flat while its last column is on the stage, a
   var stage = stage_with(window(:brick, x, 8.0, 6.0))
   stage.puppet.body(:left_hand).at.x = -1.0
   stage.crash()
-  expect stage.lost().has(:left_hand) == is_crash and (stage.puppet.grip is :wide) == is_crash
+  expect lost_bones(stage).has(:left_hand) == is_crash and (stage.puppet.grip is :wide) == is_crash
 }
 
 // The lost bones have left the stage by the time that the ribbons come on.
@@ -255,7 +252,7 @@ test "the low ribbon gives back the bone nearest the skull, and what's beyond it
   stage.wait(7.5)
   expect stage.puppet.skeleton.has(:right_shin)
   stage.wait(4.0)
-  expect stage.lost() == [:left_hand]
+  expect lost_bones(stage) == [:left_hand]
 }
 
 test "a bone that's won back is announced, and leaves its ribbon" {
@@ -289,7 +286,7 @@ test "the skull unties a ribbon from two pixels beside it or three above, and no
   beyond = Point { x: extent(:skull).x + across, y: -extent(:skull).y - up }
   stage.scenery.ribbons = [Ribbon { end: stage.puppet.body(:skull).at.plus(beyond), bone: :ribs }]
   stage.pass_ribbons()
-  expect stage.lost().is_empty() == is_untied
+  expect lost_bones(stage).is_empty() == is_untied
 }
 
 test "a bone that's still in sight isn't hung on a ribbon" {
@@ -302,7 +299,7 @@ test "a bone that's still in sight isn't hung on a ribbon" {
 test "the high ribbons are out of a walker's reach" {
   var stage = stage_with_ribbons([:left_arm, :left_hand, :right_hand])
   stage.wait(12.0)
-  expect stage.lost() == [:left_hand, :right_hand]
+  expect lost_bones(stage) == [:left_hand, :right_hand]
 }
 
 test "one hop reaches both high ribbons, and a fourth bone stays lost" {
@@ -310,14 +307,14 @@ test "one hop reaches both high ribbons, and a fourth bone stays lost" {
   stage.wait(7.2)
   stage.steer(:up)
   stage.wait(4.0)
-  expect stage.lost() == [:right_shin]
+  expect lost_bones(stage) == [:right_shin]
 }
 
 test "a bone that's missed comes round again" {
   var stage = stage_with_ribbons([:left_hand, :right_hand])
   stage.scenery.ribbons.append(lost_property(320.0))
   stage.wait(10.0)
-  expect stage.lost() == [:right_hand]
+  expect lost_bones(stage) == [:right_hand]
   stage.wait(8.0)
   expect stage.puppet.skeleton.is_whole()
 }
@@ -328,9 +325,9 @@ test "a dangling bone can't untie a ribbon, but the skull can" {
   stage.toggle()
   for _ in 0..3 { stage.steer(:down) }
   while stage.scenery.ribbons[0].end.x > 31.0 { stage.tick() }
-  expect stage.lost() == [:left_hand]
+  expect lost_bones(stage) == [:left_hand]
   stage.wait(1.0)
-  expect stage.lost().is_empty() and stage.puppet.skeleton.state(:left_hand) is :dangling
+  expect lost_bones(stage).is_empty() and stage.puppet.skeleton.state(:left_hand) is :dangling
 }
 
 test "the dance waits for a puppet that's in the air" {
@@ -342,8 +339,6 @@ test "the dance waits for a puppet that's in the air" {
   expect stage.is_ready_to_dance()
 }
 
-type Fumble = toggle | steer(Direction)
-
 fn is_open_at(flat: Flat, y: F64) -> Bool { flat.gap().0 <= y <= flat.gap().1 }
 
 fn Stage.full_hooks(self) -> Int { @scenery.hooks.count(hook => hook.is_full) }
@@ -354,7 +349,7 @@ fn is_drawn(laid: Scenery) -> Bool {
 
 // Expects that whatever took a bone in this tick is on the screen.
 fn expect_taken_in_sight(before: Stage, after: Stage) {
-  var taken = after.lost().filter(bone => before.state(bone) is not :snagged)
+  var taken = lost_bones(after).filter(bone => before.state(bone) is not :snagged)
   for number, hook in after.scenery.hooks {
     if not hook.is_full or before.scenery.hooks[number].is_full { continue }
     expect is_drawn(Scenery { hooks: [hook] })
@@ -412,15 +407,9 @@ fn expect_fair(before: Stage, after: Stage) {
 }
 
 // Presses these keys over and over, for a whole act.
-fn fumble_through(take stage: Stage, fumbles: [Fumble], ticks_per_key: Int) {
+fn fumble_through(take stage: Stage, presses: [Press], ticks_per_key: Int) {
   while not stage.has_rolled_by() {
-    if not fumbles.is_empty() and stage.ticks % ticks_per_key == 0 {
-      match fumbles[stage.ticks / ticks_per_key % fumbles.size] {
-        :toggle => stage.toggle()
-        :steer(direction) => stage.steer(direction)
-      }
-    }
-
+    if press_due(presses, stage.ticks, ticks_per_key) is some(press) { press.on_stage(edit stage) }
     before = stage
     stage.tick()
     expect_fair(before, stage)
@@ -430,23 +419,23 @@ fn fumble_through(take stage: Stage, fumbles: [Fumble], ticks_per_key: Int) {
 test "however it's played, no bone gets through a flat or the boards, and a loss is seen and told" (
   act: Act,
   seed: u64,
-  fumbles: List<Fumble>,
+  presses: List<Press>,
   pace: u8,
 ) {
-  fumble_through(act.stage(seed), fumbles, ticks_per_key: Int(pace) % 20 + 1)
+  fumble_through(act.stage(seed), presses, ticks_per_key: Int(pace) % 20 + 1)
 }
 
 // A generated list is short, and seldom takes the bar far. These keys come in runs, as if held.
-fn flurry(seed: u64) -> List<Fumble> {
-  var rng = random.new(seed), fumbles = List<Fumble>()
-  while fumbles.size < 500 {
+fn flurry(seed: u64) -> List<Press> {
+  var rng = random.new(seed), presses = List<Press>()
+  while presses.size < 500 {
     match Direction.all.get(rng.below(Direction.all.size + 2)) {
-      some(direction) => fumbles.grow_by(1 + rng.below(6), :steer(direction))
-      none => fumbles.push(:toggle)
+      some(direction) => presses.grow_by(1 + rng.below(6), :steer(direction))
+      none => presses.push(:toggle)
     }
   }
 
-  fumbles
+  presses
 }
 
 test "the same holds in a long flurry of keys" (act: Act, seed: u64, pace: u8) {
@@ -470,7 +459,7 @@ test "tapping Space in the last act doesn't pull a bone through a gravestone" {
 
 test "a hand that's flung up in a crash isn't pushed out of the far side of the wall" {
   keys = "sdddwd    dsdwwd  dwsa  a".bytes.map(key => match key {
-    'a' => Fumble.steer(:left)
+    'a' => Press.steer(:left)
     'd' => :steer(:right)
     'w' => :steer(:up)
     's' => :steer(:down)
