@@ -4,7 +4,7 @@ import ./presses { Press, press_due }
 import ./scenery { Scenery }
 import ./geometry
 
-fn Game.wait(edit self, seconds: Int) {
+fn Game.wait_seconds(edit self, seconds: Int) {
   for _ in 0..seconds * puppet.ticks_per_second { @tick() }
 }
 
@@ -14,7 +14,7 @@ test "a faultless show earns 100 an act, and then starts again" {
     expect show.act == act and show.takings == 100 * number
     play_well(edit show)
     expect show.act_pay() == 100
-    if act is :belfry { show.wait(2) }
+    if act is :belfry { show.wait_seconds(2) }
     show.proceed()
   }
 
@@ -37,7 +37,7 @@ pub fn run_without(lost: [Bone], act: Act = :churchyard, seed: u64 = 7) -> Game 
 test "tips count toward the target, a flop keeps none, and the next try starts with none" {
   (skipped, earned, takings) = each((0, 25, 25), (2, 23, 0))
   var show = run_without([:pelvis, :left_arm])
-  show.wait(2)
+  show.wait_seconds(2)
   dance_until(edit show, 6, skipped: [skipped])
   expect show.phase is :verdict(_) and show.act_pay() == earned and show.total() == takings
   show.proceed()
@@ -50,12 +50,12 @@ test "tips count toward the target, a flop keeps none, and the next try starts w
 test "the dance waits for the strings, and a flop is played again with a whole skeleton" {
   var show = Game.new(7)
   drift(edit show)
-  show.wait(5)
+  show.wait_seconds(5)
   expect show.phase is :rolling
   show.toggle()
-  show.wait(1)
+  show.wait_seconds(1)
   expect show.phase is :dancing(_) and show.act_pay() == 2
-  show.wait(15)
+  show.wait_seconds(15)
   expect show.phase is :verdict(_) and not show.has_met_target() and show.total() == 0
   show.proceed()
   expect show.act is :churchyard and show.takings == 0 and show.act_pay() == 100
@@ -70,7 +70,7 @@ test "every try at an act has heights of its own" {
       layouts.push(show.stage.scenery)
       drift(edit show)
       show.toggle()
-      show.wait(5)
+      show.wait_seconds(5)
       show.proceed()
     }
   }
@@ -119,23 +119,23 @@ test "every try that's begun by a restart has heights and cues of its own" {
 test "the scenery waits during the playbill, and everything waits during a pause" {
   var show = Game.new(7)
   show.toggle()
-  show.wait(2)
+  show.wait_seconds(2)
   expect show.stage.rolled == 0.0 and show.stage.puppet.grip is :wide
   show.proceed()
   show.pause()
   before = show.stage
   show.toggle()
   show.steer(:up)
-  show.wait(2)
+  show.wait_seconds(2)
   expect show.stage == before
 }
 
 test "the strings can be drawn in again during the playbill" {
   var show = Game.new(7)
   show.toggle()
-  show.wait(1)
+  show.wait_seconds(1)
   show.toggle()
-  show.wait(1)
+  show.wait_seconds(1)
   expect show.stage.puppet.skeleton.is_whole()
 }
 
@@ -200,7 +200,7 @@ test "an arrow on the dance's last tick gets a whole stumble, which ends in the 
 test "the puppet throws up its hands if it's cheered, and hangs its head if it isn't" {
   var star = Game.new(7), flop = Game.new(7)
   play_well(edit star)
-  star.wait(1)
+  star.wait_seconds(1)
   expect star.stage.puppet.body(:left_hand).at.y < star.stage.puppet.body(:skull).at.y + 1.0
 
   // This one stands on its ribcage, with its skull at 30.
@@ -209,9 +209,9 @@ test "the puppet throws up its hands if it's cheered, and hangs its head if it i
   flop.toggle()
   for bone in [Bone.pelvis, :left_arm, :right_arm] { expect flop.stage.puppet.snag(bone) }
   flop.toggle()
-  flop.wait(2)
+  flop.wait_seconds(2)
   expect flop.phase is :rolling and flop.stage.puppet.body(:skull).at.y == 30.0
-  flop.wait(7)
+  flop.wait_seconds(7)
   expect flop.phase is :verdict(_) and flop.stage.puppet.body(:skull).at.y == 32.0
 }
 
@@ -219,7 +219,7 @@ test "a bare skull that's booed rests on the boards" {
   var flop = Game.new(7)
   drift(edit flop)
   flop.toggle()
-  flop.wait(5)
+  flop.wait_seconds(5)
   expect flop.phase is :verdict(_) and flop.stage.puppet.body(:skull).at.y == geometry.floor_y - 2.0
 }
 
@@ -232,9 +232,9 @@ test "however it's played, an act ends in a dance" (seed: u64, presses: List<Pre
     show.tick()
   }
 
-  show.wait(1)
+  show.wait_seconds(1)
   if show.stage.puppet.grip is :wide { show.toggle() }
-  show.wait(3)
+  show.wait_seconds(3)
   expect show.phase is :dancing(_) | :verdict(_)
 }
 
@@ -318,7 +318,7 @@ test "whatever tries come after it, a pass lasts until Enter goes on from it" (t
     }
 
     show.proceed()
-    show.wait(2)
+    show.wait_seconds(2)
     is_passed = is_passed or not attempt.is_flop
     if attempt.ends_by_restart { show.restart() } else { show.proceed() }
     goes_on = is_passed and not attempt.ends_by_restart

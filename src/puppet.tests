@@ -1,6 +1,6 @@
 import ./helpers { sunken }
 
-fn Puppet.wait(edit self, ticks: Int) {
+fn Puppet.wait_ticks(edit self, ticks: Int) {
   for _ in 0..ticks {
     @swing()
     @snap_joint()
@@ -20,7 +20,7 @@ fn Puppet.height(self) -> F64 {
 fn spread_puppet() -> Puppet {
   var puppet = Puppet.new()
   puppet.toggle()
-  puppet.wait(2 * ticks_per_second)
+  puppet.wait_ticks(2 * ticks_per_second)
   puppet
 }
 
@@ -33,7 +33,7 @@ test "wide strings part every joint, and make the skeleton less than half as tal
 test "a joint doesn't snap shut until its bone is near" {
   var puppet = spread_puppet()
   puppet.toggle()
-  puppet.wait(1)
+  puppet.wait_ticks(1)
   expect not puppet.skeleton.has(:ribs)
 }
 
@@ -55,11 +55,11 @@ test "drawing in gathers all that's left within a second" (
   for bone in lost.first_items(4) { _ = puppet.snag(bone) }
   for direction in keys {
     puppet.steer(direction)
-    puppet.wait(1)
+    puppet.wait_ticks(1)
   }
 
   puppet.toggle()
-  puppet.wait(ticks_per_second)
+  puppet.wait_ticks(ticks_per_second)
   expect puppet.skeleton.is_gathered()
 }
 
@@ -67,7 +67,7 @@ test "a skull with no body sinks to the boards" {
   var puppet = spread_puppet()
   expect puppet.snag(:ribs)
   puppet.toggle()
-  puppet.wait(2 * ticks_per_second)
+  puppet.wait_ticks(2 * ticks_per_second)
   expect puppet.body(:skull).at.y == floor_y - 2.0
 }
 
@@ -75,7 +75,7 @@ test "the bar can't be steered off the stage" {
   var puppet = spread_puppet()
   direction = each(Direction.all)
   for _ in 0..50 { puppet.steer(direction) }
-  puppet.wait(2 * ticks_per_second)
+  puppet.wait_ticks(2 * ticks_per_second)
   expect puppet.bodies.all(body => 0.0 < body.at.x < 80.0 and 0.0 < body.at.y < floor_y)
 }
 
@@ -96,7 +96,7 @@ fn gathered_without(lost: [Bone]) -> Puppet {
   var puppet = spread_puppet()
   for bone in lost { _ = puppet.snag(bone) }
   puppet.toggle()
-  puppet.wait(2 * ticks_per_second)
+  puppet.wait_ticks(2 * ticks_per_second)
   puppet
 }
 
@@ -111,9 +111,9 @@ test "a bone with nothing to rejoin hangs well clear of its place, on its own si
 
 fn Puppet.dive(edit self, ticks: Int) {
   for _ in 0..3 { @steer(:up) }
-  @wait(ticks_per_second)
+  @wait_ticks(ticks_per_second)
   for _ in 0..6 { @steer(:down) }
-  @wait(ticks)
+  @wait_ticks(ticks)
 }
 
 test "a bare skull that's drawn in during a dive stops at the boards" {
@@ -122,7 +122,7 @@ test "a bare skull that's drawn in during a dive stops at the boards" {
   puppet.dive(each(1..10))
   puppet.toggle()
   for _ in 0..ticks_per_second {
-    puppet.wait(1)
+    puppet.wait_ticks(1)
     expect sunken(puppet) == []
   }
 }
@@ -132,10 +132,10 @@ test "so does one whose strings go wide as it falls" {
   expect puppet.snag(:ribs)
   puppet.dive(each(1..10))
   puppet.toggle()
-  while puppet.body(:skull).at.y < 36.0 { puppet.wait(1) }
+  while puppet.body(:skull).at.y < 36.0 { puppet.wait_ticks(1) }
   puppet.toggle()
   for _ in 0..ticks_per_second {
-    puppet.wait(1)
+    puppet.wait_ticks(1)
     expect sunken(puppet) == []
   }
 }
@@ -144,10 +144,10 @@ test "bones that rejoin while the skull is still rising stay above the boards" {
   var puppet = spread_puppet()
   puppet.dive(ticks_per_second)
   puppet.steer(:up)
-  puppet.wait(each(1..10))
+  puppet.wait_ticks(each(1..10))
   puppet.toggle()
   for _ in 0..ticks_per_second {
-    puppet.wait(1)
+    puppet.wait_ticks(1)
     expect sunken(puppet) == []
   }
 }
@@ -163,7 +163,7 @@ fn rise_without(lost: [Bone], presses: [Int]) -> Int {
   var highest = start
   for tick in 0..3 * ticks_per_second {
     if presses.has(tick) { puppet.steer(:up) }
-    puppet.wait(1)
+    puppet.wait_ticks(1)
     highest = min(highest, puppet.body(:skull).at.y)
   }
 
@@ -188,29 +188,29 @@ test "landing gives the flap back" {
   var puppet = gathered_without([:left_shin])
   for _ in 0..2 {
     expect puppet.jump() == :hop
-    puppet.wait(19)
+    puppet.wait_ticks(19)
     expect puppet.jump() == :flap
-    puppet.wait(2 * ticks_per_second)
+    puppet.wait_ticks(2 * ticks_per_second)
   }
 
   // It also does for a fall that starts by drawing in, high above the boards.
   puppet.toggle()
   for _ in 0..3 { puppet.steer(:up) }
-  puppet.wait(ticks_per_second)
+  puppet.wait_ticks(ticks_per_second)
   puppet.toggle()
-  while not puppet.skeleton.is_gathered() { puppet.wait(1) }
+  while not puppet.skeleton.is_gathered() { puppet.wait_ticks(1) }
   expect not puppet.is_standing() and puppet.jump() == :flap
 }
 
 test "scattering doesn't give the flap back" {
   var puppet = Puppet.new()
   expect puppet.jump() == :leap
-  puppet.wait(19)
+  puppet.wait_ticks(19)
   expect puppet.jump() == :flap
   puppet.toggle()
-  puppet.wait(ticks_per_second)
+  puppet.wait_ticks(ticks_per_second)
   puppet.toggle()
-  while not puppet.skeleton.is_gathered() { puppet.wait(1) }
+  while not puppet.skeleton.is_gathered() { puppet.wait_ticks(1) }
   expect not puppet.is_standing() and puppet.jump() is none
 }
 

@@ -9,7 +9,7 @@ import ./screen { painted }
 
 fn stage_with(flat: Flat) -> Stage { Stage.new(Scenery { flats: [flat] }, 20.0, length: 200.0) }
 
-fn Stage.wait(edit self, seconds: F64) {
+fn Stage.wait_seconds(edit self, seconds: F64) {
   for _ in 0..geometry.nearest(seconds / tick_seconds) { @tick() }
 }
 
@@ -17,15 +17,15 @@ test "scattered bones slip through a gap, and gather beyond it" {
   var stage = stage_with(window(:brick, 80.0, 12.0, 6.0))
   stage.toggle()
   for _ in 0..2 { stage.steer(:up) }
-  stage.wait(4.5)
+  stage.wait_seconds(4.5)
   stage.toggle()
-  stage.wait(1.0)
+  stage.wait_seconds(1.0)
   expect Bone.all.all(bone => stage.puppet.skeleton.has(bone))
 }
 
 test "a joined skeleton crashes at the same gap, and loses the bone that hit" {
   var stage = stage_with(window(:brick, 80.0, 20.0, 6.0))
-  stage.wait(4.5)
+  stage.wait_seconds(4.5)
   expect lost_bones(stage) == [:right_hand] and stage.puppet.grip is :wide
 }
 
@@ -94,7 +94,7 @@ test "missing a gap costs the two bones in front, and the rest are dragged throu
   var stage = stage_with(window(:brick, 80.0, gap_y, 6.0))
   stage.toggle()
   for _ in 0..each(0, 3) { stage.steer(direction) }
-  stage.wait(7.0)
+  stage.wait_seconds(7.0)
   expect lost_bones(stage) == [:right_hand, :right_shin]
   expect Bone.all.all(bone => lost_bones(stage).has(bone) == (stage.puppet.body(bone).at.x < 0.0))
 }
@@ -103,9 +103,9 @@ test "bones that bump a flat are saved by steering in time" {
   var stage = stage_with(window(:brick, 80.0, 28.0, 6.0))
   stage.toggle()
   while stage.ticks_pressed.sum() == 0 { stage.tick() }
-  stage.wait(0.2)
+  stage.wait_seconds(0.2)
   for _ in 0..2 { stage.steer(:down) }
-  stage.wait(4.0)
+  stage.wait_seconds(4.0)
   expect lost_bones(stage).is_empty()
 }
 
@@ -114,9 +114,9 @@ test "bumps that were each steered out of in time don't add up to a snag" {
   stage.toggle()
   for _ in 0..3 {
     while not stage.is_against(:right_hand, stage.scenery.flats[0]) { stage.tick() }
-    stage.wait(0.1)
+    stage.wait_seconds(0.1)
     for _ in 0..2 { stage.steer(:down) }
-    stage.wait(4.0)
+    stage.wait_seconds(4.0)
     for _ in 0..2 { stage.steer(:up) }
     stage.scenery.flats[0].x = 80.0
   }
@@ -130,15 +130,15 @@ test "drawing in too soon snags a bone that's still behind" {
   for _ in 0..3 { stage.steer(:up) }
   while stage.scenery.flats[0].x > 20.0 { stage.tick() }
   stage.toggle()
-  stage.wait(2.0)
+  stage.wait_seconds(2.0)
   expect not lost_bones(stage).is_empty()
 }
 
 test "a gravestone trips a walker, and a leap clears it" {
   var walker = stage_with(gravestone(40.0)), leaper = stage_with(gravestone(40.0))
   leaper.steer(:up)
-  walker.wait(3.0)
-  leaper.wait(3.0)
+  walker.wait_seconds(3.0)
+  leaper.wait_seconds(3.0)
   expect lost_bones(walker) == [:right_shin]
   expect leaper.news is none
 }
@@ -151,11 +151,11 @@ test "a hook steals one bone and carries it off, and the bone beyond can't rejoi
   // This hook is already behind the hand when the strings have spread.
   var stage = stage_with_hooks([])
   stage.toggle()
-  stage.wait(2.0)
+  stage.wait_seconds(2.0)
   stage.scenery.hooks.push(Hook { x: 34.0, y: 16.0 })
-  stage.wait(3.0)
+  stage.wait_seconds(3.0)
   stage.toggle()
-  stage.wait(2.0)
+  stage.wait_seconds(2.0)
   expect lost_bones(stage) == [:right_arm] and stage.puppet.body(:right_arm).at.x < 0.0
   expect stage.puppet.skeleton.state(:right_hand) is :dangling
   expect stage.puppet.skeleton.is_gathered()
@@ -195,7 +195,7 @@ test "two steps are enough to steer around a hook" {
   stage.toggle()
   direction = each(Direction.up, Direction.down)
   for _ in 0..2 { stage.steer(direction) }
-  stage.wait(5.0)
+  stage.wait_seconds(5.0)
   expect lost_bones(stage).is_empty()
 }
 
@@ -204,13 +204,13 @@ test "a rake robs scattered bones at every height" {
   stage.toggle()
   direction = each(Direction.up, Direction.down)
   for _ in 0..each(0..=3) { stage.steer(direction) }
-  stage.wait(5.0)
+  stage.wait_seconds(5.0)
   expect 1 <= lost_bones(stage).size <= 2
 }
 
 test "a joined skeleton walks through a rake" {
   var stage = stage_with_hooks(rake(80.0))
-  stage.wait(5.0)
+  stage.wait_seconds(5.0)
   expect lost_bones(stage).is_empty()
 }
 
@@ -249,9 +249,9 @@ fn stage_with_ribbons(lost: [Bone]) -> Stage {
 
 test "the low ribbon gives back the bone nearest the skull, and what's beyond it rejoins" {
   var stage = stage_with_ribbons([:left_hand, :ribs])
-  stage.wait(7.5)
+  stage.wait_seconds(7.5)
   expect stage.puppet.skeleton.has(:right_shin)
-  stage.wait(4.0)
+  stage.wait_seconds(4.0)
   expect lost_bones(stage) == [:left_hand]
 }
 
@@ -275,7 +275,7 @@ test "a bone is hung on a ribbon and won back, whether a crash, a flat or a hook
   var stage = Stage.new(Scenery { ..laid, ribbons: lost_property(240.0) }, 20.0, length: 400.0)
   if is_scattered { stage.toggle() }
   expect stage.next_event() == loss
-  stage.wait(5.0)
+  stage.wait_seconds(5.0)
   stage.toggle()
   expect stage.next_event() == :rescued(:right_shin)
 }
@@ -292,50 +292,50 @@ test "the skull unties a ribbon from two pixels beside it or three above, and no
 test "a bone that's still in sight isn't hung on a ribbon" {
   var stage = stage_with_ribbons([:left_hand])
   stage.scenery.ribbons = lost_property(106.0)
-  stage.wait(2.5)
+  stage.wait_seconds(2.5)
   expect stage.scenery.ribbons.map(ribbon => ribbon.bone) == [none, :left_hand, none]
 }
 
 test "the high ribbons are out of a walker's reach" {
   var stage = stage_with_ribbons([:left_arm, :left_hand, :right_hand])
-  stage.wait(12.0)
+  stage.wait_seconds(12.0)
   expect lost_bones(stage) == [:left_hand, :right_hand]
 }
 
 test "one hop reaches both high ribbons, and a fourth bone stays lost" {
   var stage = stage_with_ribbons([:right_shin, :right_hand, :left_hand, :right_thigh])
-  stage.wait(7.2)
+  stage.wait_seconds(7.2)
   stage.steer(:up)
-  stage.wait(4.0)
+  stage.wait_seconds(4.0)
   expect lost_bones(stage) == [:right_shin]
 }
 
 test "a bone that's missed comes round again" {
   var stage = stage_with_ribbons([:left_hand, :right_hand])
   stage.scenery.ribbons.append(lost_property(320.0))
-  stage.wait(10.0)
+  stage.wait_seconds(10.0)
   expect lost_bones(stage) == [:right_hand]
-  stage.wait(8.0)
+  stage.wait_seconds(8.0)
   expect stage.puppet.skeleton.is_whole()
 }
 
 test "a dangling bone can't untie a ribbon, but the skull can" {
   var stage = stage_with_ribbons([:left_hand])
-  stage.wait(2.0)
+  stage.wait_seconds(2.0)
   stage.toggle()
   for _ in 0..3 { stage.steer(:down) }
   while stage.scenery.ribbons[0].end.x > 31.0 { stage.tick() }
   expect lost_bones(stage) == [:left_hand]
-  stage.wait(1.0)
+  stage.wait_seconds(1.0)
   expect lost_bones(stage).is_empty() and stage.puppet.skeleton.state(:left_hand) is :dangling
 }
 
 test "the dance waits for a puppet that's in the air" {
   var stage = Stage.new(Scenery {}, 20.0, length: 1.0)
   stage.steer(:up)
-  stage.wait(0.5)
+  stage.wait_seconds(0.5)
   expect stage.has_rolled_by() and not stage.is_ready_to_dance()
-  stage.wait(1.5)
+  stage.wait_seconds(1.5)
   expect stage.is_ready_to_dance()
 }
 

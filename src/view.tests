@@ -35,7 +35,7 @@ fn Seat.press(edit self, keys: Str) -> Text {
   @screen()
 }
 
-fn Seat.wait(edit self, ticks: Int) -> Text {
+fn Seat.tick_by_timer(edit self, ticks: Int) -> Text {
   for _ in 0..ticks {
     @session.advance(1s / ticks_per_second)
     _ = @screen()
@@ -65,7 +65,7 @@ test "Space spreads the strings, and an arrow or a letter steers the skull a ste
   var seat = Seat()
   expect seat.press(" " + each(keys)).contains("Space draw in")
   expect seat.game.stage.puppet.aim == place
-  for _ in 0..ticks_per_second { seat.game.tick() }
+  seat.tick_directly(ticks_per_second)
   expect seat.skull().distance(place) < 0.1
 }
 
@@ -74,7 +74,7 @@ test "with the strings drawn in, Left and Right walk, and Down does nothing" {
   var seat = Seat()
   start = seat.skull()
   _ = seat.press(key)
-  for _ in 0..ticks_per_second { seat.game.tick() }
+  seat.tick_directly(ticks_per_second)
   expect seat.skull().distance(start.plus(point(across, 0.0))) < 0.1
   expect seat.game.stage.puppet.skeleton.is_whole()
 }
@@ -83,7 +83,7 @@ test "with the strings drawn in, Up jumps" {
   var seat = Seat()
   start = seat.skull()
   _ = seat.press("w")
-  for _ in 0..ticks_per_second / 2 { seat.game.tick() }
+  seat.tick_directly(ticks_per_second / 2)
   expect seat.skull().y < start.y - 10.0 and seat.skull().x == start.x
 }
 
@@ -160,12 +160,12 @@ test "the last line names the keys that work now" {
 test "p pauses the timer's ticks, and goes on again" {
   var seat = Seat()
   _ = seat.press("\r")
-  _ = seat.wait(3)
+  _ = seat.tick_by_timer(3)
   _ = seat.press("p")
-  _ = seat.wait(3)
+  _ = seat.tick_by_timer(3)
   expect seat.game.stage.ticks == 3
   _ = seat.press("p")
-  _ = seat.wait(3)
+  _ = seat.tick_by_timer(3)
   expect seat.game.stage.ticks == 6
 }
 
@@ -174,7 +174,7 @@ test "the show waits while the window is too small, and q still quits" {
   _ = seat.press("\r")
   seat.session.resize(each((79, 24), (80, 23)))
   expect seat.screen().contains("needs a window of 80 by 24")
-  _ = seat.wait(5)
+  _ = seat.tick_by_timer(5)
   expect seat.game.stage.ticks == 0
   _ = seat.press("q")
   expect seat.session.has_quit()
@@ -205,7 +205,7 @@ test "during a run with the strings drawn in, W jumps" {
   var seat = Seat()
   start = seat.skull()
   _ = seat.press("\rW")
-  for _ in 0..ticks_per_second / 2 { seat.game.tick() }
+  seat.tick_directly(ticks_per_second / 2)
   expect seat.skull().y < start.y - 10.0
 }
 
@@ -270,7 +270,7 @@ test "a flop's card lists the moves that were lost" {
   drift(edit seat.game)
   expect seat.screen().contains("Draw the strings in to dance!")
   _ = seat.press(" ")
-  expect seat.wait(30).contains("│ Coins                        0 │")
+  expect seat.tick_by_timer(30).contains("│ Coins                        0 │")
   screen = seat.press("\r")
   expect screen.contains("│ Nod                          2 │")
     and screen.count("no bones for it") == 9
@@ -332,7 +332,7 @@ test "a bare skull is seen to stumble, with its jaw above the boards" {
   drift(edit seat.game)
   seat.game.toggle()
   while seat.game.phase is :rolling { seat.game.tick() }
-  seat.pass(dance.count_in_ticks + each(0, 8, 26, 35))
+  seat.tick_directly(dance.count_in_ticks + each(0, 8, 26, 35))
   _ = seat.press("w")
   for _ in 0..ticks_per_second {
     seat.game.tick()
@@ -348,15 +348,16 @@ test "the tally says what to do during the count-in, and then marks the Nod" {
   var seat = Seat()
   play_to_dance(edit seat.game)
   expect card_text(seat.screen()).last() == "Press each arrow in the light."
-  expect card_text(seat.wait(2 * ticks_per_second - 1)).last() == "Press each arrow in the light."
+  expect card_text(seat.tick_by_timer(2 * ticks_per_second - 1)).last()
+    == "Press each arrow in the light."
   expect seat.screen().contains("│ Nod                            │")
-  expect not seat.wait(1).contains("Press each arrow") and seat.style_of("Nod    ").reverse
+  expect not seat.tick_by_timer(1).contains("Press each arrow") and seat.style_of("Nod    ").reverse
 }
 
 test "the tally marks the move that's on, and prices only the moves that have begun" {
   var seat = Seat()
   play_to_dance(edit seat.game)
-  for _ in 0..dance.count_in_ticks + 2 * dance.ticks_per_move { seat.game.tick() }
+  seat.tick_directly(dance.count_in_ticks + 2 * dance.ticks_per_move)
   screen = seat.screen()
   expect screen.contains("│ Rattle                       5 │")
   expect screen.contains("│ Sway                         8 │")
@@ -435,13 +436,13 @@ test "a puppet that walks right stands in front of the playbill, joined or scatt
   var seat = Seat()
   playbill = card_text(seat.screen())
   _ = seat.press(right_arrow.repeat(8))
-  _ = seat.wait(ticks_per_second)
+  _ = seat.tick_by_timer(ticks_per_second)
   expect seat.skull().distance(point(56.0, 20.0)) < 0.1 and seat.hidden() == []
   expect Bone.all[1..].all(bone => seat.game.stage.state(bone) is :attached)
   expect seat.hue_at(seat.skull().plus(point(0.0, -2.0))) == :white
 
   _ = seat.press(" ")
-  _ = seat.wait(ticks_per_second)
+  _ = seat.tick_by_timer(ticks_per_second)
   expect seat.hidden() == []
   for bone in Bone.all[1..] {
     // The pelvis has a hole at its middle.
@@ -450,7 +451,7 @@ test "a puppet that walks right stands in front of the playbill, joined or scatt
   }
 
   _ = seat.press(" " + left_arrow.repeat(8))
-  expect card_text(seat.wait(ticks_per_second)) == playbill
+  expect card_text(seat.tick_by_timer(ticks_per_second)) == playbill
 }
 
 fn stage_cells(frame: Frame) -> List<List<tui.Run>> {
@@ -467,25 +468,26 @@ test "a pause leaves the stage as it was, and is announced on the boards" {
   while seat.game.stage.scenery.flats[0].x > 74.0 { seat.game.tick() }
   before = stage_cells(seat.frame())
   expect boards(seat.press("p")).contains(intermission)
-  expect boards(seat.wait(5)).contains(intermission) and stage_cells(seat.frame()) == before
+  expect boards(seat.tick_by_timer(5)).contains(intermission)
+    and stage_cells(seat.frame()) == before
   expect not seat.press("p").contains("Intermission")
 }
 
 test "p pauses a dance, and p or Enter goes on from the same tick without skipping" {
   var seat = Seat()
   play_to_dance(edit seat.game)
-  for _ in 0..each(10, 100) { seat.game.tick() }
+  seat.tick_directly(each(10, 100))
   before = seat.frame()
   phase = seat.game.phase
   expect seat.press("p").contains("p or Enter go on   r restart   q quit")
   _ = seat.press(" wasd")
-  expect boards(seat.wait(5)).contains(intermission)
+  expect boards(seat.tick_by_timer(5)).contains(intermission)
   expect stage_cells(seat.frame()) == stage_cells(before)
   expect not seat.board_cells().any(cell => is_in_light(cell) or is_arrow(cell))
 
   _ = seat.press(each("p", "\r"))
   expect seat.frame().runs() == before.runs() and seat.game.phase == phase
-  _ = seat.wait(1)
+  _ = seat.tick_by_timer(1)
   expect seat.game.phase is :dancing(_) and seat.game.phase != phase
 }
 
@@ -550,7 +552,7 @@ fn seat_at_dance(act: Act = :churchyard) -> Seat {
   seat
 }
 
-fn Seat.pass(edit self, ticks: Int) {
+fn Seat.tick_directly(edit self, ticks: Int) {
   for _ in 0..ticks { @game.tick() }
 }
 
@@ -574,7 +576,7 @@ test "the light lies under the puppet's mark, and narrows from act to act" {
 
 test "left alone, twenty cues slide through the light in twelve seconds, and each turns to ✗" {
   var seat = seat_at_dance(), entered = 0, left = 0
-  seat.pass(2 * ticks_per_second)
+  seat.tick_directly(2 * ticks_per_second)
   var before = seat.board_cells()
   for _ in 1..12 * ticks_per_second {
     seat.game.tick()
@@ -596,7 +598,7 @@ test "left alone, twenty cues slide through the light in twelve seconds, and eac
   }
 
   expect entered == 20 and left == 20
-  screen = seat.wait(1)
+  screen = seat.tick_by_timer(1)
   expect screen.contains("│ Coins                      100 │") and screen.contains("Takings 100\n")
   expect not seat.board_cells().any(cell => is_in_light(cell) or cell.glyph == '✗')
 }
@@ -619,7 +621,7 @@ table keys_under(glyph: Char) -> List<Text> {
 test "an arrow or its letter turns the cue into a green ✓ or a red ✗ at once, which slides on" {
   var start = seat_at_dance(:crypt), seen = Set<Char>()
   expect start.screen().contains("←→↑↓ dance   p pause   Enter skip   r restart   q quit")
-  start.pass(dance.count_in_ticks + 8)
+  start.tick_directly(dance.count_in_ticks + 8)
   while start.lit_cue() is some((column, cue)) {
     if not seen.has(cue.glyph) {
       for arrow in "←→↑↓".chars {
@@ -628,7 +630,7 @@ test "an arrow or its letter turns the cue into a green ✓ or a red ✗ at once
           var seat = Seat { session: ui.Session.new((80, 24)), game: start.game }
           _ = seat.press(key)
           for slid in [0, 10] {
-            seat.pass(slid)
+            seat.tick_directly(slid)
             cell = seat.board_cells()[column - slid]
             expect cell.glyph == glyph and hue(cell.style.color) == color
           }
@@ -637,7 +639,7 @@ test "an arrow or its letter turns the cue into a green ✓ or a red ✗ at once
     }
 
     _ = seen.add(cue.glyph)
-    start.pass(cues.ticks_per_beat)
+    start.tick_directly(cues.ticks_per_beat)
   }
 
   expect seen.size == 4
@@ -645,7 +647,7 @@ test "an arrow or its letter turns the cue into a green ✓ or a red ✗ at once
 
 test "a cue can be hit just while it's seen in the light" {
   var seat = seat_at_dance(each(Act.all))
-  seat.pass(dance.count_in_ticks - 2)
+  seat.tick_directly(dance.count_in_ticks - 2)
   for _ in 0..2 * dance.ticks_per_move {
     lit = seat.lit_cue().map(((_, cell)) => cell.glyph)
     for arrow in "←→↑↓".chars {
@@ -659,12 +661,15 @@ test "a cue can be hit just while it's seen in the light" {
 
 test "a cue waits in the light through a pause, and can be hit afterward" {
   var seat = seat_at_dance()
-  seat.pass(dance.count_in_ticks + 8)
-  while seat.lit_cue() is some((_, cell)) and cell.glyph != '→' { seat.pass(cues.ticks_per_beat) }
+  seat.tick_directly(dance.count_in_ticks + 8)
+  while seat.lit_cue() is some((_, cell)) and cell.glyph != '→' {
+    seat.tick_directly(cues.ticks_per_beat)
+  }
+
   before = seat.frame()
   cue = seat.lit_cue()
   _ = seat.press("P" + right_arrow)
-  expect boards(seat.wait(5 * ticks_per_second)).contains(intermission)
+  expect boards(seat.tick_by_timer(5 * ticks_per_second)).contains(intermission)
   expect stage_cells(seat.frame()) == stage_cells(before)
 
   _ = seat.press("\r")
@@ -710,7 +715,7 @@ test "a tip is shown and counted at the second hit, before its move has been pai
   second = seat.hit_next_cue()
   expect tally_figures(second)[0] == "2 +1" and tally_figures(second)[10] == "1"
   expect second.contains("Dance 101  Target 25  Takings 0\n")
-  expect tally_figures(seat.wait(10))[10] == "3"
+  expect tally_figures(seat.tick_by_timer(10))[10] == "3"
 }
 
 test "Enter keeps the tips that have been earned, and the other moves pay just their price" {
@@ -728,7 +733,7 @@ test "Enter keeps the tips that have been earned, and the other moves pay just t
 test "arrows earn nothing once the dance has been skipped" {
   var seat = seat_at_dance()
   _ = seat.hit_next_cue()
-  seat.pass(cues.ticks_per_beat)
+  seat.tick_directly(cues.ticks_per_beat)
   verdict = seat.press("\r")
   expect seat.press(each("a", "d")) == verdict and seat.game.total() == 100
 }
@@ -739,7 +744,7 @@ test "a bare skull that hits both its cues is tipped, and still flops" {
   seat.game.toggle()
   while seat.game.phase is :rolling { seat.game.tick() }
   for _ in 0..2 { _ = seat.hit_next_cue() }
-  screen = seat.wait(10)
+  screen = seat.tick_by_timer(10)
   expect tally_figures(screen)[0] == "2 +1" and tally_figures(screen)[10] == "3"
   expect screen.contains("These coins aren't kept.") and screen.contains("Takings 0\n")
 }
@@ -789,7 +794,7 @@ test "tips save an act that's eight coins short, though the Nod's is missed" {
     expect seat.header_is("Dance {worth}  ", ink)
   }
 
-  screen = seat.wait(10)
+  screen = seat.tick_by_timer(10)
   expect tally_figures(screen)[10] == "25" and screen.contains("Bravo!")
   expect seat.header_is("Dance 25  Target 25  Takings 25", white)
 }
@@ -797,7 +802,7 @@ test "tips save an act that's eight coins short, though the Nod's is missed" {
 test "the header turns red at the miss that loses the act, by an arrow or by none" {
   var seat = seat_worth_17()
   dance_until(edit seat.game, 2)
-  seat.pass(14)
+  seat.tick_directly(14)
   expect seat.header_is("Dance 18  ", gold)
   if each(false, true) { _ = seat.press("w") } else { seat.game.tick() }
   expect seat.header_is("Dance 18  ", rust)
@@ -850,10 +855,10 @@ test "r gives up a run that has lost the ribcage, and the new scenery waits for 
   seat.expect_new_try(:churchyard, takings: 0)
   second = seat.game.stage.scenery
   expect second != first and second.flats.map(flat => flat.x) == first.flats.map(flat => flat.x)
-  _ = seat.wait(10)
+  _ = seat.tick_by_timer(10)
   expect seat.game.stage.scenery == second
   _ = seat.press("\r")
-  _ = seat.wait(1)
+  _ = seat.tick_by_timer(1)
   expect seat.game.stage.scenery.flats[0].x < second.flats[0].x
 }
 
@@ -861,7 +866,7 @@ test "R in the second act keeps the first act's pay and tips" {
   var seat = seat_at_dance()
   dance_until(edit seat.game, 20)
   _ = seat.press("\r\r ")
-  seat.pass(10 * ticks_per_second)
+  seat.tick_directly(10 * ticks_per_second)
   expect seat.game.phase is :rolling and seat.game.stage.puppet.grip is :wide
 
   _ = seat.press("R")
@@ -874,9 +879,9 @@ test "r gives up a dance, with its tips and its stumble" {
   var seat = seat_at_dance()
   for _ in 0..4 { _ = seat.hit_next_cue() }
   expect seat.header_is("Dance 104  ", white)
-  seat.pass(cues.ticks_per_beat)
+  seat.tick_directly(cues.ticks_per_beat)
   _ = seat.press("w")
-  seat.pass(3)
+  seat.tick_directly(3)
   expect seat.game.phase is :dancing(routine) and routine.current() == :sway
   expect seat.game.stage.puppet.stumble_ticks > 0
 
@@ -899,7 +904,7 @@ test "r ends a pause in a run or a count-in, so that Space and Enter work at onc
   seat.expect_new_try(:churchyard, takings: 0)
   expect seat.press(" ").contains("Space draw in")
   _ = seat.press("\r")
-  _ = seat.wait(3)
+  _ = seat.tick_by_timer(3)
   expect seat.game.phase is :rolling and seat.game.stage.ticks == 3
 }
 
@@ -907,7 +912,7 @@ test "after r, a crash no longer keeps Space from working" {
   var seat = Seat()
   _ = seat.press("\r")
   while seat.game.stage.news is none { seat.game.tick() }
-  expect boards(seat.wait(5)).contains("Crash!")
+  expect boards(seat.tick_by_timer(5)).contains("Crash!")
   _ = seat.press("r")
   seat.expect_new_try(:churchyard, takings: 0)
   _ = seat.press(" ")
@@ -929,7 +934,7 @@ test "after a flop in an act that hasn't been passed, r does just what Enter doe
 test "on a playbill, r puts the puppet back on its mark, however often it's pressed" {
   var seat = seat_at_dance(:crypt)
   _ = seat.press("\r\r" + right_arrow.repeat(8))
-  seat.pass(ticks_per_second)
+  seat.tick_directly(ticks_per_second)
   expect seat.press(" ").contains("Takings 200\n") and seat.skull().x > 55.0
   for _ in 0..20 {
     _ = seat.press("r")
@@ -1000,7 +1005,7 @@ test "r at the end of the show plays the last act again, and a new show still st
     "Enter starts a new show.",
   ]
 
-  seat.pass(2 * ticks_per_second)
+  seat.tick_directly(2 * ticks_per_second)
   _ = seat.press("\r")
   seat.expect_new_try(:churchyard, takings: 0)
 }
@@ -1010,16 +1015,16 @@ const question = "Press q again to quit."
 test "q stops a run and asks, another key takes the question down, and a second q quits" {
   var seat = seat_at_dance()
   _ = seat.press("\r\r\r")
-  _ = seat.wait(2 * ticks_per_second)
+  _ = seat.tick_by_timer(2 * ticks_per_second)
   before = seat.frame()
   _ = seat.press("q")
   expect not seat.session.has_quit()
-  expect boards(seat.wait(5)).contains(question)
+  expect boards(seat.tick_by_timer(5)).contains(question)
   expect stage_cells(seat.frame()) == stage_cells(before)
 
   expect boards(seat.press("w")).contains(intermission)
   expect seat.press("p").contains("Takings 100\n") and seat.frame().runs() == before.runs()
-  _ = seat.wait(1)
+  _ = seat.tick_by_timer(1)
   expect seat.game.act is :crypt and seat.game.stage.ticks == 2 * ticks_per_second + 1
 
   _ = seat.press("qQ")
@@ -1071,8 +1076,8 @@ test "at any time, only a q that answers the question quits, and other keys do t
       }
       :idle_key => _ = seat.press("x")
       :tick => {
-        seat.pass(1)
-        twin.pass(1)
+        seat.tick_directly(1)
+        twin.tick_directly(1)
       }
     }
 
@@ -1100,9 +1105,9 @@ fn seat_with_608() -> Seat {
 test "two quick Enters in the last dance leave the final score up" {
   var seat = seat_with_608()
   _ = seat.press("\r")
-  _ = seat.wait(5)
+  _ = seat.tick_by_timer(5)
   expect seat.press("\r").contains("The End. Takings: 708 coins")
-  expect seat.wait(3 * ticks_per_second).contains("The End. Takings: 708 coins")
+  expect seat.tick_by_timer(3 * ticks_per_second).contains("The End. Takings: 708 coins")
   expect seat.press("\r").contains("Earn 25 coins to go on.")
   seat.expect_new_try(:churchyard, takings: 0)
 }
@@ -1110,11 +1115,11 @@ test "two quick Enters in the last dance leave the final score up" {
 test "a flat that has gone off the left edge doesn't snag the shin that it was holding back" {
   var seat = Seat.at(Game.new(7))
   _ = seat.press(" " + left_arrow + "\r")
-  seat.pass(1313)
+  seat.tick_directly(1313)
   expect seat.game.stage.state(:left_shin) is :dangling
-  expect not boards(seat.wait(1)).contains("left shin")
+  expect not boards(seat.tick_by_timer(1)).contains("left shin")
 
-  seat.pass(ticks_per_second)
+  seat.tick_directly(ticks_per_second)
   expect seat.game.stage.state(:left_shin) is :dangling
   expect seat.game.stage.puppet.body(:left_shin).at.x > 0.0
 }
@@ -1145,7 +1150,7 @@ test "an act stays passed after r and a flop, and the next one still has to be e
 test "a flop in the last act still ends the show if that act has been passed" {
   var seat = seat_with_608()
   expect seat.press("\r").contains("The End. Takings: 708 coins")
-  seat.pass(3 * ticks_per_second)
+  seat.tick_directly(3 * ticks_per_second)
   expect seat.press("r").contains("Passed. Your best is 100.")
   card = seat.flop()
   expect card.last_items(4) == [
@@ -1155,9 +1160,9 @@ test "a flop in the last act still ends the show if that act has been passed" {
     "Enter starts a new show.",
   ]
 
-  seat.pass(2 * ticks_per_second - 1)
+  seat.tick_directly(2 * ticks_per_second - 1)
   expect card_text(seat.press("\r")) == card
-  seat.pass(1)
+  seat.tick_directly(1)
   expect seat.press("\r").contains("Earn 25 coins to go on.")
   seat.expect_new_try(:churchyard, takings: 0)
 }
@@ -1280,7 +1285,7 @@ test "an arrow's letter is no letter of play even after ten seconds and a resize
   var seat = Seat()
   _ = seat.press("\x1b[")
   seat.session.resize((60, 20))
-  _ = seat.wait(10 * ticks_per_second)
+  _ = seat.tick_by_timer(10 * ticks_per_second)
   seat.session.resize((80, 24))
   _ = seat.screen()
   _ = seat.press("D")
