@@ -8,7 +8,7 @@ test "every act can be played without a mishap" {
   expect played.news is none
 }
 
-test "so can a layout from any other seed" (act: Act, seed: u64) {
+test "a layout from any seed can be played without a mishap" (act: Act, seed: u64) {
   var played = act.stage(seed)
   fly(edit played)
   expect played.news is none and played.puppet.skeleton.gathered().is_whole()

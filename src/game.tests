@@ -76,7 +76,7 @@ test "every try at an act has heights of its own" {
   }
 }
 
-test "two shows have different heights in the next act too" {
+test "two shows have different heights in their second acts" {
   layouts = [u64(7), 8].map(seed => {
     var show = Game.new(seed)
     play_well(edit show)

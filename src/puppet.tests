@@ -127,7 +127,7 @@ test "a bare skull that's drawn in during a dive stops at the boards" {
   }
 }
 
-test "so does one whose strings go wide as it falls" {
+test "a bare skull whose strings go wide as it falls stops at the boards" {
   var puppet = spread_puppet()
   expect puppet.snag(:ribs)
   puppet.dive(each(1..10))

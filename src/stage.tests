@@ -23,7 +23,7 @@ test "scattered bones slip through a gap, and gather beyond it" {
   expect Bone.all.all(bone => stage.puppet.skeleton.has(bone))
 }
 
-test "a joined skeleton crashes at the same gap, and loses the bone that hit" {
+test "a joined skeleton crashes at a narrow gap, and loses the bone that hit" {
   var stage = stage_with(window(:brick, 80.0, 20.0, 6.0))
   stage.wait_seconds(4.5)
   expect lost_bones(stage) == [:right_hand] and stage.puppet.grip is :wide
@@ -438,11 +438,18 @@ fn flurry(seed: u64) -> List<Press> {
   presses
 }
 
-test "the same holds in a long flurry of keys" (act: Act, seed: u64, pace: u8) {
+test "in a flurry of keys, no bone gets through a flat or the boards, and a loss is seen and told" (
+  act: Act,
+  seed: u64,
+  pace: u8,
+) {
   fumble_through(act.stage(seed), flurry(seed), ticks_per_key: Int(pace) % 8 + 1)
 }
 
-test "the same holds for bones that are left scattered by the left edge" (act: Act, seed: u64) {
+test "by the left edge, no bone gets through a flat or the boards, and a loss is seen and told" (
+  act: Act,
+  seed: u64,
+) {
   var stage = act.stage(seed)
   stage.toggle()
   stage.steer(:left)
