@@ -109,6 +109,13 @@ pub fn drift(edit show: Game) {
   while not show.stage.has_rolled_by() { show.tick() }
 }
 
+// Drifts through the run and then draws the strings in, which leaves a bare skull to dance.
+pub fn drift_to_dance(edit show: Game) {
+  drift(edit show)
+  show.toggle()
+  while show.phase is :rolling { show.tick() }
+}
+
 // Presses keys at random on the playbill, in the run and in the dance, and then watches the
 // verdict. It calls `check` after every tick.
 pub fn fumble_to_verdict(edit show: Game, seed: u64, check: fn(Game)) {

@@ -1,7 +1,9 @@
 // A Session runs the view with no terminal.
 import random
 import ./acts { Act }
-import ./autopilot { cue_on_mark, dance_until, drift, fumble_to_verdict, play_to_dance, play_well }
+import ./autopilot {
+  cue_on_mark, dance_until, drift, drift_to_dance, fumble_to_verdict, play_to_dance, play_well,
+}
 import ./captions { gold, rust, white }
 import ./game { run_without }
 import ./geometry { Point, nearest, point }
@@ -12,13 +14,123 @@ import ./moves
 import ./picture { stage_rows }
 import ./skeleton { Bone }
 
+const left_arrow = "\x1b[D"
+const right_arrow = "\x1b[C"
+const letters_of_play = "wasdhjklprWASDHJKLPR"
+const other_keys_of_play = [" ", "\r", left_arrow, right_arrow, "\x1b[A", "\x1b[B"]
+
+const intermission = "Intermission. The audience will wait."
+const question = "Press q again to quit."
+
+// A player's seat: a game, and a Session that runs the view on it with no terminal.
 type Seat { session: ui.Session, game: Game }
 
+fn Seat.at(game: Game, size: (Int, Int) = (80, 24)) -> Seat {
+  Seat { session: ui.Session.new(size), game }
+}
+
+// Returns a seat at a new game, whose first playbill has been drawn.
 fn Seat.new(size: (Int, Int) = (80, 24)) -> Seat {
-  var seat = Seat { session: ui.Session.new(size), game: Game.new(1) }
+  var seat = Seat.at(Game.new(1), size)
   _ = seat.screen()
   seat
 }
+
+// Returns a seat at the start of a run that has no scenery, and has cost it these bones.
+fn seat_without(lost: [Bone], act: Act = :churchyard) -> Seat { Seat.at(run_without(lost, act)) }
+
+// Returns a seat at the count-in of this act's dance, with a whole skeleton.
+fn seat_at_dance(act: Act = :churchyard) -> Seat {
+  var seat = Seat()
+  while seat.game.act != act {
+    play_well(edit seat.game)
+    seat.game.proceed()
+  }
+
+  play_to_dance(edit seat.game)
+  seat
+}
+
+type Part = playbill | run | pause | count_in | dance | verdict
+
+fn game_at(part: Part) -> Game {
+  var game = Game.new(1)
+  match part {
+    :playbill => {}
+    :run => game.proceed()
+    :pause => {
+      game.proceed()
+      game.pause()
+    }
+    :count_in => play_to_dance(edit game)
+    :dance => {
+      play_to_dance(edit game)
+      for _ in 0..dance.count_in_ticks + 8 { game.tick() }
+    }
+    :verdict => play_well(edit game)
+  }
+
+  game
+}
+
+// ---- Playing
+
+fn Seat.press(edit self, keys: Str) -> Text {
+  @session.send_keys(keys)
+  @screen()
+}
+
+// Lets the view's timer tick the game, and draws every frame.
+fn Seat.tick_by_timer(edit self, ticks: Int) -> Text {
+  for _ in 0..ticks {
+    @session.advance(1s / ticks_per_second)
+    _ = @screen()
+  }
+
+  @screen()
+}
+
+// Ticks the game without the timer or any frames, which is much quicker.
+fn Seat.tick_directly(edit self, ticks: Int) {
+  for _ in 0..ticks { @game.tick() }
+}
+
+// Waits until the next cue is at tick 8 of its beat, and presses its arrow.
+fn Seat.hit_next_cue(edit self) -> Text {
+  @game.tick()
+  while cue_on_mark(@game) is none { @game.tick() }
+  (_, cue) = @lit_cue() else panic("a cue on the mark is in the light")
+  @press(keys_under(cue.glyph)[0])
+}
+
+// Hits this many cues, from the first, and skips the rest of the dance.
+fn Seat.dance_and_skip(edit self, hits: Int) -> Text {
+  for _ in 0..hits { _ = @hit_next_cue() }
+  @press("\r")
+}
+
+// Plays from the playbill to the verdict without steering, which leaves a bare skull. Returns the
+// lines of the card.
+fn Seat.flop(edit self) -> List<Text> {
+  drift_to_dance(edit @game)
+  while @game.phase is not :verdict(_) { @game.tick() }
+  expect @screen().contains("Dance 2  ") and @screen().contains("╰")
+  card_text(@screen())
+}
+
+fn keys_of_play() -> List<Text> {
+  letters_of_play.chars.map(letter => "{letter}") + other_keys_of_play.map(key => "{key}")
+}
+
+table keys_under(glyph: Char) -> List<Text> {
+  '←'  => [left_arrow, "a", "h", "A", "H"]
+  '→'  => [right_arrow, "d", "l", "D", "L"]
+  '↑'  => ["\x1b[A", "w", "k", "W", "K"]
+  '↓'  => ["\x1b[B", "s", "j", "S", "J"]
+  else => []
+}
+
+// ---- Reading the screen
 
 fn Seat.frame(edit self) -> Frame {
   @session.render((edit provider) => with ui.View = edit provider { show(edit @game) })
@@ -30,18 +142,67 @@ fn Seat.hue_at(edit self, at: Point) -> Hue? {
   Screen.of(@frame(), stage_top, backdrop: [233, 234, 235]).pixel(nearest(at.x), nearest(at.y))
 }
 
-fn Seat.press(edit self, keys: Str) -> Text {
-  @session.send_keys(keys)
-  @screen()
+// Returns the style of the first run of text that holds these words.
+fn Seat.style_of(edit self, words: Str) -> tui.Style {
+  runs = @frame().runs().flat_map(row => copy row)
+  runs.first_where(run => run.text.contains(words))?.style else panic("{words} isn't shown")
 }
 
-fn Seat.tick_by_timer(edit self, ticks: Int) -> Text {
-  for _ in 0..ticks {
-    @session.advance(1s / ticks_per_second)
-    _ = @screen()
-  }
+fn Seat.header_is(edit self, figures: Str, ink: picture.Ink) -> Bool {
+  @screen().lines()[0].contains(figures) and @style_of("Target").color == :numbered(ink)
+}
 
-  @screen()
+fn stage_cells(frame: Frame) -> List<List<tui.Run>> {
+  copy frame.runs()[stage_top..stage_top + stage_rows]
+}
+
+// Returns the lines between the sides of the card.
+fn card_text(screen: Str) -> List<Text> {
+  rows = screen.lines()[stage_top..stage_top + stage_rows]
+  rows.filter_map(row => row.split_text("│").get(1).map(line => "{line.trim()}"))
+}
+
+// Returns what the tally has after each move's name, and after "Coins".
+fn tally_figures(screen: Str) -> List<Text> {
+  card_text(screen)[1..12].map(row => "{row[min(row.size, 12)..].trim()}")
+}
+
+fn boards(screen: Str) -> Text { screen.lines()[stage_top + stage_rows] }
+
+fn Seat.board_cells(edit self) -> List<Cell> { Screen.of(@frame(), stage_top, []).boards() }
+
+// Returns the column and the cell of the cue that's in the light.
+fn Seat.lit_cue(edit self) -> (Int, Cell)? {
+  cells = @board_cells()
+  column = try cells.find_where(cell => is_in_light(cell) and cell.glyph != '░')
+  (column, cells[column])
+}
+
+fn is_in_light(cell: Cell) -> Bool { cell.style.background == :numbered(229) }
+
+fn is_arrow(cell: Cell) -> Bool { cell.glyph is '←' | '→' | '↑' | '↓' }
+
+// ---- Checking the game
+
+fn Seat.skull(self) -> Point { @game.stage.puppet.body(:skull).at }
+
+fn is_alike(one: Game, other: Game) -> Bool {
+  (one.act, one.phase, one.stage) == (other.act, other.phase, other.stage)
+    and (one.is_paused, one.is_asking_to_quit) == (other.is_paused, other.is_asking_to_quit)
+}
+
+// Checks that this act's playbill is up, with nothing left of an earlier try.
+fn Seat.expect_new_try(edit self, act: Act, takings: Int) {
+  screen = @screen()
+  expect screen.contains("Act {Int(act) + 1}/5 {act.title}") and screen.contains("············")
+  expect @header_is("Dance 100  Target {act.target}  Takings {takings}", white)
+  expect screen.contains("Takings {takings}\n") and screen.contains("press Enter to begin.")
+  expect boards(screen).chars.all(glyph => glyph is ' ' | '│')
+  expect not @board_cells().any(is_in_light) and not @game.is_paused
+
+  expect Bone.all.all(bone => @game.stage.state(bone) is :attached)
+  expect @skull() == point(24.0, 20.0) and @game.stage.puppet.grip is :drawn_in
+  expect @game.stage == Stage { ..act.stage(1), scenery: @game.stage.scenery }
 }
 
 test "the skeleton stands on the stage, with its act and its moves" {
@@ -51,8 +212,6 @@ test "the skeleton stands on the stage, with its act and its moves" {
   expect screen.contains("Act 1/5 The Churchyard") and screen.contains("Dance 100  Target 25")
   expect screen.contains("Leap+Flap   │ Nod Rattle") and screen.contains("Can-can Macabre")
 }
-
-fn Seat.skull(self) -> Point { @game.stage.puppet.body(:skull).at }
 
 test "Space spreads the strings, and an arrow or a letter steers the skull a step that way" {
   (keys, place) = each(
@@ -117,12 +276,6 @@ test "the skull, a flat, a ribbon and a hook are each on the screen where they a
 
   while seat.game.stage.scenery.hooks[3].x > 60.0 { seat.game.tick() }
   expect seat.hue_at(seat.game.stage.scenery.hooks[3].barb().plus(point(1.0, 0.0))) == :red
-}
-
-// Returns the style of the first run of text that holds these words.
-fn Seat.style_of(edit self, words: Str) -> tui.Style {
-  runs = @frame().runs().flat_map(row => copy row)
-  runs.first_where(run => run.text.contains(words))?.style else panic("{words} isn't shown")
 }
 
 test "the header follows the run, and turns red when the dance wouldn't meet the target" {
@@ -209,42 +362,13 @@ test "during a run with the strings drawn in, W jumps" {
   expect seat.skull().y < start.y - 10.0
 }
 
-type Part = playbill | run | pause | count_in | dance | verdict
-
-fn game_at(part: Part) -> Game {
-  var game = Game.new(1)
-  match part {
-    :playbill => {}
-    :run => game.proceed()
-    :pause => {
-      game.proceed()
-      game.pause()
-    }
-    :count_in => play_to_dance(edit game)
-    :dance => {
-      play_to_dance(edit game)
-      for _ in 0..dance.count_in_ticks + 8 { game.tick() }
-    }
-    :verdict => play_well(edit game)
-  }
-
-  game
-}
-
-fn Seat.at(game: Game) -> Seat { Seat { session: ui.Session.new((80, 24)), game } }
-
-fn is_alike(one: Game, other: Game) -> Bool {
-  (one.act, one.phase, one.stage) == (other.act, other.phase, other.stage)
-    and (one.is_paused, one.is_asking_to_quit) == (other.is_paused, other.is_asking_to_quit)
-}
-
 test "every capital does just what its small letter does, in every part of the show" {
   var game = game_at(each(Part.all))
   if each(false, true) { game.toggle() }
   size = each((80, 24), (79, 24))
   for letter in "abcdefghijklmnopqrstuvwxyz".chars {
     outcomes = ["{letter}", "{letter}".upper_ascii()].map(key => {
-      var seat = Seat { session: ui.Session.new(size), game }
+      var seat = Seat.at(game, size)
       _ = seat.press(key)
       (seat.session.has_quit(), seat.game)
     })
@@ -281,17 +405,13 @@ test "a flop's card lists the moves that were lost" {
 test "in every act, a flop's card says that its coins aren't kept, and they aren't" {
   var seat = Seat()
   for number, act in Act.all {
-    drift(edit seat.game)
-    seat.game.toggle()
-    while seat.game.phase is not :verdict(_) { seat.game.tick() }
-    screen = seat.screen()
-    expect card_text(screen).last_items(3) == [
+    expect seat.flop().last_items(3) == [
       "Boo! The house wanted {act.target}.",
       "These coins aren't kept.",
       "Enter plays the act again.",
     ]
 
-    expect screen.contains("╰") and screen.contains("Takings {100 * number}\n")
+    expect seat.screen().contains("Takings {100 * number}\n")
     _ = seat.press("\r")
     play_well(edit seat.game)
     expect not seat.screen().contains("aren't kept")
@@ -308,9 +428,7 @@ fn Seat.expect_jaw(edit self) {
 
 test "a bare skull nods and takes its verdict with its jaw above the boards" {
   var seat = Seat(), heights = Set<Int>(), places = Set<Int>()
-  drift(edit seat.game)
-  seat.game.toggle()
-  while seat.game.phase is :rolling { seat.game.tick() }
+  drift_to_dance(edit seat.game)
   expect not seat.game.stage.puppet.skeleton.has(:ribs)
 
   while seat.game.phase is :dancing(_) {
@@ -329,9 +447,7 @@ test "a bare skull nods and takes its verdict with its jaw above the boards" {
 
 test "a bare skull is seen to stumble, with its jaw above the boards" {
   var seat = Seat(), furthest = 0.0
-  drift(edit seat.game)
-  seat.game.toggle()
-  while seat.game.phase is :rolling { seat.game.tick() }
+  drift_to_dance(edit seat.game)
   seat.tick_directly(dance.count_in_ticks + each(0, 8, 26, 35))
   _ = seat.press("w")
   for _ in 0..ticks_per_second {
@@ -409,9 +525,6 @@ test "the last card adds up the takings" {
   expect seat.screen().contains("Target 60  Takings 500")
 }
 
-const right_arrow = "\x1b[C"
-const left_arrow = "\x1b[D"
-
 // Returns the pixels of attached and dangling bones that the frame doesn't show in their own color.
 fn hidden_pixels(frame: Frame, game: Game) -> List<(Int, Int)> {
   var held = copy game.stage.puppet
@@ -425,12 +538,6 @@ fn hidden_pixels(frame: Frame, game: Game) -> List<(Int, Int)> {
 }
 
 fn Seat.hidden(edit self) -> List<(Int, Int)> { hidden_pixels(@frame(), @game) }
-
-// Returns the lines between the sides of the card.
-fn card_text(screen: Str) -> List<Text> {
-  rows = screen.lines()[stage_top..stage_top + stage_rows]
-  rows.filter_map(row => row.split_text("│").get(1).map(line => "{line.trim()}"))
-}
 
 test "a puppet that walks right stands in front of the playbill, joined or scattered" {
   var seat = Seat()
@@ -453,14 +560,6 @@ test "a puppet that walks right stands in front of the playbill, joined or scatt
   _ = seat.press(" " + left_arrow.repeat(8))
   expect card_text(seat.tick_by_timer(ticks_per_second)) == playbill
 }
-
-fn stage_cells(frame: Frame) -> List<List<tui.Run>> {
-  copy frame.runs()[stage_top..stage_top + stage_rows]
-}
-
-const intermission = "Intermission. The audience will wait."
-
-fn boards(screen: Str) -> Text { screen.lines()[stage_top + stage_rows] }
 
 test "a pause leaves the stage as it was, and is announced on the boards" {
   var seat = Seat()
@@ -540,28 +639,6 @@ test "no verdict hides a bone of a puppet that skipped its dance at the far righ
   }
 }
 
-// Returns a seat at the count-in of this act's dance, with a whole skeleton.
-fn seat_at_dance(act: Act = :churchyard) -> Seat {
-  var seat = Seat()
-  while seat.game.act != act {
-    play_well(edit seat.game)
-    seat.game.proceed()
-  }
-
-  play_to_dance(edit seat.game)
-  seat
-}
-
-fn Seat.tick_directly(edit self, ticks: Int) {
-  for _ in 0..ticks { @game.tick() }
-}
-
-fn Seat.board_cells(edit self) -> List<Cell> { Screen.of(@frame(), stage_top, []).boards() }
-
-fn is_in_light(cell: Cell) -> Bool { cell.style.background == :numbered(229) }
-
-fn is_arrow(cell: Cell) -> Bool { cell.glyph is '←' | '→' | '↑' | '↓' }
-
 test "the light lies under the puppet's mark, and narrows from act to act" {
   (act, width) =
     each((Act.churchyard, 12), (Act.crypt, 10), (Act.library, 8), (Act.ship, 8), (Act.belfry, 6))
@@ -603,21 +680,6 @@ test "left alone, twenty cues slide through the light in twelve seconds, and eac
   expect not seat.board_cells().any(cell => is_in_light(cell) or cell.glyph == '✗')
 }
 
-// Returns the column and the cell of the cue that's in the light.
-fn Seat.lit_cue(edit self) -> (Int, Cell)? {
-  cells = @board_cells()
-  column = try cells.find_where(cell => is_in_light(cell) and cell.glyph != '░')
-  (column, cells[column])
-}
-
-table keys_under(glyph: Char) -> List<Text> {
-  '←'  => [left_arrow, "a", "h", "A", "H"]
-  '→'  => [right_arrow, "d", "l", "D", "L"]
-  '↑'  => ["\x1b[A", "w", "k", "W", "K"]
-  '↓'  => ["\x1b[B", "s", "j", "S", "J"]
-  else => []
-}
-
 test "an arrow or its letter turns the cue into a green ✓ or a red ✗ at once, which slides on" {
   var start = seat_at_dance(:crypt), seen = Set<Char>()
   expect start.screen().contains("←→↑↓ dance   p pause   Enter skip   r restart   q quit")
@@ -627,7 +689,7 @@ test "an arrow or its letter turns the cue into a green ✓ or a red ✗ at once
       for arrow in "←→↑↓".chars {
         (glyph, color) = if arrow == cue.glyph { ('✓', Hue.green) } else { ('✗', Hue.red) }
         for key in keys_under(arrow) {
-          var seat = Seat { session: ui.Session.new((80, 24)), game: start.game }
+          var seat = Seat.at(start.game)
           _ = seat.press(key)
           for slid in [0, 10] {
             seat.tick_directly(slid)
@@ -651,7 +713,7 @@ test "a cue can be hit just while it's seen in the light" {
   for _ in 0..2 * dance.ticks_per_move {
     lit = seat.lit_cue().map(((_, cell)) => cell.glyph)
     for arrow in "←→↑↓".chars {
-      var other = Seat { session: ui.Session.new((80, 24)), game: seat.game }
+      var other = Seat.at(seat.game)
       expect other.press(keys_under(arrow)[0]).contains("✓") == (lit == arrow)
     }
 
@@ -678,11 +740,6 @@ test "a cue waits in the light through a pause, and can be hit afterward" {
   expect seat.lit_cue()?.1.glyph == '✓'
 }
 
-// Returns what the tally has after each move's name, and after "Coins".
-fn tally_figures(screen: Str) -> List<Text> {
-  card_text(screen)[1..12].map(row => "{row[min(row.size, 12)..].trim()}")
-}
-
 test "hitting every cue earns 152 an act, and 760 in all" {
   var seat = Seat()
   for number in 1..=5 {
@@ -697,14 +754,6 @@ test "hitting every cue earns 152 an act, and 760 in all" {
   }
 
   expect seat.screen().contains("The End. Takings: 760 coins")
-}
-
-// Waits until the next cue is at tick 8 of its beat, and presses its arrow.
-fn Seat.hit_next_cue(edit self) -> Text {
-  @game.tick()
-  while cue_on_mark(@game) is none { @game.tick() }
-  (_, cue) = @lit_cue() else panic("a cue on the mark is in the light")
-  @press(keys_under(cue.glyph)[0])
 }
 
 test "a tip is shown and counted at the second hit, before its move has been paid" {
@@ -740,21 +789,11 @@ test "arrows earn nothing once the dance has been skipped" {
 
 test "a bare skull that hits both its cues is tipped, and still flops" {
   var seat = Seat()
-  drift(edit seat.game)
-  seat.game.toggle()
-  while seat.game.phase is :rolling { seat.game.tick() }
+  drift_to_dance(edit seat.game)
   for _ in 0..2 { _ = seat.hit_next_cue() }
   screen = seat.tick_by_timer(10)
   expect tally_figures(screen)[0] == "2 +1" and tally_figures(screen)[10] == "3"
   expect screen.contains("These coins aren't kept.") and screen.contains("Takings 0\n")
-}
-
-fn seat_without(lost: [Bone], act: Act = :churchyard) -> Seat {
-  Seat { session: ui.Session.new((80, 24)), game: run_without(lost, act) }
-}
-
-fn Seat.header_is(edit self, figures: Str, ink: picture.Ink) -> Bool {
-  @screen().lines()[0].contains(figures) and @style_of("Target").color == :numbered(ink)
 }
 
 test "in a run, the header is gold just if tips could save the act, even with the strings wide" {
@@ -828,20 +867,6 @@ test "the header is red from the moment that the ribcage goes" {
   _ = seat.press(" \r")
   while seat.game.stage.state(:ribs) is not :snagged { seat.game.tick() }
   expect seat.header_is("Dance 2  ", rust)
-}
-
-// Checks that this act's playbill is up, with nothing left of an earlier try.
-fn Seat.expect_new_try(edit self, act: Act, takings: Int) {
-  screen = @screen()
-  expect screen.contains("Act {Int(act) + 1}/5 {act.title}") and screen.contains("············")
-  expect @header_is("Dance 100  Target {act.target}  Takings {takings}", white)
-  expect screen.contains("Takings {takings}\n") and screen.contains("press Enter to begin.")
-  expect boards(screen).chars.all(glyph => glyph is ' ' | '│')
-  expect not @board_cells().any(is_in_light) and not @game.is_paused
-
-  expect Bone.all.all(bone => @game.stage.state(bone) is :attached)
-  expect @skull() == point(24.0, 20.0) and @game.stage.puppet.grip is :drawn_in
-  expect @game.stage == Stage { ..act.stage(1), scenery: @game.stage.scenery }
 }
 
 test "r gives up a run that has lost the ribcage, and the new scenery waits for Enter" {
@@ -921,12 +946,10 @@ test "after r, a crash no longer keeps Space from working" {
 
 test "after a flop in an act that hasn't been passed, r does just what Enter does" {
   var seat = Seat()
-  drift(edit seat.game)
-  seat.game.toggle()
-  while seat.game.phase is not :verdict(_) { seat.game.tick() }
+  _ = seat.flop()
   expect seat.screen().contains("Boo! The house wanted 25.")
 
-  var other = Seat { session: ui.Session.new((80, 24)), game: seat.game }
+  var other = Seat.at(seat.game)
   expect seat.press("r") == other.press("\r") and seat.game.stage == other.game.stage
   seat.expect_new_try(:churchyard, takings: 0)
 }
@@ -953,12 +976,6 @@ test "r does nothing while the window is too small" {
   expect seat.screen().contains("p pause") and seat.game.stage == before
 }
 
-// Hits this many cues, from the first, and skips the rest of the dance.
-fn Seat.dance_and_skip(edit self, hits: Int) -> Text {
-  for _ in 0..hits { _ = @hit_next_cue() }
-  @press("\r")
-}
-
 test "r after a cheer keeps the act's coins, and the act is paid once, for its best try" {
   (hits, takings) = each((0, 101), (2, 101), (4, 104))
   var seat = seat_at_dance()
@@ -983,9 +1000,7 @@ test "r after a cheer keeps the act's coins, and the act is paid once, for its b
 test "a flop in an act that has been paid costs nothing, and r gives another try" {
   var seat = seat_at_dance()
   _ = seat.press("\rr")
-  drift(edit seat.game)
-  seat.game.toggle()
-  while seat.game.phase is not :verdict(_) { seat.game.tick() }
+  _ = seat.flop()
   expect seat.screen().contains("Boo!") and seat.screen().contains("Takings 100\n")
   expect seat.press("r").contains("Passed. Your best is 100.")
   seat.expect_new_try(:churchyard, takings: 100)
@@ -1009,8 +1024,6 @@ test "r at the end of the show plays the last act again, and a new show still st
   _ = seat.press("\r")
   seat.expect_new_try(:churchyard, takings: 0)
 }
-
-const question = "Press q again to quit."
 
 test "q stops a run and asks, another key takes the question down, and a second q quits" {
   var seat = seat_at_dance()
@@ -1042,13 +1055,6 @@ test "one q quits a new game in a window that's too small, however small" {
   var seat = Seat(each((60, 20), (1, 1), (0, 0)))
   _ = seat.press("q")
   expect seat.session.has_quit()
-}
-
-const letters_of_play = "wasdhjklprWASDHJKLPR"
-const other_keys_of_play = [" ", "\r", left_arrow, right_arrow, "\x1b[A", "\x1b[B"]
-
-fn keys_of_play() -> List<Text> {
-  letters_of_play.chars.map(letter => "{letter}") + other_keys_of_play.map(key => "{key}")
 }
 
 type Touch = q | capital_q | key_of_play(u8) | idle_key | tick
@@ -1122,15 +1128,6 @@ test "a flat that has gone off the left edge doesn't snag the shin that it was h
   seat.tick_directly(ticks_per_second)
   expect seat.game.stage.state(:left_shin) is :dangling
   expect seat.game.stage.puppet.body(:left_shin).at.x > 0.0
-}
-
-// Plays from the playbill to the verdict without steering, which leaves a bare skull.
-fn Seat.flop(edit self) -> List<Text> {
-  drift(edit @game)
-  @game.toggle()
-  while @game.phase is not :verdict(_) { @game.tick() }
-  expect @screen().contains("Dance 2  ") and @screen().contains("╰")
-  card_text(@screen())
 }
 
 test "an act stays passed after r and a flop, and the next one still has to be earned" {
