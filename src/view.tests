@@ -19,18 +19,18 @@ const right_arrow = "\x1b[C"
 const letters_of_play = "wasdhjklprWASDHJKLPR"
 const other_keys_of_play = [" ", "\r", left_arrow, right_arrow, "\x1b[A", "\x1b[B"]
 
-const intermission = "Intermission. The audience will wait."
-const question = "Press q again to quit."
+pub const intermission = "Intermission. The audience will wait."
+pub const question = "Press q again to quit."
 
 // A player's seat: a game, and a Session that runs the view on it with no terminal.
-type Seat { session: ui.Session, game: Game }
+pub data Seat { session: ui.Session, game: Game }
 
-fn Seat.at(game: Game, size: (Int, Int) = (80, 24)) -> Seat {
+pub fn Seat.at(game: Game, size: (Int, Int) = (80, 24)) -> Seat {
   Seat { session: ui.Session.new(size), game }
 }
 
 // Returns a seat at a new game, whose first playbill has been drawn.
-fn Seat.new(size: (Int, Int) = (80, 24)) -> Seat {
+pub fn Seat.new(size: (Int, Int) = (80, 24)) -> Seat {
   var seat = Seat.at(Game.new(1), size)
   _ = seat.screen()
   seat
@@ -40,7 +40,7 @@ fn Seat.new(size: (Int, Int) = (80, 24)) -> Seat {
 fn seat_without(lost: [Bone], act: Act = :churchyard) -> Seat { Seat.at(run_without(lost, act)) }
 
 // Returns a seat at the count-in of this act's dance, with a whole skeleton.
-fn seat_at_dance(act: Act = :churchyard) -> Seat {
+pub fn seat_at_dance(act: Act = :churchyard) -> Seat {
   var seat = Seat()
   while seat.game.act != act {
     play_well(edit seat.game)
@@ -51,9 +51,9 @@ fn seat_at_dance(act: Act = :churchyard) -> Seat {
   seat
 }
 
-type Part = playbill | run | pause | count_in | dance | verdict
+pub type Part = playbill | run | pause | count_in | dance | verdict
 
-fn game_at(part: Part) -> Game {
+pub fn game_at(part: Part) -> Game {
   var game = Game.new(1)
   match part {
     :playbill => {}
@@ -75,13 +75,13 @@ fn game_at(part: Part) -> Game {
 
 // ---- Playing
 
-fn Seat.press(edit self, keys: Str) -> Text {
+pub fn Seat.press(edit self, keys: Str) -> Text {
   @session.send_keys(keys)
   @screen()
 }
 
 // Lets the view's timer tick the game, and draws every frame.
-fn Seat.tick_by_timer(edit self, ticks: Int) -> Text {
+pub fn Seat.tick_by_timer(edit self, ticks: Int) -> Text {
   for _ in 0..ticks {
     @session.advance(1s / ticks_per_second)
     _ = @screen()
@@ -91,7 +91,7 @@ fn Seat.tick_by_timer(edit self, ticks: Int) -> Text {
 }
 
 // Ticks the game without the timer or any frames, which is much quicker.
-fn Seat.tick_directly(edit self, ticks: Int) {
+pub fn Seat.tick_directly(edit self, ticks: Int) {
   for _ in 0..ticks { @game.tick() }
 }
 
@@ -118,7 +118,7 @@ fn Seat.flop(edit self) -> List<Text> {
   card_text(@screen())
 }
 
-fn keys_of_play() -> List<Text> {
+pub fn keys_of_play() -> List<Text> {
   letters_of_play.chars.map(letter => "{letter}") + other_keys_of_play.map(key => "{key}")
 }
 
@@ -132,11 +132,11 @@ table keys_under(glyph: Char) -> List<Text> {
 
 // ---- Reading the screen
 
-fn Seat.frame(edit self) -> Frame {
+pub fn Seat.frame(edit self) -> Frame {
   @session.render((edit provider) => with ui.View = edit provider { show(edit @game) })
 }
 
-fn Seat.screen(edit self) -> Text { @frame().text() }
+pub fn Seat.screen(edit self) -> Text { @frame().text() }
 
 fn Seat.hue_at(edit self, at: Point) -> Hue? {
   Screen.of(@frame(), stage_top, backdrop: [233, 234, 235]).pixel(nearest(at.x), nearest(at.y))
@@ -152,7 +152,7 @@ fn Seat.header_is(edit self, figures: Str, ink: picture.Ink) -> Bool {
   @screen().lines()[0].contains(figures) and @style_of("Target").color == :numbered(ink)
 }
 
-fn stage_cells(frame: Frame) -> List<List<tui.Run>> {
+pub fn stage_cells(frame: Frame) -> List<List<tui.Run>> {
   copy frame.runs()[stage_top..stage_top + stage_rows]
 }
 
@@ -167,7 +167,7 @@ fn tally_figures(screen: Str) -> List<Text> {
   card_text(screen)[1..12].map(row => "{row[min(row.size, 12)..].trim()}")
 }
 
-fn boards(screen: Str) -> Text { screen.lines()[stage_top + stage_rows] }
+pub fn boards(screen: Str) -> Text { screen.lines()[stage_top + stage_rows] }
 
 fn Seat.board_cells(edit self) -> List<Cell> { Screen.of(@frame(), stage_top, []).boards() }
 
@@ -184,9 +184,9 @@ fn is_arrow(cell: Cell) -> Bool { cell.glyph is '←' | '→' | '↑' | '↓' }
 
 // ---- Checking the game
 
-fn Seat.skull(self) -> Point { @game.stage.puppet.body(:skull).at }
+pub fn Seat.skull(self) -> Point { @game.stage.puppet.body(:skull).at }
 
-fn is_alike(one: Game, other: Game) -> Bool {
+pub fn is_alike(one: Game, other: Game) -> Bool {
   (one.act, one.phase, one.stage) == (other.act, other.phase, other.stage)
     and (one.is_paused, one.is_asking_to_quit) == (other.is_paused, other.is_asking_to_quit)
 }
@@ -211,39 +211,6 @@ test "the skeleton stands on the stage, with its act and its moves" {
   expect screen.contains("▀▀▀█▀▀▀")
   expect screen.contains("Act 1/5 The Churchyard") and screen.contains("Dance 100  Target 25")
   expect screen.contains("Leap+Flap   │ Nod Rattle") and screen.contains("Can-can Macabre")
-}
-
-test "Space spreads the strings, and an arrow or a letter steers the skull a step that way" {
-  (keys, place) = each(
-    (["\x1b[D", "a", "h"], point(20.0, 20.0)),
-    (["\x1b[C", "d", "l"], point(28.0, 20.0)),
-    (["\x1b[A", "w", "k"], point(24.0, 16.0)),
-    (["\x1b[B", "s", "j"], point(24.0, 24.0)),
-  )
-
-  var seat = Seat()
-  expect seat.press(" " + each(keys)).contains("Space draw in")
-  expect seat.game.stage.puppet.aim == place
-  seat.tick_directly(ticks_per_second)
-  expect seat.skull().distance(place) < 0.1
-}
-
-test "with the strings drawn in, Left and Right walk, and Down does nothing" {
-  (key, across) = each(("a", -4.0), ("d", 4.0), ("s", 0.0))
-  var seat = Seat()
-  start = seat.skull()
-  _ = seat.press(key)
-  seat.tick_directly(ticks_per_second)
-  expect seat.skull().distance(start.plus(point(across, 0.0))) < 0.1
-  expect seat.game.stage.puppet.skeleton.is_whole()
-}
-
-test "with the strings drawn in, Up jumps" {
-  var seat = Seat()
-  start = seat.skull()
-  _ = seat.press("w")
-  seat.tick_directly(ticks_per_second / 2)
-  expect seat.skull().y < start.y - 10.0 and seat.skull().x == start.x
 }
 
 test "a crash is announced, and lowers the dance's worth" {
@@ -297,19 +264,6 @@ test "the show ticks thirty times a second" {
   expect seat.game.stage.ticks == 30
 }
 
-test "the last line names the keys that work now" {
-  var seat = Seat()
-  expect seat.screen()
-    .contains("Space scatter   ←→ walk   ↑ jump   Enter begin   r restart   q quit")
-  expect seat.press("\r")
-    .contains("Space scatter   ←→ walk   ↑ jump   p pause   r restart   q quit")
-  expect seat.press("p").contains("p or Enter go on   r restart   q quit")
-  expect seat.press("\r ").contains("Space draw in   ←→↑↓ steer   p pause   r restart   q quit")
-  expect seat.press("r ").contains("Space draw in   ←→↑↓ steer   Enter begin   r restart   q quit")
-  play_well(edit seat.game)
-  expect seat.screen().contains("Enter go on   r restart   q quit")
-}
-
 test "p pauses the timer's ticks, and goes on again" {
   var seat = Seat()
   _ = seat.press("\r")
@@ -320,67 +274,6 @@ test "p pauses the timer's ticks, and goes on again" {
   _ = seat.press("p")
   _ = seat.tick_by_timer(3)
   expect seat.game.stage.ticks == 6
-}
-
-test "the show waits while the window is too small, and q still quits" {
-  var seat = Seat()
-  _ = seat.press("\r")
-  seat.session.resize(each((79, 24), (80, 23)))
-  expect seat.screen().contains("needs a window of 80 by 24")
-  _ = seat.tick_by_timer(5)
-  expect seat.game.stage.ticks == 0
-  _ = seat.press("q")
-  expect seat.session.has_quit()
-}
-
-test "P pauses a run, and P goes on" {
-  var seat = Seat()
-  _ = seat.press("\rP")
-  expect seat.game.phase is :rolling and seat.game.is_paused
-  _ = seat.press("P")
-  expect seat.game.phase is :rolling and not seat.game.is_paused
-}
-
-test "during a run, a capital steers the wide strings a step" {
-  (keys, place) = each(
-    (["A", "H"], point(20.0, 20.0)),
-    (["D", "L"], point(28.0, 20.0)),
-    (["W", "K"], point(24.0, 16.0)),
-    (["S", "J"], point(24.0, 24.0)),
-  )
-
-  var seat = Seat()
-  _ = seat.press("\r " + each(keys))
-  expect seat.game.stage.puppet.aim == place
-}
-
-test "during a run with the strings drawn in, W jumps" {
-  var seat = Seat()
-  start = seat.skull()
-  _ = seat.press("\rW")
-  seat.tick_directly(ticks_per_second / 2)
-  expect seat.skull().y < start.y - 10.0
-}
-
-test "every capital does just what its small letter does, in every part of the show" {
-  var game = game_at(each(Part.all))
-  if each(false, true) { game.toggle() }
-  size = each((80, 24), (79, 24))
-  for letter in "abcdefghijklmnopqrstuvwxyz".chars {
-    outcomes = ["{letter}", "{letter}".upper_ascii()].map(key => {
-      var seat = Seat.at(game, size)
-      _ = seat.press(key)
-      (seat.session.has_quit(), seat.game)
-    })
-
-    is_same = outcomes[0].0 == outcomes[1].0 and is_alike(outcomes[0].1, outcomes[1].1)
-    expect (letter, is_same) == (letter, true)
-  }
-}
-
-test "the theater is centered in a large window" {
-  var seat = Seat((100, 30))
-  expect seat.screen().lines()[3].starts_with(" ".repeat(11) + "Act 1/5")
 }
 
 test "the playbill gives way to the scenery" {
@@ -965,17 +858,6 @@ test "on a playbill, r puts the puppet back on its mark, however often it's pres
   }
 }
 
-test "r does nothing while the window is too small" {
-  var seat = Seat()
-  _ = seat.press("\r")
-  before = seat.game.stage
-  seat.session.resize(each((79, 24), (80, 23)))
-  _ = seat.screen()
-  _ = seat.press("r")
-  seat.session.resize((80, 24))
-  expect seat.screen().contains("p pause") and seat.game.stage == before
-}
-
 test "r after a cheer keeps the act's coins, and the act is paid once, for its best try" {
   (hits, takings) = each((0, 101), (2, 101), (4, 104))
   var seat = seat_at_dance()
@@ -1023,75 +905,6 @@ test "r at the end of the show plays the last act again, and a new show still st
   seat.tick_directly(2 * ticks_per_second)
   _ = seat.press("\r")
   seat.expect_new_try(:churchyard, takings: 0)
-}
-
-test "q stops a run and asks, another key takes the question down, and a second q quits" {
-  var seat = seat_at_dance()
-  _ = seat.press("\r\r\r")
-  _ = seat.tick_by_timer(2 * ticks_per_second)
-  before = seat.frame()
-  _ = seat.press("q")
-  expect not seat.session.has_quit()
-  expect boards(seat.tick_by_timer(5)).contains(question)
-  expect stage_cells(seat.frame()) == stage_cells(before)
-
-  expect boards(seat.press("w")).contains(intermission)
-  expect seat.press("p").contains("Takings 100\n") and seat.frame().runs() == before.runs()
-  _ = seat.tick_by_timer(1)
-  expect seat.game.act is :crypt and seat.game.stage.ticks == 2 * ticks_per_second + 1
-
-  _ = seat.press("qQ")
-  expect seat.session.has_quit()
-}
-
-test "on a playbill, Space takes the question down and scatters the bones, and q asks again" {
-  var seat = Seat()
-  expect boards(seat.press("q")).contains(question)
-  expect not seat.press(" ").contains(question) and seat.game.stage.puppet.grip is :wide
-  expect boards(seat.press("q")).contains(question) and not seat.session.has_quit()
-}
-
-test "one q quits a new game in a window that's too small, however small" {
-  var seat = Seat(each((60, 20), (1, 1), (0, 0)))
-  _ = seat.press("q")
-  expect seat.session.has_quit()
-}
-
-type Touch = q | capital_q | key_of_play(u8) | idle_key | tick
-
-// The twin gets the same keys and ticks, but is only paused by a q.
-test "at any time, only a q that answers the question quits, and other keys do their usual job" (
-  part: Part,
-  touches: List<Touch>,
-) {
-  set_time_limit(120s)
-  var seat = Seat.at(game_at(part)), twin = Seat.at(seat.game), is_asked = false
-  for touch in touches {
-    match touch {
-      :q | :capital_q => {
-        _ = seat.press(if touch is :q { "q" } else { "Q" })
-        expect seat.session.has_quit() == is_asked
-        if is_asked { return }
-        twin.game.pause()
-        is_asked = true
-      }
-      :key_of_play(number) => {
-        key = keys_of_play()[number % keys_of_play().size]
-        _ = (seat.press(key), twin.press(key))
-        is_asked = false
-      }
-      :idle_key => _ = seat.press("x")
-      :tick => {
-        seat.tick_directly(1)
-        twin.tick_directly(1)
-      }
-    }
-
-    expect not seat.session.has_quit() and boards(seat.screen()).contains(question) == is_asked
-    expect stage_cells(seat.frame()) == stage_cells(twin.frame())
-    expect seat.game.phase == twin.game.phase and seat.game.stage == twin.game.stage
-    expect seat.game.is_paused == twin.game.is_paused and seat.game.total() == twin.game.total()
-  }
 }
 
 // Returns a seat at the count-in of the last dance, after four acts in which every cue was hit.
@@ -1222,82 +1035,4 @@ test "in 16 colors, all the text of a try can be read, and the header's states s
     expect (color == "red") == (prices + shown.best_tips() < act.target)
     expect color is "white" | "yellow" | "red" and behind is not "white" | "yellow" | "red"
   }
-}
-
-const all_letters = "abcdefghijklmnopqrstuvwxyzABCDEFGHIJKLMNOPQRSTUVWXYZ"
-
-// How terminals begin the codes of arrows and function keys, with Ctrl or Alt or without.
-const openings = ["\x1b[", "\x1bO", "\x1b[1;5", "\x1bO5", "\x1b[[", "\x1b\x1b["]
-
-// Sends a key's code with a long wait before byte `at`, and before each byte whose bit is set.
-fn Seat.press_slowly(edit self, code: Str, at: Int, more_waits: u8 = 0) {
-  var sent = 0
-  for next in 1..=code.size {
-    if next == at or next == code.size or (more_waits >> next) & 1 == 1 {
-      _ = @press(code[sent..next])
-      sent = next
-    }
-  }
-}
-
-data SlowKey { opening: u8, letter: u8, wait_at: u8, more_waits: u8, then: u8? }
-
-// The twin gets just the keys of play that come between the slow ones.
-test "no code that comes in parts acts as a letter, or takes away the key after it" (
-  part: Part,
-  keys: List<SlowKey>,
-) {
-  set_time_limit(120s)
-  var seat = Seat.at(game_at(part)), twin = Seat.at(seat.game)
-  for key in keys {
-    letter = all_letters[key.letter % all_letters.size]
-    code = "{openings[key.opening % openings.size]}{Char(letter)}"
-    seat.press_slowly(code, at: code.size - 1 - key.wait_at % 2, key.more_waits)
-    expect is_alike(seat.game, twin.game) and not seat.session.has_quit()
-
-    number = key.then else continue
-    next = keys_of_play()[number % keys_of_play().size]
-    _ = (seat.press(next), twin.press(next))
-    expect is_alike(seat.game, twin.game)
-  }
-}
-
-test "a late D doesn't walk right, however its code began, even with Ctrl held" {
-  var seat = Seat()
-  _ = seat.press(each(openings))
-  _ = seat.press("D")
-  expect seat.game.stage.puppet.aim.x == 24.0
-}
-
-test "a slow F2 ends in Q, but doesn't quit, even at the question or in a small window" {
-  var seat = Seat(each((80, 24), (60, 20)))
-  seat.game.ask_to_quit()
-  seat.press_slowly("\x1bOQ", at: each(1, 2))
-  expect not seat.session.has_quit()
-  _ = seat.press("Q")
-  expect seat.session.has_quit()
-}
-
-test "an arrow's letter is no letter of play even after ten seconds and a resize" {
-  var seat = Seat()
-  _ = seat.press("\x1b[")
-  seat.session.resize((60, 20))
-  _ = seat.tick_by_timer(10 * ticks_per_second)
-  seat.session.resize((80, 24))
-  _ = seat.screen()
-  _ = seat.press("D")
-  expect seat.game.stage.puppet.aim.x == 24.0
-}
-
-test "a letter of play still works after Esc alone, a [ or an O alone, or a code that has ended" {
-  var seat = Seat()
-  before = each("\x1b", "[", "O", "\x1bx[", "\x1b[3~", "\x1b[Z")
-  if each(false, true) {
-    for glyph in before.chars { _ = seat.press("{glyph}") }
-  } else {
-    _ = seat.press(before)
-  }
-
-  _ = seat.press("d")
-  expect seat.game.stage.puppet.aim.x == 28.0
 }
