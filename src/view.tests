@@ -14,8 +14,8 @@ import ./moves
 import ./picture { stage_rows }
 import ./skeleton { Bone }
 
-const left_arrow = "\x1b[D"
-const right_arrow = "\x1b[C"
+pub const left_arrow = "\x1b[D"
+pub const right_arrow = "\x1b[C"
 const letters_of_play = "wasdhjklprWASDHJKLPR"
 const other_keys_of_play = [" ", "\r", left_arrow, right_arrow, "\x1b[A", "\x1b[B"]
 
@@ -111,7 +111,7 @@ fn Seat.dance_and_skip(edit self, hits: Int) -> Text {
 
 // Plays from the playbill to the verdict without steering, which leaves a bare skull. Returns the
 // lines of the card.
-fn Seat.flop(edit self) -> List<Text> {
+pub fn Seat.flop(edit self) -> List<Text> {
   drift_to_dance(edit @game)
   while @game.phase is not :verdict(_) { @game.tick() }
   expect @screen().contains("Dance 2  ") and @screen().contains("╰")
@@ -136,14 +136,17 @@ pub fn Seat.frame(edit self) -> Frame {
   @session.render((edit provider) => with ui.View = edit provider { show(edit @game) })
 }
 
+// Returns what the view draws of this game, without the cost of a Session.
+pub fn frame_of(game: Game) -> Frame { theater(game) }
+
 pub fn Seat.screen(edit self) -> Text { @frame().text() }
 
-fn Seat.hue_at(edit self, at: Point) -> Hue? {
+pub fn Seat.hue_at(edit self, at: Point) -> Hue? {
   Screen.of(@frame(), stage_top, backdrop: [233, 234, 235]).pixel(nearest(at.x), nearest(at.y))
 }
 
 // Returns the style of the first run of text that holds these words.
-fn Seat.style_of(edit self, words: Str) -> tui.Style {
+pub fn Seat.style_of(edit self, words: Str) -> tui.Style {
   runs = @frame().runs().flat_map(row => copy row)
   runs.first_where(run => run.text.contains(words))?.style else panic("{words} isn't shown")
 }
@@ -157,7 +160,7 @@ pub fn stage_cells(frame: Frame) -> List<List<tui.Run>> {
 }
 
 // Returns the lines between the sides of the card.
-fn card_text(screen: Str) -> List<Text> {
+pub fn card_text(screen: Str) -> List<Text> {
   rows = screen.lines()[stage_top..stage_top + stage_rows]
   rows.filter_map(row => row.split_text("│").get(1).map(line => "{line.trim()}"))
 }
@@ -169,18 +172,18 @@ fn tally_figures(screen: Str) -> List<Text> {
 
 pub fn boards(screen: Str) -> Text { screen.lines()[stage_top + stage_rows] }
 
-fn Seat.board_cells(edit self) -> List<Cell> { Screen.of(@frame(), stage_top, []).boards() }
+pub fn Seat.board_cells(edit self) -> List<Cell> { Screen.of(@frame(), stage_top, []).boards() }
 
 // Returns the column and the cell of the cue that's in the light.
-fn Seat.lit_cue(edit self) -> (Int, Cell)? {
+pub fn Seat.lit_cue(edit self) -> (Int, Cell)? {
   cells = @board_cells()
   column = try cells.find_where(cell => is_in_light(cell) and cell.glyph != '░')
   (column, cells[column])
 }
 
-fn is_in_light(cell: Cell) -> Bool { cell.style.background == :numbered(229) }
+pub fn is_in_light(cell: Cell) -> Bool { cell.style.background == :numbered(229) }
 
-fn is_arrow(cell: Cell) -> Bool { cell.glyph is '←' | '→' | '↑' | '↓' }
+pub fn is_arrow(cell: Cell) -> Bool { cell.glyph is '←' | '→' | '↑' | '↓' }
 
 // ---- Checking the game
 
@@ -205,204 +208,12 @@ fn Seat.expect_new_try(edit self, act: Act, takings: Int) {
   expect @game.stage == Stage { ..act.stage(1), scenery: @game.stage.scenery }
 }
 
-test "the skeleton stands on the stage, with its act and its moves" {
-  var seat = Seat()
-  screen = seat.screen()
-  expect screen.contains("▀▀▀█▀▀▀")
-  expect screen.contains("Act 1/5 The Churchyard") and screen.contains("Dance 100  Target 25")
-  expect screen.contains("Leap+Flap   │ Nod Rattle") and screen.contains("Can-can Macabre")
-}
-
-test "a crash is announced, and lowers the dance's worth" {
-  var seat = Seat()
-  _ = seat.press("\r")
-  while seat.game.stage.news is none { seat.game.tick() }
-  expect seat.screen().contains("Crash! There goes the right hand.")
-  expect seat.screen().contains("Dance 65") and seat.screen().contains(" Leap        │ Nod")
-}
-
-test "the skull, a flat, a ribbon and a hook are each on the screen where they are on the stage" {
-  var seat = Seat()
-  _ = seat.press("\r")
-  expect seat.hue_at(seat.skull().plus(point(0.0, -2.0))) == :white
-
-  while seat.game.stage.scenery.flats[0].x > 60.0 { seat.game.tick() }
-  flat = seat.game.stage.scenery.flats[0]
-  for (y, is_solid) in [
-    (flat.gap_top - 1.0, true),
-    (flat.gap_top, false),
-    (flat.gap_bottom, false),
-    (flat.gap_bottom + 1.0, true),
-  ] {
-    expect (seat.hue_at(point(flat.x, y)) is not none) == is_solid
-  }
-
-  while seat.game.stage.scenery.ribbons[0].end.x > 60.0 { seat.game.tick() }
-  ribbon = seat.game.stage.scenery.ribbons[0]
-  expect ribbon.bone == :pelvis and seat.hue_at(ribbon.end.plus(point(1.0, 0.0))) == :green
-
-  while seat.game.stage.scenery.hooks[3].x > 60.0 { seat.game.tick() }
-  expect seat.hue_at(seat.game.stage.scenery.hooks[3].barb().plus(point(1.0, 0.0))) == :red
-}
-
 test "the header follows the run, and turns red when the dance wouldn't meet the target" {
   var seat = Seat()
   expect seat.screen().contains("············") and hue(seat.style_of("Target").color) is :white
   drift(edit seat.game)
   expect seat.screen().contains("━━━━━━━━━━━━") and hue(seat.style_of("Target").color) is :red
   expect seat.screen().contains("Dance 2  Target 25  Takings 0")
-}
-
-test "the show ticks thirty times a second" {
-  var seat = Seat()
-  _ = seat.press("\r")
-  for _ in 0..100 {
-    seat.session.advance(10ms)
-    _ = seat.screen()
-  }
-
-  expect seat.game.stage.ticks == 30
-}
-
-test "p pauses the timer's ticks, and goes on again" {
-  var seat = Seat()
-  _ = seat.press("\r")
-  _ = seat.tick_by_timer(3)
-  _ = seat.press("p")
-  _ = seat.tick_by_timer(3)
-  expect seat.game.stage.ticks == 3
-  _ = seat.press("p")
-  _ = seat.tick_by_timer(3)
-  expect seat.game.stage.ticks == 6
-}
-
-test "the playbill gives way to the scenery" {
-  var seat = Seat()
-  expect seat.screen().contains("Earn 25 coins to go on.")
-  expect not seat.press("\r").contains("Earn 25")
-}
-
-test "a flop's card lists the moves that were lost" {
-  var seat = Seat()
-  drift(edit seat.game)
-  expect seat.screen().contains("Draw the strings in to dance!")
-  _ = seat.press(" ")
-  expect seat.tick_by_timer(30).contains("│ Coins                        0 │")
-  screen = seat.press("\r")
-  expect screen.contains("│ Nod                          2 │")
-    and screen.count("no bones for it") == 9
-  expect screen.contains("│ Coins                        2 │")
-  expect screen.contains("Boo! The house wanted 25.")
-}
-
-test "in every act, a flop's card says that its coins aren't kept, and they aren't" {
-  var seat = Seat()
-  for number, act in Act.all {
-    expect seat.flop().last_items(3) == [
-      "Boo! The house wanted {act.target}.",
-      "These coins aren't kept.",
-      "Enter plays the act again.",
-    ]
-
-    expect seat.screen().contains("Takings {100 * number}\n")
-    _ = seat.press("\r")
-    play_well(edit seat.game)
-    expect not seat.screen().contains("aren't kept")
-    _ = seat.press("\r")
-  }
-}
-
-// The jaw is the skull's lowest row, two pixels below its middle, and has three white teeth.
-fn Seat.expect_jaw(edit self) {
-  jaw = @skull().plus(point(0.0, 2.0))
-  expect nearest(jaw.y) < geometry.stage_height
-  for x in [-2.0, 0.0, 2.0] { expect @hue_at(jaw.plus(point(x, 0.0))) == :white }
-}
-
-test "a bare skull nods and takes its verdict with its jaw above the boards" {
-  var seat = Seat(), heights = Set<Int>(), places = Set<Int>()
-  drift_to_dance(edit seat.game)
-  expect not seat.game.stage.puppet.skeleton.has(:ribs)
-
-  while seat.game.phase is :dancing(_) {
-    seat.game.tick()
-    seat.expect_jaw()
-    heights.add(nearest(seat.skull().y))
-    places.add(nearest(seat.skull().x))
-  }
-
-  expect heights.size >= 2 and places.size >= 3
-  for _ in 0..ticks_per_second {
-    seat.game.tick()
-    seat.expect_jaw()
-  }
-}
-
-test "a bare skull is seen to stumble, with its jaw above the boards" {
-  var seat = Seat(), furthest = 0.0
-  drift_to_dance(edit seat.game)
-  seat.tick_directly(dance.count_in_ticks + each(0, 8, 26, 35))
-  _ = seat.press("w")
-  for _ in 0..ticks_per_second {
-    seat.game.tick()
-    seat.expect_jaw()
-    furthest = max(furthest, seat.skull().x)
-  }
-
-  // Its Nod takes it less than two pixels from its mark.
-  expect furthest > 29.0 and seat.skull().x < 26.0
-}
-
-test "the tally says what to do during the count-in, and then marks the Nod" {
-  var seat = Seat()
-  play_to_dance(edit seat.game)
-  expect card_text(seat.screen()).last() == "Press each arrow in the light."
-  expect card_text(seat.tick_by_timer(2 * ticks_per_second - 1)).last()
-    == "Press each arrow in the light."
-  expect seat.screen().contains("│ Nod                            │")
-  expect not seat.tick_by_timer(1).contains("Press each arrow") and seat.style_of("Nod    ").reverse
-}
-
-test "the tally marks the move that's on, and prices only the moves that have begun" {
-  var seat = Seat()
-  play_to_dance(edit seat.game)
-  seat.tick_directly(dance.count_in_ticks + 2 * dance.ticks_per_move)
-  screen = seat.screen()
-  expect screen.contains("│ Rattle                       5 │")
-  expect screen.contains("│ Sway                         8 │")
-  expect screen.contains("│ Shrug                          │")
-  expect screen.contains("│ Coins                        7 │")
-  expect seat.style_of("Sway    ").reverse and not seat.style_of("Rattle    ").reverse
-  expect seat.press("\r").contains("│ Coins                      100 │")
-}
-
-test "a dance that meets the target with bones missing is paid, but gets no ovation" {
-  var seat = Seat()
-  play_to_dance(edit seat.game, misses_last_flat: true)
-  screen = seat.press("\r")
-  earned = seat.game.act_pay()
-  expect 25 <= earned < 100
-  expect screen.contains("Bravo!") and not screen.contains("ovation")
-  expect screen.contains("Dance {earned}  Target 25  Takings {earned}\n")
-}
-
-test "each act's playbill has its own number, title, target and backdrop" {
-  var seat = Seat()
-  for number, act in Act.all {
-    screen = seat.screen()
-    expect screen.contains("Act {number + 1}/5 {act.title}")
-    expect screen.contains("Act {number + 1}: {act.title}")
-    expect screen.contains("Earn {act.target} coins to go on.")
-    expect screen.contains("Target {act.target}  Takings {100 * number}\n")
-
-    // Nothing stands in front of these columns.
-    cloth = painted((edit canvas) => canvas = backdrop(act, 0.0))
-    expect Screen.of(seat.frame(), stage_top, []).backgrounds(16) == cloth.backgrounds(16)
-
-    play_well(edit seat.game)
-    if act.next() is some(next) { expect seat.screen().contains("Next: {next.title}") }
-    _ = seat.press("\r")
-  }
 }
 
 test "the last card adds up the takings" {
@@ -416,120 +227,6 @@ test "the last card adds up the takings" {
   play_well(edit seat.game)
   expect seat.screen().contains("The End. Takings: 500 coins")
   expect seat.screen().contains("Target 60  Takings 500")
-}
-
-// Returns the pixels of attached and dangling bones that the frame doesn't show in their own color.
-fn hidden_pixels(frame: Frame, game: Game) -> List<(Int, Int)> {
-  var held = copy game.stage.puppet
-  for bone in Bone.all {
-    if held.skeleton.state(bone) is :snagged { held.body(bone).at.x = -20.0 }
-  }
-
-  alone = painted((edit canvas) => paint_puppet(edit canvas, held))
-  seen = Screen.of(frame, stage_top, [])
-  alone.solid().filter(((x, y)) => seen.color(x, y) != alone.color(x, y))
-}
-
-fn Seat.hidden(edit self) -> List<(Int, Int)> { hidden_pixels(@frame(), @game) }
-
-test "a puppet that walks right stands in front of the playbill, joined or scattered" {
-  var seat = Seat()
-  playbill = card_text(seat.screen())
-  _ = seat.press(right_arrow.repeat(8))
-  _ = seat.tick_by_timer(ticks_per_second)
-  expect seat.skull().distance(point(56.0, 20.0)) < 0.1 and seat.hidden() == []
-  expect Bone.all[1..].all(bone => seat.game.stage.state(bone) is :attached)
-  expect seat.hue_at(seat.skull().plus(point(0.0, -2.0))) == :white
-
-  _ = seat.press(" ")
-  _ = seat.tick_by_timer(ticks_per_second)
-  expect seat.hidden() == []
-  for bone in Bone.all[1..] {
-    // The pelvis has a hole at its middle.
-    at = seat.game.stage.puppet.body(bone).at
-    expect seat.hue_at(if bone is :pelvis { at.plus(point(1.0, 0.0)) } else { at }) == :blue
-  }
-
-  _ = seat.press(" " + left_arrow.repeat(8))
-  expect card_text(seat.tick_by_timer(ticks_per_second)) == playbill
-}
-
-test "a pause leaves the stage as it was, and is announced on the boards" {
-  var seat = Seat()
-  _ = seat.press("\r" + right_arrow.repeat(8))
-  while seat.game.stage.scenery.flats[0].x > 74.0 { seat.game.tick() }
-  before = stage_cells(seat.frame())
-  expect boards(seat.press("p")).contains(intermission)
-  expect boards(seat.tick_by_timer(5)).contains(intermission)
-    and stage_cells(seat.frame()) == before
-  expect not seat.press("p").contains("Intermission")
-}
-
-test "p pauses a dance, and p or Enter goes on from the same tick without skipping" {
-  var seat = Seat()
-  play_to_dance(edit seat.game)
-  seat.tick_directly(each(10, 100))
-  before = seat.frame()
-  phase = seat.game.phase
-  expect seat.press("p").contains("p or Enter go on   r restart   q quit")
-  _ = seat.press(" wasd")
-  expect boards(seat.tick_by_timer(5)).contains(intermission)
-  expect stage_cells(seat.frame()) == stage_cells(before)
-  expect not seat.board_cells().any(cell => is_in_light(cell) or is_arrow(cell))
-
-  _ = seat.press(each("p", "\r"))
-  expect seat.frame().runs() == before.runs() and seat.game.phase == phase
-  _ = seat.tick_by_timer(1)
-  expect seat.game.phase is :dancing(_) and seat.game.phase != phase
-}
-
-test "p doesn't pause the playbill or the verdict" {
-  var seat = Seat()
-  if each(false, true) { play_well(edit seat.game) }
-  before = seat.screen()
-  expect seat.press("p") == before and not seat.game.is_paused
-}
-
-test "a dance that begins at the far right is in front of the tally, and then clear of it" {
-  var seat = Seat(), on_mark = Seat()
-  play_to_dance(edit seat.game, ends_far_right: true)
-  play_to_dance(edit on_mark.game)
-  expect seat.skull().x > 55.0 and seat.game.stage.puppet.skeleton.is_whole()
-  for _ in 0..dance.count_in_ticks + dance.ticks_per_move {
-    expect seat.hidden() == []
-    seat.game.tick()
-    on_mark.game.tick()
-  }
-
-  expect card_text(seat.screen()) == card_text(on_mark.screen())
-  expect seat.screen().contains("│ Nod                          2 │")
-}
-
-test "however it's played, no card hides a bone, and a pause hides nothing" (seed: u64) {
-  var game = Game.new(seed), ticks = 0
-  fumble_to_verdict(edit game, seed, now => {
-    // Frames are slow to read back, so this looks at a sample of them.
-    ticks += 1
-    if now.phase is not :rolling and ticks % 8 == 0 {
-      expect hidden_pixels(theater(now), now) == []
-    }
-
-    if now.phase is :rolling | :dancing(_) and ticks % 200 == 0 {
-      var paused = copy now
-      paused.pause()
-      expect stage_cells(theater(paused)) == stage_cells(theater(now))
-    }
-  })
-}
-
-test "no verdict hides a bone of a puppet that skipped its dance at the far right" {
-  var game = Game.new(1)
-  play_to_dance(edit game, misses_last_flat: each(false, true), ends_far_right: true)
-  game.proceed()
-  for _ in 0..ticks_per_second {
-    expect game.phase is :verdict(_) and hidden_pixels(theater(game), game) == []
-    game.tick()
-  }
 }
 
 test "the light lies under the puppet's mark, and narrows from act to act" {
@@ -612,25 +309,6 @@ test "a cue can be hit just while it's seen in the light" {
 
     seat.game.tick()
   }
-}
-
-test "a cue waits in the light through a pause, and can be hit afterward" {
-  var seat = seat_at_dance()
-  seat.tick_directly(dance.count_in_ticks + 8)
-  while seat.lit_cue() is some((_, cell)) and cell.glyph != '→' {
-    seat.tick_directly(cues.ticks_per_beat)
-  }
-
-  before = seat.frame()
-  cue = seat.lit_cue()
-  _ = seat.press("P" + right_arrow)
-  expect boards(seat.tick_by_timer(5 * ticks_per_second)).contains(intermission)
-  expect stage_cells(seat.frame()) == stage_cells(before)
-
-  _ = seat.press("\r")
-  expect seat.lit_cue() == cue and cue?.1.glyph == '→'
-  _ = seat.press("D")
-  expect seat.lit_cue()?.1.glyph == '✓'
 }
 
 test "hitting every cue earns 152 an act, and 760 in all" {
@@ -929,18 +607,6 @@ test "two quick Enters in the last dance leave the final score up" {
   expect seat.tick_by_timer(3 * ticks_per_second).contains("The End. Takings: 708 coins")
   expect seat.press("\r").contains("Earn 25 coins to go on.")
   seat.expect_new_try(:churchyard, takings: 0)
-}
-
-test "a flat that has gone off the left edge doesn't snag the shin that it was holding back" {
-  var seat = Seat.at(Game.new(7))
-  _ = seat.press(" " + left_arrow + "\r")
-  seat.tick_directly(1313)
-  expect seat.game.stage.state(:left_shin) is :dangling
-  expect not boards(seat.tick_by_timer(1)).contains("left shin")
-
-  seat.tick_directly(ticks_per_second)
-  expect seat.game.stage.state(:left_shin) is :dangling
-  expect seat.game.stage.puppet.body(:left_shin).at.x > 0.0
 }
 
 test "an act stays passed after r and a flop, and the next one still has to be earned" {
