@@ -2,7 +2,10 @@
 import sockets { FakeSignals }
 import system { FakeEnv, FakeLog, FakeStdin, FakeStdout }
 import unix { FakeTerminal }
+import extra/tui
+import ./autopilot { play_to_dance }
 import ./puppet
+import ./screen { Screen }
 
 with Env = FakeEnv.new(),
   Log = FakeLog.new(),
@@ -91,4 +94,41 @@ test "a left arrow that comes in two parts never walks right, and a D after it d
   start = game.stage.puppet.aim.x
   expect run_on_screen(edit game) is :interrupted
   expect game.stage.puppet.aim.x == start + steps * puppet.step
+}
+
+test "Space ends the wait for a code's letter and scatters the bones, and a d after it steers" {
+  run_as_written()
+  Stdin.after(1s, "\x1b[")
+  Stdin.after(1300ms, " ")
+  Stdin.after(1400ms, "d")
+  Stdin.after(1500ms, "\x03")
+
+  var game = Game.new(1)
+  expect run_on_screen(edit game) is :interrupted
+  expect game.stage.puppet.grip is :wide and game.stage.puppet.aim.x == 28.0
+}
+
+// Returns what the terminal showed just before the program put it back.
+fn last_frame() -> tui.Frame {
+  leave_full_screen = "\x1b[?1049l"
+  var pane = tui.Pane.new(80, 24, 0)
+  _ = pane.push(Stdout.out.cut_bytes(leave_full_screen).0)
+  pane.frame(0)
+}
+
+test "with NO_COLOR, no cell has a color, and the light can still be seen" {
+  run_as_written()
+  Env.vars["NO_COLOR"] = "1"
+  Stdin.after(500ms, "\x03")
+
+  var game = Game.new(1)
+  play_to_dance(edit game)
+  expect run_on_screen(edit game) is :interrupted
+  for row in last_frame().runs() {
+    expect row.all(run => run.style.color is :usual and run.style.background is :usual)
+  }
+
+  for column, cell in Screen.of(last_frame(), stage_top: 1, backdrop: []).boards() {
+    expect (cell.glyph == '░') == (18 <= column <= 29)
+  }
 }

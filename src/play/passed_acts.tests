@@ -1,5 +1,6 @@
 // Playing an act again after it has been passed.
-import ../autopilot { play_to_dance }
+import ../autopilot { dance_until, play_to_dance }
+import ../captions { rust }
 import ../view { Seat, seat_at_dance }
 
 test "r after a cheer keeps the act's coins, and the act is paid once, for its best try" {
@@ -44,4 +45,16 @@ test "an act stays passed after r and a flop, and the next one still has to be e
   expect seat.flop().last() == "Enter plays the act again."
   expect seat.press("\r").contains("Earn 35 coins to go on.")
   seat.expect_new_try(:crypt, takings: 100)
+}
+
+test "a flop in a passed act turns the header red, and the card still names the next act" {
+  var seat = seat_at_dance()
+  dance_until(edit seat.game, 20)
+  _ = seat.press("\r")
+  play_to_dance(edit seat.game)
+  playbill = seat.press("\rr")
+  expect playbill.contains("Passed. Your best is 100.") and playbill.contains("Takings 252\n")
+
+  expect seat.flop().last() == "Next: The Haunted Library"
+  expect seat.header_is("Dance 2  Target 35  Takings 252", rust)
 }

@@ -1,7 +1,8 @@
 // The question that q asks, and what answers it or takes it down.
 import ../puppet { ticks_per_second }
 import ../view {
-  Part, Seat, boards, game_at, intermission, keys_of_play, question, seat_at_dance, stage_cells,
+  Part, Seat, boards, game_at, intermission, is_in_light, keys_of_play, question, seat_at_dance,
+  stage_cells,
 }
 
 type Touch = q | capital_q | key_of_play(u8) | idle_key | tick
@@ -23,6 +24,19 @@ test "q stops a run and asks, another key takes the question down, and a second 
 
   _ = seat.press("qQ")
   expect seat.session.has_quit()
+}
+
+test "Enter takes the question down, and then goes on with a dance or leaves its verdict" {
+  var seat = seat_at_dance()
+  expect not seat.press("q\r").contains(question) and seat.board_cells().count(is_in_light) == 12
+  phase = seat.game.phase
+  _ = seat.tick_by_timer(1)
+  expect seat.game.phase is :dancing(_) and seat.game.phase != phase
+  expect seat.press("\r").contains("Takings 100\n")
+
+  expect seat.press("q").contains(question)
+  expect seat.press("\r").contains("Earn 35 coins to go on.")
+  seat.expect_new_try(:crypt, takings: 100)
 }
 
 test "on a playbill, Space takes the question down and scatters the bones, and q asks again" {

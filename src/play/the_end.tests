@@ -1,7 +1,7 @@
 // The last verdict, and the new show that follows it.
 import ../autopilot { dance_until, play_to_dance, play_well }
 import ../puppet { ticks_per_second }
-import ../view { Seat, card_text, seat_at_dance }
+import ../view { Seat, card_text, question, seat_at_dance }
 
 // Returns a seat at the count-in of the last dance, after four acts in which every cue was hit.
 fn seat_with_608() -> Seat {
@@ -37,6 +37,18 @@ test "two quick Enters in the last dance leave the final score up" {
   expect seat.press("\r").contains("The End. Takings: 708 coins")
   expect seat.tick_by_timer(3 * ticks_per_second).contains("The End. Takings: 708 coins")
   expect seat.press("\r").contains("Earn 25 coins to go on.")
+  seat.expect_new_try(:churchyard, takings: 0)
+}
+
+test "at The End, an early Enter only takes the question down, and a later one starts a new show" {
+  var seat = seat_at_dance(:belfry)
+  card = seat.press("\r")
+  expect card.contains("The End") and seat.press("q").contains(question)
+  expect seat.press("\r") == card
+
+  _ = seat.press("q")
+  expect seat.tick_by_timer(3 * ticks_per_second).contains(question)
+  _ = seat.press("\r")
   seat.expect_new_try(:churchyard, takings: 0)
 }
 
