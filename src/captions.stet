@@ -60,7 +60,7 @@ fn put_header(edit frame: Frame, show: Game) {
 
   prices = pay(show.stage.puppet.skeleton.gathered())
   worth = prices + show.tips()
-  money = "Dance {worth}  Target {show.act.target}  Takings {show.total()} "
+  money = "Dance {worth}  Target {show.act.target}  Takings {show.takings()} "
   is_in_reach = prices + show.best_tips() >= show.act.target
 
   // In 16 colors, ivory would be the same yellow as gold.

@@ -35,7 +35,7 @@ pub fn put_card(edit frame: Frame, show: Game) {
     :dancing(routine) =>
       tally(routine, routine.danced(), routine.current(), routine.earned()) + count_in(routine)
     :verdict(routine) =>
-      tally(routine, Move.all, none, show.act_pay()) + verdict(show) + way_on(show)
+      tally(routine, Move.all, none, show.pay_and_tips()) + verdict(show) + way_on(show)
   }
 
   // A tally starts at the top, so that it stays put when the verdict is added.
@@ -68,7 +68,7 @@ fn printed_card(lines: [Line]) -> Frame {
 fn playbill(show: Game) -> List<Line> {
   act = show.act
   goal = if show.has_passed_act() {
-    "Passed. Your best is {show.banked}."
+    "Passed. Your best is {show.best_earlier_try}."
   } else {
     "Earn {act.target} coins to go on."
   }
@@ -121,7 +121,7 @@ fn verdict(show: Game) -> List<Line> {
   }
 
   cheer = if show.stage.puppet.skeleton.is_whole() { "A standing ovation!" } else { "Bravo!" }
-  note = line(if show.banked > 0 { "Only your best try is paid." } else { "" }, gray)
+  note = line(if show.best_earlier_try > 0 { "Only your best try is paid." } else { "" }, gray)
   [note, heading(cheer)]
 }
 
@@ -129,7 +129,7 @@ fn verdict(show: Game) -> List<Line> {
 fn way_on(show: Game) -> List<Line> {
   if not show.has_passed_act() { return [line("Enter plays the act again.", gray)] }
   if show.act.next() is some(next) { return [line("Next: {next.title}", gray)] }
-  [heading("The End. Takings: {show.total()} coins"), line("Enter starts a new show.", gray)]
+  [heading("The End. Takings: {show.takings()} coins"), line("Enter starts a new show.", gray)]
 }
 
 test "the advice fits on the card" {

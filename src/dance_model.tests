@@ -58,10 +58,11 @@ fn Model.tips_where(self, counts: fn(Int) -> Bool) -> Int {
 fn expect_same(show: Game, model: Model) {
   earned = model.tips_where(beat => model.is_hit(beat))
   worth = model.routine.sum(move => prices[Int(move)]) + earned
-  expect show.tips() == earned and show.act_pay() == worth
+  expect show.tips() == earned and show.pay_and_tips() == worth
   expect show.best_tips() == model.tips_where(beat => model.is_hit(beat) or model.is_ahead(beat))
   expect show.is_paused == model.is_paused and (show.phase is :verdict(_)) == model.is_over
-  expect show.total() == if model.is_over and worth >= targets[Int(model.act)] { worth } else { 0 }
+  expect show.takings()
+    == if model.is_over and worth >= targets[Int(model.act)] { worth } else { 0 }
 }
 
 test "whatever is pressed in a dance, it earns what the model does" (

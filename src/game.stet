@@ -21,10 +21,10 @@ pub type Game {
   pub readonly phase: Phase = :playbill,
   pub readonly is_paused: Bool = false,
   pub readonly is_asking_to_quit: Bool = false,
-  // The pay and tips for the acts before this one.
-  pub readonly takings: Size = 0,
+  // What the acts before this one were paid, with their tips.
+  pub readonly earlier_acts_coins: Size = 0,
   // The most that an earlier try at this act was paid, before the player chose to begin it again.
-  pub readonly banked: Size = 0,
+  pub readonly best_earlier_try: Size = 0,
   // How long the verdict has been up.
   verdict_ticks: Size = 0,
   rng: random.Rng,
@@ -114,22 +114,22 @@ pub type Game {
 
   // No act is paid twice, or before its verdict.
   claim every method {
-    (@takings == old @takings and @banked == old @banked)
+    (@earlier_acts_coins == old @earlier_acts_coins and @best_earlier_try == old @best_earlier_try)
       or ((old @phase) is :verdict(_) and @phase is :playbill)
   }
-  claim @takings <= 152 * Int(@act) and @banked <= 152
+  claim @earlier_acts_coins <= 152 * Int(@act) and @best_earlier_try <= 152
 
-  // Coins that have gone into the total are never taken back, until a new show starts. That's
+  // Coins that have gone into the takings are never taken back, until a new show starts. That's
   // only after the last verdict has been up for two seconds.
   claim every method {
-    @total() >= (old self).total()
+    @takings() >= (old self).takings()
       or ((old @act) is :belfry and @act is :churchyard and old @verdict_ticks >= 60)
   }
   claim if @phase is not :verdict(_) { @verdict_ticks == 0 }
   claim every method except [tick] { @verdict_ticks <= old @verdict_ticks }
 
   // An act is passed just by a try that meets its target, and stays so until the show goes on.
-  claim @banked == 0 or @banked >= @act.target
+  claim @best_earlier_try == 0 or @best_earlier_try >= @act.target
   claim every method {
     if (old self).has_passed_act() and @act == old @act { @has_passed_act() }
   }
@@ -149,7 +149,7 @@ spec fn Game.is_new_try(self) -> Bool {
 }
 
 pub fn Game.new(seed: u64) -> Game {
-  claim result.is_new_try() and result.takings == 0 and result.banked == 0
+  claim result.is_new_try() and result.earlier_acts_coins == 0 and result.best_earlier_try == 0
 
   var rng = random.new(seed)
   Game { act: :churchyard, stage: Act.churchyard.stage(rng.next()), rng }
@@ -176,7 +176,7 @@ spec fn Game.has_hit_both(self, move: Move) -> Bool {
   @phase is :dancing(shown) | :verdict(shown) and shown.has_hit_both(move)
 }
 
-pub fn Game.act_pay(self) -> Size {
+pub fn Game.pay_and_tips(self) -> Size {
   // A move is tipped once if there are bones for it and both its cues were hit, and otherwise not.
   claim result
     == pay(@stage.puppet.skeleton) + Move.all.sum(move => {
@@ -197,7 +197,7 @@ pub proof fn losing_bones_never_pays_with_tips(fewer: Game, more: Game) {
     if fewer.has_hit_both(move) { more.has_hit_both(move) }
   }
 
-  claim fewer.act_pay() <= more.act_pay()
+  claim fewer.pay_and_tips() <= more.pay_and_tips()
 
   // Every move that's paid with fewer bones is paid with more.
   prove every move: Move {
@@ -210,28 +210,34 @@ pub proof fn losing_bones_never_pays_with_tips(fewer: Game, more: Game) {
 pub fn Game.has_met_target(self) -> Bool {
   claim result == (pay(@stage.puppet.skeleton) + @tips() >= @act.target)
 
-  @act_pay() >= @act.target
+  @pay_and_tips() >= @act.target
 }
 
-// The takings, with this act's best pay as soon as the audience has accepted it.
-pub fn Game.total(self) -> Size {
+// Returns what this act has been paid so far, which is 0 until it's passed. This try counts from
+// its verdict, if it has met the target.
+fn Game.best_try(self) -> Size {
+  is_accepted = @phase is :verdict(_) and @has_met_target()
+  max(@best_earlier_try, if is_accepted { @pay_and_tips() } else { 0 })
+}
+
+// Returns what the screen calls "Takings".
+pub fn Game.takings(self) -> Size {
   claim result
-    == @takings
+    == @earlier_acts_coins
       + if @phase is :verdict(_) and pay(@stage.puppet.skeleton) + @tips() >= @act.target {
-        max(@banked, pay(@stage.puppet.skeleton) + @tips())
+        max(@best_earlier_try, pay(@stage.puppet.skeleton) + @tips())
       } else {
-        @banked
+        @best_earlier_try
       }
 
-  accepted = if @phase is :verdict(_) and @has_met_target() { @act_pay() } else { 0 }
-  @takings + max(@banked, accepted)
+  @earlier_acts_coins + @best_try()
 }
 
 // Returns whether the audience has accepted this try at the act, or an earlier one.
 pub fn Game.has_passed_act(self) -> Bool {
-  claim result == (@total() > @takings)
+  claim result == (@takings() > @earlier_acts_coins)
 
-  @banked > 0 or (@phase is :verdict(_) and @has_met_target())
+  @best_try() > 0
 }
 
 pub fn Game.toggle(edit self) {
@@ -285,7 +291,9 @@ pub fn Game.ask_to_quit(edit self) {
 }
 
 pub fn Game.tick(edit self) {
-  claim @takings == old @takings and @act == old @act and @tips() == (old self).tips()
+  claim @earlier_acts_coins == old @earlier_acts_coins
+    and @act == old @act
+    and @tips() == (old self).tips()
   claim if (old @phase) is not :rolling { @stage.puppet.grip == old @stage.puppet.grip }
   claim @is_asking_to_quit == old @is_asking_to_quit
   claim @verdict_ticks == if (old @phase) is :verdict(_) { old @verdict_ticks + 1 } else { 0 }
@@ -324,22 +332,26 @@ pub fn Game.proceed(edit self) {
   // An act that has met its target in any try adds its best to the takings. Any other is played
   // again.
   spec earned = pay(old @stage.puppet.skeleton) + (old self).tips()
-  spec best = max(old @banked, earned)
+  spec best = max(old @best_earlier_try, earned)
   claim if (old @phase) is :verdict(_) and best >= (old @act).target {
     if (old @act) is :belfry and old @verdict_ticks < 60 {
       identical(self, Game { ..old self, is_asking_to_quit: false })
     } else if (old @act) is :belfry {
-      @act is :churchyard and @takings == 0 and @banked == 0
+      @act is :churchyard and @earlier_acts_coins == 0 and @best_earlier_try == 0
     } else {
-      Int(@act) == Int(old @act) + 1 and @takings == old @takings + best and @banked == 0
+      Int(@act) == Int(old @act) + 1
+        and @earlier_acts_coins == old @earlier_acts_coins + best
+        and @best_earlier_try == 0
     }
   } else {
-    @act == old @act and @takings == old @takings and @banked == old @banked
+    @act == old @act
+      and @earlier_acts_coins == old @earlier_acts_coins
+      and @best_earlier_try == old @best_earlier_try
   }
 
   // Only r makes the player play an act again once it has been paid.
   claim if (old @phase) is :verdict(_) and @phase is not :verdict(_) {
-    (@act == old @act) == ((old self).total() == old @takings)
+    (@act == old @act) == ((old self).takings() == old @earlier_acts_coins)
   }
 
   // It ends a pause and never interrupts a run, and only a new try changes the stage.
@@ -367,12 +379,12 @@ pub fn Game.proceed(edit self) {
     :verdict(_) => {
       if @has_passed_act() {
         if @act.next() is none and @verdict_ticks < ticks_to_read_score { return }
-        (@act, @takings) = match @act.next() {
-          some(next) => (next, @total())
+        (@act, @earlier_acts_coins) = match @act.next() {
+          some(next) => (next, @takings())
           none => (Act.churchyard, 0)
         }
 
-        @banked = 0
+        @best_earlier_try = 0
       }
 
       @verdict_ticks = 0
@@ -387,9 +399,9 @@ pub fn Game.restart(edit self) {
   claim @is_new_try() and @act == old @act
 
   // It neither costs nor earns a coin, and this act's coins stay apart from the earlier acts'.
-  claim @total() == (old self).total() and @takings == old @takings
+  claim @takings() == (old self).takings() and @earlier_acts_coins == old @earlier_acts_coins
 
-  @banked = @total() - @takings
+  @best_earlier_try = @best_try()
   @is_asking_to_quit = false
   @is_paused = false
   @verdict_ticks = 0

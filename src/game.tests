@@ -11,14 +11,14 @@ fn Game.wait_seconds(edit self, seconds: Int) {
 test "a faultless show earns 100 an act, and then starts again" {
   var show = Game.new(7)
   for number, act in Act.all {
-    expect show.act == act and show.takings == 100 * number
+    expect show.act == act and show.earlier_acts_coins == 100 * number
     play_well(edit show)
-    expect show.act_pay() == 100
+    expect show.pay_and_tips() == 100
     if act is :belfry { show.wait_seconds(2) }
     show.proceed()
   }
 
-  expect show.act is :churchyard and show.takings == 0
+  expect show.act is :churchyard and show.earlier_acts_coins == 0
 }
 
 // Returns a game at the start of a run that has no scenery, and has cost it these bones.
@@ -39,12 +39,12 @@ test "tips count toward the target, a flop keeps none, and the next try starts w
   var show = run_without([:pelvis, :left_arm])
   show.wait_seconds(2)
   dance_until(edit show, 6, skipped: [skipped])
-  expect show.phase is :verdict(_) and show.act_pay() == earned and show.total() == takings
+  expect show.phase is :verdict(_) and show.pay_and_tips() == earned and show.takings() == takings
   show.proceed()
-  expect show.takings == takings and show.tips() == 0 and show.act_pay() == 100
+  expect show.earlier_acts_coins == takings and show.tips() == 0 and show.pay_and_tips() == 100
   expect (show.act is :crypt) == (takings > 0)
   play_well(edit show)
-  expect show.total() == takings + 100
+  expect show.takings() == takings + 100
 }
 
 test "the dance waits for the strings, and a flop is played again with a whole skeleton" {
@@ -54,11 +54,11 @@ test "the dance waits for the strings, and a flop is played again with a whole s
   expect show.phase is :rolling
   show.toggle()
   show.wait_seconds(1)
-  expect show.phase is :dancing(_) and show.act_pay() == 2
+  expect show.phase is :dancing(_) and show.pay_and_tips() == 2
   show.wait_seconds(15)
-  expect show.phase is :verdict(_) and not show.has_met_target() and show.total() == 0
+  expect show.phase is :verdict(_) and not show.has_met_target() and show.takings() == 0
   show.proceed()
-  expect show.act is :churchyard and show.takings == 0 and show.act_pay() == 100
+  expect show.act is :churchyard and show.earlier_acts_coins == 0 and show.pay_and_tips() == 100
 }
 
 test "every try at an act has heights of its own" {
@@ -181,7 +181,7 @@ test "mashing misses every cue and trips the puppet, but it doesn't walk, jump o
     expect show.stage.puppet.skeleton.is_whole() and sunken(show.stage.puppet) == []
   }
 
-  expect stumbles == 20 and show.total() == 100
+  expect stumbles == 20 and show.takings() == 100
 }
 
 test "an arrow on the dance's last tick gets a whole stumble, which ends in the verdict" {
@@ -246,16 +246,18 @@ test "however it's played, no bone sinks into the boards, from the playbill to t
   fumble_to_verdict(edit show, seed, now => { expect sunken(now.stage.puppet) == [] })
 }
 
-test "however a show is played and restarted, its total is the sum of each act's best" (seed: u64) {
+test "however a show is played and restarted, its takings are the sum of each act's best" (
+  seed: u64,
+) {
   var show = Game.new(seed), rng = random.new(seed), best = List.filled(Act.all.size, 0)
   for _ in 0..300 {
     // A run is cut to a few ticks, so that the show gets through its acts.
     show.stage.length = 2.0
-    (act, total) = (show.act, show.total())
+    (act, takings) = (show.act, show.takings())
     match rng.below(16) {
       0 => {
         show.restart()
-        expect show.act == act and show.total() == total and show.phase is :playbill
+        expect show.act == act and show.takings() == takings and show.phase is :playbill
         expect show.stage.puppet == Puppet.new() and not show.is_paused and show.tips() == 0
       }
       1 => show.pause()
@@ -272,11 +274,11 @@ test "however a show is played and restarted, its total is the sum of each act's
     }
 
     if act is :belfry and show.act is :churchyard { best = List.filled(Act.all.size, 0) }
-    if show.phase is :verdict(_) and show.act_pay() >= act.target {
-      best[Int(act)] = max(best[Int(act)], show.act_pay())
+    if show.phase is :verdict(_) and show.pay_and_tips() >= act.target {
+      best[Int(act)] = max(best[Int(act)], show.pay_and_tips())
     }
 
-    expect show.total() == best.sum()
+    expect show.takings() == best.sum()
   }
 }
 
@@ -291,9 +293,9 @@ test "however The End is reached, Enter leaves it after two seconds and no soone
       0 => show.restart()
       1 => show.ask_to_quit()
       2..=8 => {
-        total = show.total()
+        takings = show.takings()
         show.proceed()
-        expect (show.total() < total) == (ticks_at_end >= 2 * puppet.ticks_per_second)
+        expect (show.takings() < takings) == (ticks_at_end >= 2 * puppet.ticks_per_second)
       }
       else => for _ in 0..(rng.choice([1, 2, 29, 200]) else panic("there are four")) {
         if show.act is :belfry and show.phase is :verdict(_) { ticks_at_end += 1 }

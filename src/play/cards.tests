@@ -60,7 +60,7 @@ test "a dance that meets the target with bones missing is paid, but gets no ovat
   var seat = Seat()
   play_to_dance(edit seat.game, misses_last_flat: true)
   screen = seat.press("\r")
-  earned = seat.game.act_pay()
+  earned = seat.game.pay_and_tips()
   expect 25 <= earned < 100
   expect screen.contains("Bravo!") and not screen.contains("ovation")
   expect screen.contains("Dance {earned}  Target 25  Takings {earned}\n")

@@ -77,6 +77,6 @@ test "at any time, only a q that answers the question quits, and other keys do t
     expect not seat.session.has_quit() and boards(seat.screen()).contains(question) == is_asked
     expect stage_cells(seat.frame()) == stage_cells(twin.frame())
     expect seat.game.phase == twin.game.phase and seat.game.stage == twin.game.stage
-    expect seat.game.is_paused == twin.game.is_paused and seat.game.total() == twin.game.total()
+    expect seat.game.is_paused == twin.game.is_paused and seat.game.takings() == twin.game.takings()
   }
 }

@@ -47,7 +47,7 @@ test "arrows earn nothing once the dance has been skipped" {
   _ = seat.hit_next_cue()
   seat.tick_directly(ticks_per_beat)
   verdict = seat.press("\r")
-  expect seat.press(each("a", "d")) == verdict and seat.game.total() == 100
+  expect seat.press(each("a", "d")) == verdict and seat.game.takings() == 100
 }
 
 test "a bare skull that hits both its cues is tipped, and still flops" {
