@@ -125,11 +125,15 @@ fn verdict(show: Game) -> List<Line> {
   [note, heading(cheer)]
 }
 
-// Says where Enter leads from a verdict.
 fn way_on(show: Game) -> List<Line> {
-  if not show.has_passed_act() { return [line("Enter plays the act again.", gray)] }
-  if show.act.next() is some(next) { return [line("Next: {next.title}", gray)] }
-  [heading("The End. Takings: {show.takings()} coins"), line("Enter starts a new show.", gray)]
+  match show.way_on() {
+    :same_act => [line("Enter plays the act again.", gray)]
+    :next_act(next) => [line("Next: {next.title}", gray)]
+    :the_end => [
+      heading("The End. Takings: {show.takings()} coins"),
+      line("Enter starts a new show.", gray),
+    ]
+  }
 }
 
 test "the advice fits on the card" {

@@ -15,6 +15,9 @@ const ticks_to_read_score = 2 * ticks_per_second
 // verdict keeps the dance as it was when it ended or was skipped.
 pub type Phase = playbill | rolling | dancing(Dance) | verdict(Dance)
 
+// Where Enter leads from a verdict.
+pub type WayOn = same_act | next_act(Act) | the_end
+
 pub type Game {
   pub readonly act: Act,
   pub readonly stage: Stage,
@@ -151,8 +154,12 @@ spec fn Game.is_new_try(self) -> Bool {
 pub fn Game.new(seed: u64) -> Game {
   claim result.is_new_try() and result.earlier_acts_coins == 0 and result.best_earlier_try == 0
 
-  var rng = random.new(seed)
-  Game { act: :churchyard, stage: Act.churchyard.stage(rng.next()), rng }
+  new_try(:churchyard, random.new(seed))
+}
+
+// Returns a game at the act's playbill, with no coins. Those are all that a try leaves to the next.
+fn new_try(act: Act, take rng: random.Rng) -> Game {
+  Game { act, stage: act.stage(rng.next()), rng }
 }
 
 // Returns the tips that have been earned in this try.
@@ -240,6 +247,11 @@ pub fn Game.has_passed_act(self) -> Bool {
   @best_try() > 0
 }
 
+pub fn Game.way_on(self) -> WayOn {
+  if not @has_passed_act() { return :same_act }
+  if @act.next() is some(next) { :next_act(next) } else { :the_end }
+}
+
 pub fn Game.toggle(edit self) {
   claim identical(@phase, old @phase)
 
@@ -280,6 +292,13 @@ pub fn Game.pause(edit self) {
 
   @is_asking_to_quit = false
   if @phase is :rolling | :dancing(_) { @is_paused = true }
+}
+
+pub fn Game.resume(edit self) {
+  claim identical(self, Game { ..old self, is_paused: false, is_asking_to_quit: false })
+
+  @is_asking_to_quit = false
+  @is_paused = false
 }
 
 pub fn Game.ask_to_quit(edit self) {
@@ -366,31 +385,25 @@ pub fn Game.proceed(edit self) {
 
   claim if (old @phase) is not :verdict(_) { identical(@stage, old @stage) }
 
+  if @is_paused { return @resume() }
   @is_asking_to_quit = false
-  if @is_paused {
-    @is_paused = false
-    return
-  }
-
   match @phase {
     :playbill => @phase = :rolling
     :rolling => {}
     :dancing(routine) => @phase = :verdict(routine)
-    :verdict(_) => {
-      if @has_passed_act() {
-        if @act.next() is none and @verdict_ticks < ticks_to_read_score { return }
-        (@act, @earlier_acts_coins) = match @act.next() {
-          some(next) => (next, @takings())
-          none => (Act.churchyard, 0)
-        }
+    :verdict(_) => if not @is_holding_final_score() { self = @after_verdict() }
+  }
+}
 
-        @best_earlier_try = 0
-      }
+fn Game.is_holding_final_score(self) -> Bool {
+  @way_on() is :the_end and @verdict_ticks < ticks_to_read_score
+}
 
-      @verdict_ticks = 0
-      @stage = @act.stage(@rng.next())
-      @phase = :playbill
-    }
+fn Game.after_verdict(self) -> Game {
+  match @way_on() {
+    :same_act => @another_try()
+    :next_act(next) => Game { ..new_try(next, @rng), earlier_acts_coins: @takings() }
+    :the_end => new_try(:churchyard, @rng)
   }
 }
 
@@ -401,10 +414,13 @@ pub fn Game.restart(edit self) {
   // It neither costs nor earns a coin, and this act's coins stay apart from the earlier acts'.
   claim @takings() == (old self).takings() and @earlier_acts_coins == old @earlier_acts_coins
 
-  @best_earlier_try = @best_try()
-  @is_asking_to_quit = false
-  @is_paused = false
-  @verdict_ticks = 0
-  @stage = @act.stage(@rng.next())
-  @phase = :playbill
+  self = @another_try()
+}
+
+fn Game.another_try(self) -> Game {
+  Game {
+    ..new_try(@act, @rng),
+    earlier_acts_coins: @earlier_acts_coins,
+    best_earlier_try: @best_try(),
+  }
 }

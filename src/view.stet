@@ -55,7 +55,7 @@ fn handle_events(edit game: Game) {
   if is_pressed(:enter) { game.proceed() }
   if is_pressed(:char('r')) { game.restart() }
   if is_pressed(:char('p')) {
-    if game.is_paused { game.proceed() } else { game.pause() }
+    if game.is_paused { game.resume() } else { game.pause() }
   }
 
   for direction in Direction.all {
