@@ -1,4 +1,6 @@
 // The whole show: each act's playbill, its run and its dance, and the takings.
+part game_spec
+
 import random
 import ./acts { Act }
 import ./dance { Dance }
@@ -32,124 +34,53 @@ pub type Game {
   verdict_ticks: Size = 0,
   rng: random.Rng,
 }
-  // Nobody is judged while a bone that could rejoin still dangles.
-  claim if @phase is :dancing(_) | :verdict(_) { @stage.puppet.skeleton.is_gathered() }
+  // ---- Bones. Trying the strings on the playbill costs none.
+  claim if @phase is :playbill { @has_lost_no_bone() }
+  claim every method { @keeps_joints_while_drawn_in(old self) }
+  claim every method except [restart] { @frees_bones_only_by_ribbon(old self) }
 
-  // Nor before the scenery has gone by, and the player has drawn the strings in.
-  claim if @phase is :dancing(_) | :verdict(_) {
-    @stage.has_rolled_by() and @stage.puppet.grip is :drawn_in
-  }
-
-  // The dance that's shown is the one that this skeleton can do.
-  claim if @phase is :dancing(shown) | :verdict(shown) {
-    every move: Move {
-      shown.routine.has(move) == move.is_open_to(@stage.puppet.skeleton)
-    }
-  }
-
-  claim if @phase is :dancing(shown) | :verdict(shown) { shown.act == @act }
-
-  // Every dance starts with no tips.
-  claim every method {
-    if (old @phase) is :playbill | :rolling { @tips() == 0 }
-  }
-
-  // However badly it's danced, a dance costs no bone, and no hit or tip is taken back.
-  claim every method {
-    if (old @phase) is :dancing(before) | :verdict(before)
-        and @phase is :dancing(after) | :verdict(after) {
-      after.follows(before)
-        and after.tips() >= before.tips()
-        and @stage.puppet.skeleton == old @stage.puppet.skeleton
-    }
-  }
-
-  // Until the next try, no key or tick gives back a snagged bone, except by a ribbon.
-  claim every method except [restart] {
-    every bone: Bone {
-      if (old @stage).state(bone) is :snagged and @stage.state(bone) is not :snagged {
-        ((old @phase) is :rolling and was_untied(bone, old @stage, @stage))
-          or ((old @phase) is :verdict(_) and @phase is :playbill)
-      }
-    }
-  }
-
-  // No key or tick parts a joint and leaves the strings drawn in.
-  claim every method {
-    every bone: Bone {
-      if (old @stage).state(bone) is :attached and @stage.puppet.grip is :drawn_in {
-        @stage.state(bone) is :attached
-      }
-    }
-  }
-
-  // Trying the strings costs no bone.
-  claim if @phase is :playbill {
-    every bone: Bone { @stage.state(bone) is not :snagged }
-  }
-
-  // Every try begins afresh, with a whole skeleton.
-  claim every method {
-    if (old @phase) is :verdict(_) and @phase is not :verdict(_) { @is_new_try() }
-  }
-
-  // Unless it's given up, a run ends only in a dance, and there's no verdict without one.
+  // ---- The order of a try. Unless it's given up, a run ends only in a dance.
   claim every method except [restart] {
     if (old @phase) is :rolling { @phase is :rolling | :dancing(_) }
   }
   claim every method {
     if @phase is :verdict(_) { (old @phase) is :dancing(_) | :verdict(_) }
   }
-
-  // Only a run or a dance can be paused, and unless it's given up, it goes on from just where it
-  // stopped.
-  claim if @is_paused { @phase is :rolling | :dancing(_) }
-  claim every method except [restart] {
-    if @is_paused or (old @is_paused) {
-      identical(@phase, old @phase) and identical(@stage, old @stage)
-    }
+  claim every method {
+    if (old @phase) is :verdict(_) and @phase is not :verdict(_) { @is_new_try() }
   }
 
-  // A run or a dance waits while the player is asked whether to quit. Any other key takes the
-  // question down.
+  // ---- The dance. It waits for the scenery and the bones, and starts with no tips.
+  claim if @phase is :dancing(_) | :verdict(_) { @stage.puppet.skeleton.is_gathered() }
+  claim if @phase is :dancing(_) | :verdict(_) { @has_finished_run() }
+  claim if @phase is :dancing(shown) | :verdict(shown) { @has_bones_for_just(shown.routine) }
+  claim if @phase is :dancing(shown) | :verdict(shown) { shown.act == @act }
+  claim every method {
+    if (old @phase) is :playbill | :rolling { @tips() == 0 }
+  }
+  claim every method { @loses_nothing_by_dancing(old self) }
+
+  // ---- Pauses. A run or a dance also waits for the question, which any other key takes down.
+  claim if @is_paused { @phase is :rolling | :dancing(_) }
+  claim every method except [restart] { @stands_still_in_pause(old self) }
   claim if @is_asking_to_quit and @phase is :rolling | :dancing(_) { @is_paused }
   claim every method except [ask_to_quit, tick] { not @is_asking_to_quit }
 
-  // No act is paid twice, or before its verdict.
+  // ---- Money. No act is paid twice, or before its verdict.
+  claim @earlier_acts_coins <= most_for_an_act * Int(@act) and @best_earlier_try <= most_for_an_act
+  claim every method { @carries_coins_only_from_verdict(old self) }
   claim every method {
-    (@earlier_acts_coins == old @earlier_acts_coins and @best_earlier_try == old @best_earlier_try)
-      or ((old @phase) is :verdict(_) and @phase is :playbill)
+    @takings() >= (old self).takings() or @has_begun_new_show(old self)
   }
-  claim @earlier_acts_coins <= 152 * Int(@act) and @best_earlier_try <= 152
 
-  // Coins that have gone into the takings are never taken back, until a new show starts. That's
-  // only after the last verdict has been up for two seconds.
-  claim every method {
-    @takings() >= (old self).takings()
-      or ((old @act) is :belfry and @act is :churchyard and old @verdict_ticks >= 60)
-  }
-  claim if @phase is not :verdict(_) { @verdict_ticks == 0 }
-  claim every method except [tick] { @verdict_ticks <= old @verdict_ticks }
-
-  // An act is passed just by a try that meets its target, and stays so until the show goes on.
+  // ---- Going on. An act is passed just by meeting its target, and stays so until it's left.
   claim @best_earlier_try == 0 or @best_earlier_try >= @act.target
   claim every method {
     if (old self).has_passed_act() and @act == old @act { @has_passed_act() }
   }
   claim every method except [proceed] { @act == old @act }
-
-// Nothing is left of an earlier try.
-spec fn Game.is_new_try(self) -> Bool {
-  @phase is :playbill
-    and not @is_paused
-    and @tips() == 0
-    and @stage.puppet.skeleton.is_whole()
-    and @stage.puppet.grip is :drawn_in
-    and @stage.puppet.stumble_ticks == 0
-    and @stage.news is none
-    and @stage.stunned_until <= @stage.ticks
-    and @stage.rolled == 0.0
-}
+  claim if @phase is not :verdict(_) { @verdict_ticks == 0 }
+  claim every method except [tick] { @verdict_ticks <= old @verdict_ticks }
 
 pub fn Game.new(seed: u64) -> Game {
   claim result.is_new_try() and result.earlier_acts_coins == 0 and result.best_earlier_try == 0
@@ -179,10 +110,6 @@ pub fn Game.best_tips(self) -> Size {
   }
 }
 
-spec fn Game.has_hit_both(self, move: Move) -> Bool {
-  @phase is :dancing(shown) | :verdict(shown) and shown.has_hit_both(move)
-}
-
 pub fn Game.pay_and_tips(self) -> Size {
   // A move is tipped once if there are bones for it and both its cues were hit, and otherwise not.
   claim result
@@ -190,7 +117,7 @@ pub fn Game.pay_and_tips(self) -> Size {
       if move.is_open_to(@stage.puppet.skeleton) and @has_hit_both(move) { move.tip() } else { 0 }
     })
 
-  claim pay(@stage.puppet.skeleton) <= result <= 152
+  claim pay(@stage.puppet.skeleton) <= result <= most_for_an_act
 
   pay(@stage.puppet.skeleton) + @tips()
 }
@@ -353,7 +280,7 @@ pub fn Game.proceed(edit self) {
   spec earned = pay(old @stage.puppet.skeleton) + (old self).tips()
   spec best = max(old @best_earlier_try, earned)
   claim if (old @phase) is :verdict(_) and best >= (old @act).target {
-    if (old @act) is :belfry and old @verdict_ticks < 60 {
+    if (old @act) is :belfry and old @verdict_ticks < two_seconds {
       identical(self, Game { ..old self, is_asking_to_quit: false })
     } else if (old @act) is :belfry {
       @act is :churchyard and @earlier_acts_coins == 0 and @best_earlier_try == 0
