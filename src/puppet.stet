@@ -280,6 +280,25 @@ fn Body.accelerate(edit self, pull: Point) {
   @at = @at.plus(@velocity.times(tick_seconds))
 }
 
+// Moves the body down by this much, or up if it's negative, and stops its rise or fall.
+pub fn Body.slide(edit self, down: F64) {
+  @at.y += down
+  @velocity.y = 0.0
+}
+
+// Slides the body after undoing this tick's pull of its string, which is towards the wrong height.
+pub fn Body.drag(edit self, down: F64) {
+  @at.y -= @velocity.y * tick_seconds
+  @slide(down)
+}
+
+// Moves the body across, as a wall does, which stops it and sets it spinning.
+pub fn Body.push_back(edit self, across: F64) {
+  @at.x += across
+  @velocity.x = 0.0
+  @spin += across
+}
+
 // Joins a bone that has come near enough to its place. They join one to a tick, in a ripple.
 pub fn Puppet.snap_joint(edit self) {
   // No bone joins while the strings are wide, and none is ever parted or freed by this.

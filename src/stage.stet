@@ -229,42 +229,54 @@ fn Stage.press_on_flats(edit self, bone: Bone, from_x: F64) {
     }
   }
 
-  is_loose = @puppet.skeleton.state(bone) is :dangling or (bone is :skull and @puppet.grip is :wide)
-  pressed = replace(edit @ticks_pressed[Int(bone)], 0) + 1
-  if not is_loose { return }
+  // Only an unbroken press counts, so the count goes back to 0 unless a flat holds the bone again.
+  pressed = @ticks_pressed[Int(bone)] + 1
+  @ticks_pressed[Int(bone)] = 0
+  if not @is_loose(bone) { return }
 
-  for edit flat in @scenery.flats {
-    edit body = @puppet.bodies[Int(bone)]
-    way_out = flat.way_out(body.at, extent(bone), from_x) else continue
-
-    // A flat that has left the stage lets a bone that's behind it straight into its gap.
-    if flat.has_left_stage() {
-      if way_out.x < 0.0 { (body.at.y, body.velocity.y) = (body.at.y + way_out.y, 0.0) }
-      continue
+  for at in 0..@scenery.flats.size {
+    match contact(@scenery.flats[at], bone, @puppet.body(bone).at, from_x) {
+      :clear => {}
+      :slips_in(down) => @puppet.body(bone).slide(down)
+      :held_back(way_out) => {
+        @puppet.body(bone).push_back(way_out.x)
+        @ticks_pressed[Int(bone)] = pressed
+        if pressed >= ticks_to_snag { @snag_or_drag(bone, flat_at: at, down: way_out.y) }
+      }
     }
+  }
+}
 
-    if way_out.y.abs() <= max(slack, way_out.x.abs()) {
-      body.at.y += way_out.y
-      body.velocity.y = 0.0
-      continue
-    }
+// Returns whether the bone hangs on its own string.
+fn Stage.is_loose(self, bone: Bone) -> Bool {
+  @state(bone) is :dangling or (bone is :skull and @puppet.grip is :wide)
+}
 
-    body.at.x += way_out.x
-    body.velocity.x = 0.0
-    body.spin += way_out.x
-    @ticks_pressed[Int(bone)] = pressed
-    if pressed < ticks_to_snag { continue }
+// What a flat does with a loose bone. `down` is how far below the bone the gap is, so it's negative
+// if the gap is above.
+type Contact = clear | slips_in(down: F64) | held_back(way_out: Point)
 
-    if flat.nails > 0 and @puppet.snag(bone) {
-      flat.nails -= 1
-      @news = News { event: :snagged(bone), tick: @ticks }
-    } else {
-      // This undoes the string's pull, which is towards the wrong height.
-      edit dragged = @puppet.bodies[Int(bone)]
-      dragged.at.y -= dragged.velocity.y * tick_seconds
-      dragged.at.y += way_out.y.clamp(-drag_per_tick, drag_per_tick)
-      dragged.velocity.y = 0.0
-    }
+fn contact(flat: Flat, bone: Bone, center: Point, from_x: F64) -> Contact {
+  way_out = flat.way_out(center, extent(bone), from_x) else return :clear
+  is_behind = way_out.x < 0.0
+  is_near_gap = way_out.y.abs() <= max(slack, way_out.x.abs())
+
+  // Out of sight, a flat holds nothing back. A bone behind it still returns only by the gap.
+  if flat.has_left_stage() {
+    return if is_behind { :slips_in(way_out.y) } else { :clear }
+  }
+
+  if is_near_gap { :slips_in(way_out.y) } else { :held_back(way_out) }
+}
+
+// Snags a bone whose time is up. If it's the skull, or the flat has no nail left, it's dragged
+// towards the gap instead.
+fn Stage.snag_or_drag(edit self, bone: Bone, flat_at: Int, down: F64) {
+  if @scenery.flats[flat_at].nails > 0 and @puppet.snag(bone) {
+    @scenery.flats[flat_at].nails -= 1
+    @report(:snagged(bone))
+  } else {
+    @puppet.body(bone).drag(down.clamp(-drag_per_tick, drag_per_tick))
   }
 }
 
