@@ -286,10 +286,8 @@ fn Stage.pass_hooks(edit self) {
   // A crash may part the bones among hooks, before the player can draw them in again.
   if @is_stunned() { return }
 
-  for edit hook in @scenery.hooks {
-    if steal(edit hook, edit @puppet) is some(bone) {
-      @news = News { event: :stolen(bone), tick: @ticks }
-    }
+  for at in 0..@scenery.hooks.size {
+    if steal(edit @scenery.hooks[at], edit @puppet) is some(bone) { @report(:stolen(bone)) }
   }
 }
 
@@ -368,7 +366,8 @@ fn Stage.pass_ribbons(edit self) {
     }
   }
 
-  for edit ribbon in @scenery.ribbons {
+  for at in 0..@scenery.ribbons.size {
+    edit ribbon = @scenery.ribbons[at]
     tied = ribbon.bone else continue
     is_reached = Bone.all.any(bone => {
       @puppet.skeleton.has(bone) and @puppet.touches(bone, ribbon.end, ribbon_extent)
@@ -377,6 +376,6 @@ fn Stage.pass_ribbons(edit self) {
     if not is_reached { continue }
     @puppet.free(tied)
     ribbon.bone = none
-    @news = News { event: :rescued(tied), tick: @ticks }
+    @report(:rescued(tied))
   }
 }
