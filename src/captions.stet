@@ -5,33 +5,21 @@ import ./cues { Cue, is_lit }
 import ./dance { Dance }
 import ./game { Game }
 import ./geometry { stage_width }
+import ./layout {
+  boards_row, header_row, jumps_left, keys_row, moves_left, moves_row, progress_left,
+  progress_width,
+}
 import ./moves { Move, best_jump, midair_jump, pay }
-import ./picture { Ink, stage_rows }
+import ./palette {
+  black, bright_green, bright_red, dark_green, dark_red, gray, inked, ivory, limelight, red, white,
+  wood, yellow,
+}
+import ./picture { Ink }
 import ./puppet { Direction, ticks_per_second }
 import ./skeleton { Skeleton }
 import ./stage { Event, Stage }
 
-pub const stage_top = 1
-const boards_row = stage_top + stage_rows
-const moves_row = boards_row + 1
-const keys_row = moves_row + 1
-pub const screen_rows = keys_row + 1
-
-const wood: Ink = 94
-const black: Ink = 16
-const limelight: Ink = 229
-pub const gold: Ink = 220
-pub const ivory: Ink = 230
-pub const white: Ink = 231
-pub const gray: Ink = 246
-pub const rust: Ink = 167
-
-const progress_width = 12
 const news_ticks = 3 * ticks_per_second
-
-pub fn inked(ink: Ink, behind: Ink, bold: Bool = false) -> Style {
-  Style { color: :numbered(ink), background: :numbered(behind), bold }
-}
 
 pub fn put_captions(edit frame: Frame, show: Game) {
   put_header(edit frame, show)
@@ -51,21 +39,22 @@ fn put_centered(edit frame: Frame, row: Int, text: Str, style: Style) {
 
 fn put_header(edit frame: Frame, show: Game) {
   title = " Act {Int(show.act) + 1}/{Act.all.size} {show.act.title}"
-  frame.put(0, 0, title.pad_end(stage_width), inked(gold, black, bold: true))
+  frame.put(0, header_row, title.pad_end(stage_width), inked(yellow, black, bold: true))
 
   // The scenery rolls on after its last piece, until the strings are drawn in.
   done =
     (show.stage.rolled / show.stage.length * F64(progress_width)).to_int_clamped(0, progress_width)
-  frame.put(29, 0, "━".repeat(done) + "·".repeat(progress_width - done), inked(gold, black))
+  bar = "━".repeat(done) + "·".repeat(progress_width - done)
+  frame.put(progress_left, header_row, bar, inked(yellow, black))
 
   prices = pay(show.stage.puppet.skeleton.gathered())
   worth = prices + show.tips()
   money = "Dance {worth}  Target {show.act.target}  Takings {show.takings()} "
   is_in_reach = prices + show.best_tips() >= show.act.target
 
-  // In 16 colors, ivory would be the same yellow as gold.
-  ink = if worth >= show.act.target { white } else if is_in_reach { gold } else { rust }
-  frame.put(stage_width - money.size, 0, money, inked(ink, black))
+  // In 16 colors, ivory would come out as yellow.
+  ink = if worth >= show.act.target { white } else if is_in_reach { yellow } else { red }
+  frame.put(stage_width - money.size, header_row, money, inked(ink, black))
 }
 
 fn put_boards(edit frame: Frame, show: Game) {
@@ -85,7 +74,7 @@ fn put_boards(edit frame: Frame, show: Game) {
   }
 
   if notice is some(text) {
-    put_centered(edit frame, boards_row, " {text} ", inked(black, gold, bold: true))
+    put_centered(edit frame, boards_row, " {text} ", inked(black, yellow, bold: true))
   }
 }
 
@@ -112,8 +101,8 @@ fn put_cues(edit frame: Frame, routine: Dance) {
 fn cue_look(cue: Cue) -> (Str, Ink, Ink) {
   match cue.outcome {
     :waiting => (arrow_glyph(cue.arrow), black, ivory)
-    :hit => ("✓", 28, 83)
-    :missed | :lapsed => ("✗", 160, 203)
+    :hit => ("✓", dark_green, bright_green)
+    :missed | :lapsed => ("✗", dark_red, bright_red)
   }
 }
 
@@ -144,7 +133,7 @@ fn describe(event: Event) -> Text {
 // struck out if it's lost.
 fn move_style(is_open: Bool, would_be_open: Bool) -> Style {
   if is_open { return inked(ivory, black, bold: true) }
-  if would_be_open { inked(gray, black) } else { Style { ..inked(rust, black), strike: true } }
+  if would_be_open { inked(gray, black) } else { Style { ..inked(red, black), strike: true } }
 }
 
 fn put_moves(edit frame: Frame, now: Skeleton) {
@@ -154,7 +143,12 @@ fn put_moves(edit frame: Frame, now: Skeleton) {
 
   jumps = jump_titles(gathered)
   can_jump = best_jump(gathered) is not none
-  frame.put(1, moves_row, jumps, move_style(can_jump and jump_titles(now) == jumps, can_jump))
+  frame.put(
+    jumps_left,
+    moves_row,
+    jumps,
+    move_style(can_jump and jump_titles(now) == jumps, can_jump),
+  )
 
   var runs: List<Run> = [Run { text: "│", style: plain }]
   for move in Move.all {
@@ -162,7 +156,7 @@ fn put_moves(edit frame: Frame, now: Skeleton) {
     runs.extend([Run { text: " ", style: plain }, Run { text: move.title, style }])
   }
 
-  frame.put_row(13, moves_row, runs)
+  frame.put_row(moves_left, moves_row, runs)
 }
 
 fn jump_titles(jumper: Skeleton) -> Text {

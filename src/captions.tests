@@ -1,4 +1,5 @@
 import ./helpers { without }
+import ./layout { screen_rows }
 import ./scenery { Scenery, gravestone, lost_property }
 import ./screen { hue }
 import ./skeleton { Bone }

@@ -1,20 +1,20 @@
 // The card that stands on the stage before and after a run.
 import extra/tui { Frame, Style }
 import ./acts { Act }
-import ./captions { gold, gray, inked, ivory, rust, stage_top }
 import ./dance { Dance }
 import ./game { Game }
+import ./layout { card_left, stage_top }
 import ./moves { Move }
 import ./paint_bones { paint_free_bones }
+import ./palette { black, gray, inked, ivory, red, yellow }
 import ./picture { Ink, Picture, stage_rows }
 
-const card_left = 44
 const text_width = 30
-const card_ink: Ink = 16
+const card_ink: Ink = black
 
 type Line { text: Text, style: Style }
 
-fn heading(text: Str) -> Line { Line { text, style: inked(gold, card_ink, bold: true) } }
+fn heading(text: Str) -> Line { Line { text, style: inked(yellow, card_ink, bold: true) } }
 
 fn line(text: Str, ink: Ink = ivory) -> Line { Line { text, style: inked(ink, card_ink) } }
 
@@ -52,7 +52,7 @@ pub fn put_card(edit frame: Frame, show: Game) {
 
 fn printed_card(lines: [Line]) -> Frame {
   var card = Frame.new((text_width + 4, lines.size + 2))
-  border = inked(gold, card_ink)
+  border = inked(yellow, card_ink)
   rule = "─".repeat(text_width + 2)
   card.put(0, 0, "╭{rule}╮", border)
   for at, each_line in lines {
@@ -76,7 +76,7 @@ fn playbill(show: Game) -> List<Line> {
   var lines: List<Line> = [heading("B O N E S   on   S T R I N G S"), line("")]
   lines.extend([heading("Act {Int(act) + 1}: {act.title}"), line("")])
   lines.append(advice(act).lines().map(text => line(text)))
-  lines.extend([line(""), line(goal, gold), line("")])
+  lines.extend([line(""), line(goal, yellow), line("")])
   lines.extend([line("Try the strings, and then", gray), line("press Enter to begin.", gray)])
   lines
 }
@@ -88,7 +88,7 @@ fn tally(shown: Dance, danced: [Move], current: Move?, earned: Int) -> List<Line
     price = priced(move.title, "{move.coins}{tip}")
     lines.push(
       if not shown.routine.has(move) {
-        line(priced(move.title, "no bones for it"), rust)
+        line(priced(move.title, "no bones for it"), red)
       } else if move == current {
         Line { text: price, style: Style { ..heading("").style, reverse: true } }
       } else if danced.has(move) {
@@ -105,7 +105,7 @@ fn tally(shown: Dance, danced: [Move], current: Move?, earned: Int) -> List<Line
 
 fn count_in(routine: Dance) -> List<Line> {
   if routine.is_counting_in() {
-    [line(""), line("Press each arrow in the light.", gold)]
+    [line(""), line("Press each arrow in the light.", yellow)]
   } else {
     []
   }
@@ -115,8 +115,8 @@ fn verdict(show: Game) -> List<Line> {
   if not show.has_met_target() {
     return [
       line(""),
-      line("Boo! The house wanted {show.act.target}.", rust),
-      line("These coins aren't kept.", rust),
+      line("Boo! The house wanted {show.act.target}.", red),
+      line("These coins aren't kept.", red),
     ]
   }
 

@@ -1,5 +1,5 @@
-import ./captions { screen_rows }
 import ./geometry { stage_width }
+import ./layout { screen_rows }
 import ./puppet
 import ./screen { Screen, painted }
 

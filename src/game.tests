@@ -1,8 +1,8 @@
 import ./autopilot { cue_on_mark, dance_until, drift, fumble_to_verdict, play_to_dance, play_well }
+import ./geometry
 import ./helpers { sunken }
 import ./presses { Press, press_due }
 import ./scenery { Scenery }
-import ./geometry
 
 fn Game.wait_seconds(edit self, seconds: Int) {
   for _ in 0..seconds * puppet.ticks_per_second { @tick() }

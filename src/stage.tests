@@ -1,6 +1,6 @@
 import random
 import ./acts { Act }
-import ./geometry { floor_y }
+import ./geometry
 import ./helpers { lost_bones, sunken }
 import ./paint_scenery { paint_scenery }
 import ./presses { Press, press_due }

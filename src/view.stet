@@ -2,11 +2,12 @@
 import extra/term_ui as ui
 import extra/tui { Frame }
 import ./backdrop { backdrop }
-import ./captions { put_captions, screen_rows, stage_top }
+import ./captions { put_captions }
 import ./cards { put_card }
 import ./game { Game }
 import ./geometry { stage_width }
 import ./key_codes { drop_late_letters }
+import ./layout { screen_rows, stage_top }
 import ./paint_bones { paint_puppet, paint_ribbons }
 import ./paint_scenery { paint_scenery }
 import ./puppet { Direction, ticks_per_second }

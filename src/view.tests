@@ -1,10 +1,10 @@
 // What the tests in play/ share: a seat to play from, and ways to read the screen from it.
 import ./acts { Act }
 import ./autopilot { cue_on_mark, drift_to_dance, play_to_dance, play_well }
-import ./captions { white }
 import ./dance { count_in_ticks }
 import ./game { run_without }
 import ./geometry { Point, nearest, point }
+import ./palette { white }
 import ./picture { Ink, stage_rows }
 import ./screen { Cell, Hue, Screen }
 import ./skeleton { Bone }

@@ -2,8 +2,8 @@
 import ../acts { Act }
 import ../autopilot { drift, play_to_dance, play_well }
 import ../backdrop { backdrop }
-import ../captions { stage_top }
 import ../dance { count_in_ticks, ticks_per_move }
+import ../layout { stage_top }
 import ../puppet { ticks_per_second }
 import ../screen { Screen, painted }
 import ../view { Seat, card_text }

@@ -1,10 +1,10 @@
 // The bones stand in front of the cards.
 import extra/tui { Frame }
 import ../autopilot { fumble_to_verdict, play_to_dance }
-import ../captions { stage_top }
 import ../dance { count_in_ticks, ticks_per_move }
 import ../game { Game }
 import ../geometry { point }
+import ../layout { stage_top }
 import ../paint_bones { paint_puppet }
 import ../puppet { ticks_per_second }
 import ../screen { Screen, painted }

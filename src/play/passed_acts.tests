@@ -1,6 +1,6 @@
 // Playing an act again after it has been passed.
 import ../autopilot { dance_until, play_to_dance }
-import ../captions { rust }
+import ../palette { red }
 import ../view { Seat, seat_at_dance }
 
 test "r after a cheer keeps the act's coins, and the act is paid once, for its best try" {
@@ -56,5 +56,5 @@ test "a flop in a passed act turns the header red, and the card still names the 
   expect playbill.contains("Passed. Your best is 100.") and playbill.contains("Takings 252\n")
 
   expect seat.flop().last() == "Next: The Haunted Library"
-  expect seat.header_is("Dance 2  Target 35  Takings 252", rust)
+  expect seat.header_is("Dance 2  Target 35  Takings 252", red)
 }

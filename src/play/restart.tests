@@ -1,7 +1,7 @@
 // Giving up a try by r.
 import ../autopilot { dance_until, play_to_dance }
-import ../captions { rust, white }
 import ../cues { ticks_per_beat }
+import ../palette { red, white }
 import ../puppet { ticks_per_second }
 import ../skeleton { Bone }
 import ../view { Seat, boards, intermission, right_arrow, seat_at_dance }
@@ -11,7 +11,7 @@ test "r gives up a run that has lost the ribcage, and the new scenery waits for 
   first = seat.game.stage.scenery
   _ = seat.press(" \r")
   while seat.game.stage.state(:ribs) is not :snagged { seat.game.tick() }
-  expect seat.header_is("Dance 2  ", rust) and boards(seat.screen()).contains("ribcage")
+  expect seat.header_is("Dance 2  ", red) and boards(seat.screen()).contains("ribcage")
 
   _ = seat.press("r")
   seat.expect_new_try(:churchyard, takings: 0)
