@@ -1,8 +1,6 @@
 // The lines of text above and below the stage.
 import extra/tui { Frame, Run, Style }
 import ./acts { Act }
-import ./cues { Cue, is_lit }
-import ./dance { Dance }
 import ./game { Game }
 import ./geometry { stage_width }
 import ./layout {
@@ -10,12 +8,8 @@ import ./layout {
   progress_width,
 }
 import ./moves { Move, best_jump, midair_jump, pay }
-import ./palette {
-  black, bright_green, bright_red, dark_green, dark_red, gray, inked, ivory, limelight, red, white,
-  wood, yellow,
-}
-import ./picture { Ink }
-import ./puppet { Direction, ticks_per_second }
+import ./palette { black, gray, inked, ivory, red, white, yellow }
+import ./puppet { ticks_per_second }
 import ./skeleton { Skeleton }
 import ./stage { Event, Stage }
 
@@ -23,7 +17,7 @@ const news_ticks = 3 * ticks_per_second
 
 pub fn put_captions(edit frame: Frame, show: Game) {
   put_header(edit frame, show)
-  put_boards(edit frame, show)
+  put_notice(edit frame, show)
   put_moves(edit frame, show.stage.puppet.skeleton)
   put_line(edit frame, keys_row, key_help(show), inked(gray, black))
 }
@@ -57,15 +51,8 @@ fn put_header(edit frame: Frame, show: Game) {
   frame.put(stage_width - money.size, header_row, money, inked(ink, black))
 }
 
-fn put_boards(edit frame: Frame, show: Game) {
-  shift = geometry.nearest(show.stage.rolled)
-  for column in 0..stage_width {
-    plank = if (column + shift) % 10 == 0 { "│" } else { " " }
-    frame.put(column, boards_row, plank, inked(black, wood))
-  }
-
-  if show.phase is :dancing(routine) and not show.is_paused { put_cues(edit frame, routine) }
-
+// Puts any words that are due in the middle of the boards, over whatever is there.
+fn put_notice(edit frame: Frame, show: Game) {
   notice: Text? = match show.phase {
     _ if show.is_asking_to_quit => "Press q again to quit."
     _ if show.is_paused => "Intermission. The audience will wait."
@@ -76,41 +63,6 @@ fn put_boards(edit frame: Frame, show: Game) {
   if notice is some(text) {
     put_centered(edit frame, boards_row, " {text} ", inked(black, yellow, bold: true))
   }
-}
-
-fn put_cues(edit frame: Frame, routine: Dance) {
-  // The light has a texture, so that it can still be seen when colors are off.
-  for column in 0..stage_width {
-    if is_lit(routine.act, column) { frame.put(column, boards_row, "░", inked(ivory, limelight)) }
-  }
-
-  for beat, cue in routine.cues {
-    column = routine.column(beat)
-    (glyph, lit_ink, unlit_ink) = cue_look(cue)
-    style = if is_lit(routine.act, column) {
-      inked(lit_ink, limelight, bold: true)
-    } else {
-      inked(unlit_ink, black)
-    }
-
-    frame.put(column, boards_row, glyph, style)
-  }
-}
-
-// Returns a cue's glyph, and its inks in the light and out of it.
-fn cue_look(cue: Cue) -> (Str, Ink, Ink) {
-  match cue.outcome {
-    :waiting => (arrow_glyph(cue.arrow), black, ivory)
-    :hit => ("✓", dark_green, bright_green)
-    :missed | :lapsed => ("✗", dark_red, bright_red)
-  }
-}
-
-table arrow_glyph(arrow: Direction) -> Str {
-  :left  => "←"
-  :right => "→"
-  :up    => "↑"
-  :down  => "↓"
 }
 
 fn announcement(now: Stage) -> Text? {

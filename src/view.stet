@@ -2,6 +2,7 @@
 import extra/term_ui as ui
 import extra/tui { Frame }
 import ./backdrop { backdrop }
+import ./boards { put_boards }
 import ./captions { put_captions }
 import ./cards { put_card }
 import ./game { Game }
@@ -76,6 +77,7 @@ fn theater(game: Game) -> Frame {
 
   var frame = Frame.new((stage_width, screen_rows))
   picture.put_on(edit frame, stage_top)
+  put_boards(edit frame, game)
   put_captions(edit frame, game)
   put_card(edit frame, game)
   frame
