@@ -1,17 +1,18 @@
 // The lines of text above and below the stage.
 import extra/tui { Frame, Run, Style }
 import ./acts { Act }
-import ./game { Game }
+import ./game { Game, Outlook }
 import ./geometry { stage_width }
 import ./layout {
   boards_row, header_row, jumps_left, keys_row, moves_left, moves_row, progress_left,
   progress_width,
 }
-import ./moves { Move, best_jump, midair_jump, pay }
+import ./moves { Move, best_jump, midair_jump }
 import ./palette { black, gray, inked, ivory, red, white, yellow }
 import ./puppet { ticks_per_second }
 import ./skeleton { Skeleton }
 import ./stage { Event, Stage }
+import ./picture
 
 const news_ticks = 3 * ticks_per_second
 
@@ -41,14 +42,15 @@ fn put_header(edit frame: Frame, show: Game) {
   bar = "━".repeat(done) + "·".repeat(progress_width - done)
   frame.put(progress_left, header_row, bar, inked(yellow, black))
 
-  prices = pay(show.stage.puppet.skeleton.gathered())
-  worth = prices + show.tips()
-  money = "Dance {worth}  Target {show.act.target}  Takings {show.takings()} "
-  is_in_reach = prices + show.best_tips() >= show.act.target
+  money = "Dance {show.dance_worth()}  Target {show.act.target}  Takings {show.takings()} "
+  frame.put(stage_width - money.size, header_row, money, inked(money_ink(show.outlook()), black))
+}
 
-  // In 16 colors, ivory would come out as yellow.
-  ink = if worth >= show.act.target { white } else if is_in_reach { yellow } else { red }
-  frame.put(stage_width - money.size, header_row, money, inked(ink, black))
+// Ivory won't do for white here, since in 16 colors it comes out as yellow.
+table money_ink(outlook: Outlook) -> picture.Ink {
+  :meets_target => white
+  :needs_tips   => yellow
+  :falls_short  => red
 }
 
 // Puts any words that are due in the middle of the boards, over whatever is there.

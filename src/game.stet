@@ -17,6 +17,9 @@ const ticks_to_read_score = 2 * ticks_per_second
 // verdict keeps the dance as it was when it ended or was skipped.
 pub type Phase = playbill | rolling | dancing(Dance) | verdict(Dance)
 
+// Whether a try's dance is worth the target already, could be with the tips to come, or can't be.
+pub type Outlook = meets_target | needs_tips | falls_short
+
 // Where Enter leads from a verdict.
 pub type WayOn = same_act | next_act(Act) | the_end
 
@@ -145,6 +148,16 @@ pub fn Game.has_met_target(self) -> Bool {
   claim result == (pay(@stage.puppet.skeleton) + @tips() >= @act.target)
 
   @pay_and_tips() >= @act.target
+}
+
+// Returns what the header calls "Dance". Unlike `pay_and_tips`, it counts the bones that would
+// rejoin, so scattering doesn't lower it.
+pub fn Game.dance_worth(self) -> Size { pay(@stage.puppet.skeleton.gathered()) + @tips() }
+
+pub fn Game.outlook(self) -> Outlook {
+  prices = pay(@stage.puppet.skeleton.gathered())
+  if prices + @tips() >= @act.target { return :meets_target }
+  if prices + @best_tips() >= @act.target { :needs_tips } else { :falls_short }
 }
 
 // Returns what this act has been paid so far, which is 0 until it's passed. This try counts from
