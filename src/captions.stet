@@ -9,10 +9,10 @@ import ./layout {
 }
 import ./moves { Move, best_jump, midair_jump }
 import ./palette { black, gray, inked, ivory, red, white, yellow }
+import ./picture
 import ./puppet { ticks_per_second }
 import ./skeleton { Skeleton }
 import ./stage { Event, Stage }
-import ./picture
 
 const news_ticks = 3 * ticks_per_second
 

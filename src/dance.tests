@@ -1,9 +1,8 @@
 import ./helpers { without }
-import ./puppet { Puppet }
 import ./skeleton { Bone }
 
 // Returns the dance of a skeleton that has lost these bones, at the start of its first move.
-fn counted_in(lost: [Bone]) -> Dance {
+pub fn counted_in(lost: [Bone]) -> Dance {
   var routine = Dance.of(without(lost), :churchyard, 1)
   while routine.is_counting_in() { routine.tick() }
   routine
@@ -42,42 +41,6 @@ test "a dance earns the skeleton's pay by its end" (lost: List<Bone>) {
   var routine = Dance.of(dancer, :churchyard, 1)
   while not routine.is_over() { routine.tick() }
   expect routine.earned() == moves.pay(dancer)
-}
-
-test "every move visibly moves a bone, and stays on the stage" {
-  move = each(Move.all)
-  var dancer = Puppet.new(), furthest = 0.0
-  dancer.perform(choreography(move, 0.0))
-  start = dancer.bodies
-  for tick in 0..ticks_per_move {
-    dancer.perform(choreography(move, F64(tick) / F64(ticks_per_move)))
-    for at, body in dancer.bodies {
-      furthest = max(furthest, body.at.distance(start[at].at))
-      expect 2.0 < body.at.y < geometry.floor_y
-    }
-  }
-
-  expect furthest > 1.5
-}
-
-test "the dance takes each move's own pose, in turn" {
-  var routine = counted_in([])
-  for move in Move.all {
-    for tick in 0..ticks_per_move {
-      expect routine.pose() == choreography(move, F64(tick) / F64(ticks_per_move))
-      routine.tick()
-    }
-  }
-}
-
-test "a bare skull's Nod is as deep as a whole skeleton's, and goes no lower than it rests" {
-  var bare = counted_in([:ribs]), whole = counted_in([])
-  for _ in 0..ticks_per_move {
-    expect bare.pose().head == whole.pose().head.minus(point(0.0, nod_depth))
-    expect bare.pose().head.y <= 0.0
-    bare.tick()
-    whole.tick()
-  }
 }
 
 // Returns a whole skeleton's dance, at this tick of its first beat.

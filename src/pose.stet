@@ -1,8 +1,11 @@
-// The shapes of the bones, and where each one sits when they're joined.
+// The shapes of the bones, the poses that they take, and where each one sits when they're joined.
+import math { tau }
 import ./geometry { Point, heading, point }
+import ./moves { Move }
 import ./skeleton { Bone }
 
 pub const limb_length = 4.0
+const nod_depth = 1.4
 
 // How far a bone reaches from its middle, across and up or down.
 pub table extent(bone: Bone) -> Point {
@@ -70,6 +73,81 @@ pub const tucked = Pose {
   right_arm: Limb { upper: 1.2, lower: 2.4 },
   left_leg: Limb { upper: 0.9, lower: -0.6 },
   right_leg: Limb { upper: 0.9, lower: -0.6 },
+}
+
+// Returns the pose of a dance move. `progress` runs from 0 to 1, over the move's two beats.
+pub fn dancing(move: Move, progress: F64, is_bare_skull: Bool) -> Pose {
+  held = choreography(move, progress)
+
+  // A bare skull rests on the boards, so its string lifts it to make room for the nod.
+  if is_bare_skull { raised(held, nod_depth) } else { held }
+}
+
+// Both sides are posed, since either may be missing.
+fn choreography(move: Move, progress: F64) -> Pose {
+  beat = (progress * 2.0 * tau).sin()
+  shiver = (progress * 6.0 * tau).sin()
+  lift = beat.abs()
+  left = max(beat, 0.0)
+  right = max(-beat, 0.0)
+  akimbo = limb(0.9, -0.7)
+  match move {
+    :nod => Pose { head: point(beat * 1.4, lift * nod_depth) }
+    :rattle => with_arms(Pose { chest: point(shiver * 1.4, 0.0) }, limb(0.7, 0.5 * shiver))
+    :sway => {
+      hips = point(beat * 2.4, 0.0)
+      legs = Pose {
+        hips,
+        left_leg: limb(0.3 * beat, 0.3 * beat),
+        right_leg: limb(-0.3 * beat, -0.3 * beat),
+      }
+
+      with_arms(legs, akimbo)
+    }
+    :shrug => with_arms(Pose { head: point(0.0, lift * 1.6) }, limb(0.4 + lift, 2.2 * lift))
+    :wave => Pose {
+      left_arm: limb(1.9 + 0.3 * beat, 2.6 + 0.8 * beat),
+      right_arm: limb(1.9 - 0.3 * beat, 2.6 - 0.8 * beat),
+    }
+    :knock => {
+      knees = limb(0.3 + 0.6 * shiver, -0.6 * shiver)
+      with_arms(Pose { left_leg: knees, right_leg: knees }, limb(0.6, -0.9))
+    }
+    :kick => {
+      legs = Pose {
+        left_leg: limb(1.3 * left, 1.6 * left),
+        right_leg: limb(1.3 * right, 1.6 * right),
+      }
+
+      with_arms(legs, limb(1.4, 1.6))
+    }
+    :jazz_hands => {
+      legs = Pose { left_leg: limb(0.4, 0.3), right_leg: limb(0.4, 0.3) }
+      with_arms(legs, limb(1.0 + lift, 2.2 + 0.6 * shiver))
+    }
+    :can_can => {
+      legs = Pose {
+        left_leg: limb(1.9 * left, 2.6 * left),
+        right_leg: limb(1.9 * right, 2.6 * right),
+      }
+
+      raised(with_arms(legs, akimbo), 3.0 * lift)
+    }
+    :macabre => {
+      // It leaps into the splits, and its skull flies off its neck.
+      arc = (progress * tau / 2.0).sin()
+      splits = limb(1.6 * arc, 1.6 * arc)
+      legs = Pose { head: point(2.0 * beat, -5.0 * arc), left_leg: splits, right_leg: splits }
+      raised(with_arms(legs, limb(2.4 * arc, progress * 2.0 * tau)), 8.0 * arc)
+    }
+  }
+}
+
+fn with_arms(held: Pose, arm: Limb) -> Pose { Pose { ..held, left_arm: arm, right_arm: arm } }
+
+fn raised(held: Pose, height: F64) -> Pose {
+  up = point(0.0, -height)
+  Pose { ..held, head: held.head.plus(up), chest: held.chest.plus(up), hips: held.hips.plus(up) }
 }
 
 // A bone's middle, and the way that it points.
