@@ -53,11 +53,11 @@ pub fn fly(edit stage: Stage) {
 }
 
 // Plays from the playbill to the verdict.
-pub fn play_well(edit show: Game) {
-  play_to_dance(edit show)
+pub fn play_well(edit game: Game) {
+  play_to_dance(edit game)
   for _ in 0..longest_act {
-    show.tick()
-    if show.phase is :verdict(_) { return }
+    game.tick()
+    if game.phase is :verdict(_) { return }
   }
 
   panic("the dance didn't end")
@@ -65,28 +65,28 @@ pub fn play_well(edit show: Game) {
 
 // To miss the last flat, it draws the strings in and walks into it.
 pub fn play_to_dance(
-  edit show: Game,
+  edit game: Game,
   misses_last_flat: Bool = false,
   ends_far_right: Bool = false,
 ) {
-  show.proceed()
+  game.proceed()
   for _ in 0..longest_act {
-    if ends_far_right and show.stage.scenery.flats.all(flat => flat.x < 0.0) { show.steer(:right) }
+    if ends_far_right and game.stage.scenery.flats.all(flat => flat.x < 0.0) { game.steer(:right) }
     is_careless = misses_last_flat
-      and show.stage.news is none
-      and show.stage.scenery.flats.all(flat => flat.x < 60.0)
-    chosen = if is_careless { draw_in(show.stage) } else { next_press(show.stage) }
-    if chosen is some(press) { press.on_game(edit show) }
-    show.tick()
-    if show.phase is :dancing(_) { return }
+      and game.stage.news is none
+      and game.stage.scenery.flats.all(flat => flat.x < 60.0)
+    chosen = if is_careless { draw_in(game.stage) } else { next_press(game.stage) }
+    if chosen is some(press) { press.on_game(edit game) }
+    game.tick()
+    if game.phase is :dancing(_) { return }
   }
 
   panic("the act didn't end")
 }
 
 // Returns the beat and the arrow of the cue that's at the puppet's mark.
-pub fn cue_on_mark(show: Game) -> (Int, Direction)? {
-  :dancing(routine) = show.phase else return none
+pub fn cue_on_mark(game: Game) -> (Int, Direction)? {
+  :dancing(routine) = game.phase else return none
   for beat, cue in routine.cues {
     if routine.column(beat) == puppet.mark_column { return (beat, cue.arrow) }
   }
@@ -95,48 +95,48 @@ pub fn cue_on_mark(show: Game) -> (Int, Direction)? {
 }
 
 // Dances until this beat is about to begin, and hits every cue before it but those that it skips.
-pub fn dance_until(edit show: Game, end: Int, skipped: [Int] = []) {
-  while show.phase is :dancing(routine) and routine.column(end) > cues.cue_column(0) {
-    if cue_on_mark(show) is some((beat, arrow)) and not skipped.has(beat) { show.steer(arrow) }
-    show.tick()
+pub fn dance_until(edit game: Game, end: Int, skipped: [Int] = []) {
+  while game.phase is :dancing(routine) and routine.column(end) > cues.cue_column(0) {
+    if cue_on_mark(game) is some((beat, arrow)) and not skipped.has(beat) { game.steer(arrow) }
+    game.tick()
   }
 }
 
 // Leaves the strings wide until all of the scenery has gone by.
-pub fn drift(edit show: Game) {
-  show.toggle()
-  show.proceed()
-  while not show.stage.has_rolled_by() { show.tick() }
+pub fn drift(edit game: Game) {
+  game.toggle()
+  game.proceed()
+  while not game.stage.has_rolled_by() { game.tick() }
 }
 
 // Drifts through the run and then draws the strings in, which leaves a bare skull to dance.
-pub fn drift_to_dance(edit show: Game) {
-  drift(edit show)
-  show.toggle()
-  while show.phase is :rolling { show.tick() }
+pub fn drift_to_dance(edit game: Game) {
+  drift(edit game)
+  game.toggle()
+  while game.phase is :rolling { game.tick() }
 }
 
 // Presses keys at random on the playbill, in the run and in the dance, and then watches the
 // verdict. It calls `check` after every tick.
-pub fn fumble_to_verdict(edit show: Game, seed: u64, check: fn(Game)) {
+pub fn fumble_to_verdict(edit game: Game, seed: u64, check: fn(Game)) {
   var rng = random.new(seed), ticks_of_verdict = 0
   for tick in 0..longest_act {
-    if tick == 3 * ticks_per_second { show.proceed() }
-    if show.phase is :dancing(_) {
-      if rng.below(20) == 0 { show.steer(Direction.all[rng.below(Direction.all.size)]) }
-    } else if show.stage.has_rolled_by() {
-      if show.stage.puppet.grip is :wide { show.toggle() }
+    if tick == 3 * ticks_per_second { game.proceed() }
+    if game.phase is :dancing(_) {
+      if rng.below(20) == 0 { game.steer(Direction.all[rng.below(Direction.all.size)]) }
+    } else if game.stage.has_rolled_by() {
+      if game.stage.puppet.grip is :wide { game.toggle() }
     } else if tick % ticks_per_key == 0 {
       // An arrow comes in a run, as if held.
       match Direction.all.get(rng.below(Direction.all.size + 1)) {
-        some(direction) => for _ in 0..=rng.below(8) { show.steer(direction) }
-        none => show.toggle()
+        some(direction) => for _ in 0..=rng.below(8) { game.steer(direction) }
+        none => game.toggle()
       }
     }
 
-    show.tick()
-    check(show)
-    if show.phase is :verdict(_) { ticks_of_verdict += 1 }
+    game.tick()
+    check(game)
+    if game.phase is :verdict(_) { ticks_of_verdict += 1 }
     if ticks_of_verdict == ticks_per_second { return }
   }
 

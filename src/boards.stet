@@ -13,14 +13,14 @@ import ./puppet { Direction }
 
 const plank_width = 10
 
-pub fn put_boards(edit frame: Frame, show: Game) {
-  shift = nearest(show.stage.rolled)
+pub fn put_boards(edit frame: Frame, game: Game) {
+  shift = nearest(game.stage.rolled)
   for column in 0..stage_width {
     plank = if (column + shift) % plank_width == 0 { "│" } else { " " }
     frame.put(column, boards_row, plank, inked(black, wood))
   }
 
-  if show.phase is :dancing(routine) and not show.is_paused { put_cues(edit frame, routine) }
+  if game.phase is :dancing(routine) and not game.is_paused { put_cues(edit frame, routine) }
 }
 
 fn put_cues(edit frame: Frame, routine: Dance) {

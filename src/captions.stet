@@ -9,18 +9,18 @@ import ./layout {
 }
 import ./moves { Move, best_jump, midair_jump }
 import ./palette { black, gray, inked, ivory, red, white, yellow }
-import ./picture
+import ./picture { Ink }
 import ./puppet { ticks_per_second }
 import ./skeleton { Skeleton }
 import ./stage { Event, Stage }
 
 const news_ticks = 3 * ticks_per_second
 
-pub fn put_captions(edit frame: Frame, show: Game) {
-  put_header(edit frame, show)
-  put_notice(edit frame, show)
-  put_moves(edit frame, show.stage.puppet.skeleton)
-  put_line(edit frame, keys_row, key_help(show), inked(gray, black))
+pub fn put_captions(edit frame: Frame, game: Game) {
+  put_header(edit frame, game)
+  put_notice(edit frame, game)
+  put_moves(edit frame, game.stage.puppet.skeleton)
+  put_line(edit frame, keys_row, key_help(game), inked(gray, black))
 }
 
 fn put_line(edit frame: Frame, row: Int, text: Str, style: Style) {
@@ -32,33 +32,33 @@ fn put_centered(edit frame: Frame, row: Int, text: Str, style: Style) {
   frame.put((stage_width - text.char_count()) / 2, row, text, style)
 }
 
-fn put_header(edit frame: Frame, show: Game) {
-  title = " Act {Int(show.act) + 1}/{Act.all.size} {show.act.title}"
+fn put_header(edit frame: Frame, game: Game) {
+  title = " Act {Int(game.act) + 1}/{Act.all.size} {game.act.title}"
   frame.put(0, header_row, title.pad_end(stage_width), inked(yellow, black, bold: true))
 
   // The scenery rolls on after its last piece, until the strings are drawn in.
   done =
-    (show.stage.rolled / show.stage.length * F64(progress_width)).to_int_clamped(0, progress_width)
+    (game.stage.rolled / game.stage.length * F64(progress_width)).to_int_clamped(0, progress_width)
   bar = "━".repeat(done) + "·".repeat(progress_width - done)
   frame.put(progress_left, header_row, bar, inked(yellow, black))
 
-  money = "Dance {show.dance_worth()}  Target {show.act.target}  Takings {show.takings()} "
-  frame.put(stage_width - money.size, header_row, money, inked(money_ink(show.outlook()), black))
+  money = "Dance {game.dance_worth()}  Target {game.act.target}  Takings {game.takings()} "
+  frame.put(stage_width - money.size, header_row, money, inked(money_ink(game.outlook()), black))
 }
 
 // Ivory won't do for white here, since in 16 colors it comes out as yellow.
-table money_ink(outlook: Outlook) -> picture.Ink {
+table money_ink(outlook: Outlook) -> Ink {
   :meets_target => white
   :needs_tips   => yellow
   :falls_short  => red
 }
 
 // Puts any words that are due in the middle of the boards, over whatever is there.
-fn put_notice(edit frame: Frame, show: Game) {
-  notice: Text? = match show.phase {
-    _ if show.is_asking_to_quit => "Press q again to quit."
-    _ if show.is_paused => "Intermission. The audience will wait."
-    :rolling => announcement(show.stage)
+fn put_notice(edit frame: Frame, game: Game) {
+  notice: Text? = match game.phase {
+    _ if game.is_asking_to_quit => "Press q again to quit."
+    _ if game.is_paused => "Intermission. The audience will wait."
+    :rolling => announcement(game.stage)
     else => none
   }
 
@@ -118,14 +118,14 @@ fn jump_titles(jumper: Skeleton) -> Text {
   if midair_jump(jumper) is some(second) { "{first.title}+{second.title}" } else { first.title }
 }
 
-fn key_help(show: Game) -> Text {
-  strings = match show.stage.puppet.grip {
+fn key_help(game: Game) -> Text {
+  strings = match game.stage.puppet.grip {
     :wide => "Space draw in   ←→↑↓ steer"
     :drawn_in => "Space scatter   ←→ walk   ↑ jump"
   }
 
-  keys: Text = match show.phase {
-    _ if show.is_paused => "p or Enter go on"
+  keys: Text = match game.phase {
+    _ if game.is_paused => "p or Enter go on"
     :playbill => "{strings}   Enter begin"
     :rolling => "{strings}   p pause"
     :dancing(_) => "←→↑↓ dance   p pause   Enter skip"

@@ -28,24 +28,24 @@ table advice(act: Act) -> Str {
   :belfry     => "The last act is the fastest.\nBreak a leg!"
 }
 
-pub fn put_card(edit frame: Frame, show: Game) {
-  lines = match show.phase {
+pub fn put_card(edit frame: Frame, game: Game) {
+  lines = match game.phase {
     :rolling => return
-    :playbill => playbill(show)
+    :playbill => playbill(game)
     :dancing(routine) =>
       tally(routine, routine.danced(), routine.current(), routine.earned()) + count_in(routine)
     :verdict(routine) =>
-      tally(routine, Move.all, none, show.pay_and_tips()) + verdict(show) + way_on(show)
+      tally(routine, Move.all, none, game.pay_and_tips()) + verdict(game) + way_on(game)
   }
 
   // A tally starts at the top, so that it stays put when the verdict is added.
-  is_tally = show.phase is :dancing(_) | :verdict(_)
+  is_tally = game.phase is :dancing(_) | :verdict(_)
   top = if is_tally { 1 } else { (stage_rows - lines.size) / 2 - 1 }
   var card = printed_card(lines)
 
   // The bones that aren't snagged stand in front of it.
   var bones = Picture.new((_, _) => card_ink)
-  paint_free_bones(edit bones, show.stage.puppet)
+  paint_free_bones(edit bones, game.stage.puppet)
   bones.put_pixels_on(edit card, card_left, top)
   frame.put_frame(card_left, stage_top + top, card)
 }
@@ -65,10 +65,10 @@ fn printed_card(lines: [Line]) -> Frame {
   card
 }
 
-fn playbill(show: Game) -> List<Line> {
-  act = show.act
-  goal = if show.has_passed_act() {
-    "Passed. Your best is {show.best_earlier_try}."
+fn playbill(game: Game) -> List<Line> {
+  act = game.act
+  goal = if game.has_passed_act() {
+    "Passed. Your best is {game.best_earlier_try}."
   } else {
     "Earn {act.target} coins to go on."
   }
@@ -111,26 +111,26 @@ fn count_in(routine: Dance) -> List<Line> {
   }
 }
 
-fn verdict(show: Game) -> List<Line> {
-  if not show.has_met_target() {
+fn verdict(game: Game) -> List<Line> {
+  if not game.has_met_target() {
     return [
       line(""),
-      line("Boo! The house wanted {show.act.target}.", red),
+      line("Boo! The house wanted {game.act.target}.", red),
       line("These coins aren't kept.", red),
     ]
   }
 
-  cheer = if show.stage.puppet.skeleton.is_whole() { "A standing ovation!" } else { "Bravo!" }
-  note = line(if show.best_earlier_try > 0 { "Only your best try is paid." } else { "" }, gray)
+  cheer = if game.stage.puppet.skeleton.is_whole() { "A standing ovation!" } else { "Bravo!" }
+  note = line(if game.best_earlier_try > 0 { "Only your best try is paid." } else { "" }, gray)
   [note, heading(cheer)]
 }
 
-fn way_on(show: Game) -> List<Line> {
-  match show.way_on() {
+fn way_on(game: Game) -> List<Line> {
+  match game.way_on() {
     :same_act => [line("Enter plays the act again.", gray)]
     :next_act(next) => [line("Next: {next.title}", gray)]
     :the_end => [
-      heading("The End. Takings: {show.takings()} coins"),
+      heading("The End. Takings: {game.takings()} coins"),
       line("Enter starts a new show.", gray),
     ]
   }

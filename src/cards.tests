@@ -4,22 +4,22 @@ import ./puppet
 import ./screen { Screen, painted }
 
 // Returns the card alone, on a screen of dots.
-fn card_of(show: Game) -> Screen {
+fn card_of(game: Game) -> Screen {
   var frame = Frame.new((stage_width, screen_rows))
   for row in 0..screen_rows { frame.put(0, row, ".".repeat(stage_width), Style {}) }
-  put_card(edit frame, show)
+  put_card(edit frame, game)
   Screen.of(frame, stage_top, [])
 }
 
 test "only the cells of the card that a bone is in give way, and the card shows around the bone" {
-  var show = Game.new(1)
-  clear = card_of(show)
-  if each(false, true) { show.toggle() }
-  for _ in 0..each(5, 8) { show.steer(:right) }
-  for _ in 0..puppet.ticks_per_second { show.tick() }
+  var game = Game.new(1)
+  clear = card_of(game)
+  if each(false, true) { game.toggle() }
+  for _ in 0..each(5, 8) { game.steer(:right) }
+  for _ in 0..puppet.ticks_per_second { game.tick() }
 
-  covered = card_of(show)
-  bones = painted((edit canvas) => paint_free_bones(edit canvas, show.stage.puppet))
+  covered = card_of(game)
+  bones = painted((edit canvas) => paint_free_bones(edit canvas, game.stage.puppet))
   for x in 0..stage_width {
     for y in 0..2 * stage_rows {
       is_on_card = clear.cell(x, y).style.background == :numbered(card_ink)

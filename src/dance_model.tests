@@ -55,13 +55,13 @@ fn Model.tips_where(self, counts: fn(Int) -> Bool) -> Int {
   total
 }
 
-fn expect_same(show: Game, model: Model) {
+fn expect_same(game: Game, model: Model) {
   earned = model.tips_where(beat => model.is_hit(beat))
   worth = model.routine.sum(move => prices[Int(move)]) + earned
-  expect show.tips() == earned and show.pay_and_tips() == worth
-  expect show.best_tips() == model.tips_where(beat => model.is_hit(beat) or model.is_ahead(beat))
-  expect show.is_paused == model.is_paused and (show.phase is :verdict(_)) == model.is_over
-  expect show.takings()
+  expect game.tips() == earned and game.pay_and_tips() == worth
+  expect game.best_tips() == model.tips_where(beat => model.is_hit(beat) or model.is_ahead(beat))
+  expect game.is_paused == model.is_paused and (game.phase is :verdict(_)) == model.is_over
+  expect game.takings()
     == if model.is_over and worth >= targets[Int(model.act)] { worth } else { 0 }
 }
 
@@ -70,33 +70,33 @@ test "whatever is pressed in a dance, it earns what the model does" (
   act: Act,
   seed: u64,
 ) {
-  var show = run_without(lost.first_items(3), act, seed), rng = random.new(seed)
-  while show.phase is :rolling { show.tick() }
-  :dancing(shown) = copy show.phase else panic("a run ends in a dance")
+  var game = run_without(lost.first_items(3), act, seed), rng = random.new(seed)
+  while game.phase is :rolling { game.tick() }
+  :dancing(shown) = copy game.phase else panic("a run ends in a dance")
   var model = Model { act, routine: shown.routine, arrows: shown.cues.map(cue => cue.arrow) }
   while not model.is_over {
     right = model.arrows[max(model.ticks, 0) / 18]
     match rng.below(1000) {
       0 => {
-        show.proceed()
+        game.proceed()
         model.enter()
       }
       1..=10 => {
-        if model.is_paused { show.proceed() } else { show.pause() }
+        if model.is_paused { game.proceed() } else { game.pause() }
         model.is_paused = not model.is_paused
       }
-      11..=20 => show.toggle()
+      11..=20 => game.toggle()
       21..=130 => {
         arrow = if rng.below(5) > 0 { right } else { Direction.all[rng.below(4)] }
-        show.steer(arrow)
+        game.steer(arrow)
         model.press(arrow)
       }
       else => {
-        show.tick()
+        game.tick()
         model.tick()
       }
     }
 
-    expect_same(show, model)
+    expect_same(game, model)
   }
 }

@@ -20,7 +20,7 @@ fn run_on_screen(edit game: Game) -> ui.Ending {
   (ending, received) = terminal.full_screen(time_to_stop, screen => with ScreenIo = screen.io() {
     options = ui.Options { uses_mouse: false }
     ui.run(edit game, options, (edit draft, edit provider) => with ui.View = edit provider {
-      view.show(edit draft)
+      view.render(edit draft)
     })
   })
 

@@ -28,7 +28,7 @@ fn is_pressed(key: tui.Key) -> Bool {
 }
 
 // This runs again after every key or timer, so it changes the state only inside a handler.
-pub fn show(edit game: Game) {
+pub fn render(edit game: Game) {
   // Only Space or a crash parts a joint, and only a crash, a flat or a hook costs a bone.
   claim never uses Skeleton.scatter except [Game.toggle, Stage.crash]
   claim never uses Skeleton.snag except [Stage.crash, Stage.press_on_flats, stage.steal]

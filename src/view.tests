@@ -130,7 +130,7 @@ pub table keys_under(glyph: Char) -> List<Text> {
 // ---- Reading the screen
 
 pub fn Seat.frame(edit self) -> Frame {
-  @session.render((edit provider) => with ui.View = edit provider { show(edit @game) })
+  @session.render((edit provider) => with ui.View = edit provider { render(edit @game) })
 }
 
 // Returns what the view draws of this game, without the cost of a Session.
