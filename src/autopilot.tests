@@ -86,9 +86,9 @@ pub fn play_to_dance(
 
 // Returns the beat and the arrow of the cue that's at the puppet's mark.
 pub fn cue_on_mark(game: Game) -> (Int, Direction)? {
-  :dancing(routine) = game.phase else return none
-  for beat, cue in routine.cues {
-    if routine.column(beat) == puppet.mark_column { return (beat, cue.arrow) }
+  :dancing(dance) = game.phase else return none
+  for beat, cue in dance.cues {
+    if dance.column(beat) == puppet.mark_column { return (beat, cue.arrow) }
   }
 
   none
@@ -96,7 +96,7 @@ pub fn cue_on_mark(game: Game) -> (Int, Direction)? {
 
 // Dances until this beat is about to begin, and hits every cue before it but those that it skips.
 pub fn dance_until(edit game: Game, end: Int, skipped: [Int] = []) {
-  while game.phase is :dancing(routine) and routine.column(end) > cues.cue_column(0) {
+  while game.phase is :dancing(dance) and dance.column(end) > cues.cue_column(0) {
     if cue_on_mark(game) is some((beat, arrow)) and not skipped.has(beat) { game.steer(arrow) }
     game.tick()
   }

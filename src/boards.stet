@@ -20,19 +20,19 @@ pub fn put_boards(edit frame: Frame, game: Game) {
     frame.put(column, boards_row, plank, inked(black, wood))
   }
 
-  if game.phase is :dancing(routine) and not game.is_paused { put_cues(edit frame, routine) }
+  if game.phase is :dancing(dance) and not game.is_paused { put_cues(edit frame, dance) }
 }
 
-fn put_cues(edit frame: Frame, routine: Dance) {
+fn put_cues(edit frame: Frame, dance: Dance) {
   // The light has a texture, so that it can still be seen when colors are off.
   for column in 0..stage_width {
-    if is_lit(routine.act, column) { frame.put(column, boards_row, "░", inked(ivory, limelight)) }
+    if is_lit(dance.act, column) { frame.put(column, boards_row, "░", inked(ivory, limelight)) }
   }
 
-  for beat, cue in routine.cues {
-    column = routine.column(beat)
+  for beat, cue in dance.cues {
+    column = dance.column(beat)
     (glyph, lit_ink, unlit_ink) = cue_look(cue)
-    style = if is_lit(routine.act, column) {
+    style = if is_lit(dance.act, column) {
       inked(lit_ink, limelight, bold: true)
     } else {
       inked(unlit_ink, black)

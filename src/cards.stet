@@ -32,10 +32,10 @@ pub fn put_card(edit frame: Frame, game: Game) {
   lines = match game.phase {
     :rolling => return
     :playbill => playbill(game)
-    :dancing(routine) =>
-      tally(routine, routine.danced(), routine.current(), routine.earned()) + count_in(routine)
-    :verdict(routine) =>
-      tally(routine, Move.all, none, game.pay_and_tips()) + verdict(game) + way_on(game)
+    :dancing(dance) =>
+      tally(dance, dance.danced(), dance.current(), dance.earned()) + count_in(dance)
+    :verdict(dance) =>
+      tally(dance, Move.all, none, game.pay_and_tips()) + verdict(game) + way_on(game)
   }
 
   // A tally starts at the top, so that it stays put when the verdict is added.
@@ -81,13 +81,13 @@ fn playbill(game: Game) -> List<Line> {
   lines
 }
 
-fn tally(shown: Dance, danced: [Move], current: Move?, earned: Int) -> List<Line> {
+fn tally(dance: Dance, danced: [Move], current: Move?, earned: Int) -> List<Line> {
   var lines: List<Line> = [heading("The Dance")]
   for move in Move.all {
-    tip = if shown.is_tipped(move) { " +{move.tip()}" } else { "" }
+    tip = if dance.is_tipped(move) { " +{move.tip()}" } else { "" }
     price = priced(move.title, "{move.coins}{tip}")
     lines.push(
-      if not shown.routine.has(move) {
+      if not dance.routine.has(move) {
         line(priced(move.title, "no bones for it"), red)
       } else if move == current {
         Line { text: price, style: Style { ..heading("").style, reverse: true } }
@@ -103,8 +103,8 @@ fn tally(shown: Dance, danced: [Move], current: Move?, earned: Int) -> List<Line
   lines
 }
 
-fn count_in(routine: Dance) -> List<Line> {
-  if routine.is_counting_in() {
+fn count_in(dance: Dance) -> List<Line> {
+  if dance.is_counting_in() {
     [line(""), line("Press each arrow in the light.", yellow)]
   } else {
     []

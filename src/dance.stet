@@ -12,9 +12,10 @@ import ./skeleton { Skeleton }
 pub const count_in_ticks = 2 * ticks_per_second
 pub const ticks_per_move = beats_per_move * ticks_per_beat
 
-// The moves are kept in order, and each is paid as it ends. Its tip comes at its second hit.
+// Each move is paid as it ends, and its tip comes at its second hit.
 pub type Dance {
   pub readonly act: Act,
+  // The moves that there are bones for, in the order that they're danced.
   pub readonly routine: List<Move>,
   // One for each beat.
   pub readonly cues: List<Cue>,

@@ -3,32 +3,32 @@ import ./skeleton { Bone }
 
 // Returns the dance of a skeleton that has lost these bones, at the start of its first move.
 pub fn counted_in(lost: [Bone]) -> Dance {
-  var routine = Dance.of(without(lost), :churchyard, 1)
-  while routine.is_counting_in() { routine.tick() }
-  routine
+  var dance = Dance.of(without(lost), :churchyard, 1)
+  while dance.is_counting_in() { dance.tick() }
+  dance
 }
 
 test "a dance opens with a count-in of two seconds, in which the puppet stands still" {
-  var routine = Dance.of(without(each(List<Bone>(), [:ribs])), :churchyard, 1)
+  var dance = Dance.of(without(each(List<Bone>(), [:ribs])), :churchyard, 1)
   for _ in 0..2 * ticks_per_second {
-    expect routine.is_counting_in() and not routine.is_over()
-    expect routine.current() is none and routine.earned() == 0 and routine.pose() == Pose {}
-    routine.tick()
+    expect dance.is_counting_in() and not dance.is_over()
+    expect dance.current() is none and dance.earned() == 0 and dance.pose() == Pose {}
+    dance.tick()
   }
 
-  expect not routine.is_counting_in() and routine.current() == :nod
+  expect not dance.is_counting_in() and dance.current() == :nod
 }
 
 test "each move is paid as it ends" {
-  var routine = counted_in([:pelvis, :left_arm])
+  var dance = counted_in([:pelvis, :left_arm])
   for (move, earned) in [(Move.nod, 0), (Move.rattle, 2), (Move.wave, 7)] {
     for _ in 0..ticks_per_move {
-      expect routine.current() == move and routine.earned() == earned
-      routine.tick()
+      expect dance.current() == move and dance.earned() == earned
+      dance.tick()
     }
   }
 
-  expect routine.is_over() and routine.current() is none and routine.earned() == 17
+  expect dance.is_over() and dance.current() is none and dance.earned() == 17
 }
 
 test "only the moves that there are bones for have cues, two each" {
@@ -38,16 +38,16 @@ test "only the moves that there are bones for have cues, two each" {
 
 test "a dance earns the skeleton's pay by its end" (lost: List<Bone>) {
   dancer = without(lost.first_items(3))
-  var routine = Dance.of(dancer, :churchyard, 1)
-  while not routine.is_over() { routine.tick() }
-  expect routine.earned() == moves.pay(dancer)
+  var dance = Dance.of(dancer, :churchyard, 1)
+  while not dance.is_over() { dance.tick() }
+  expect dance.earned() == moves.pay(dancer)
 }
 
 // Returns a whole skeleton's dance, at this tick of its first beat.
 fn in_first_beat(act: Act, tick: Int) -> Dance {
-  var routine = Dance.of(without([]), act, 1)
-  for _ in 0..count_in_ticks + tick { routine.tick() }
-  routine
+  var dance = Dance.of(without([]), act, 1)
+  for _ in 0..count_in_ticks + tick { dance.tick() }
+  dance
 }
 
 fn other_than(arrow: Direction) -> List<Direction> { Direction.all.filter(other => other != arrow) }
@@ -56,39 +56,39 @@ test "the right arrow hits just while its cue is in the light, and a wrong one n
   (act, first, last) = each((Act.churchyard, 3, 14), (Act.belfry, 6, 11))
   for tick in 0..ticks_per_beat {
     for arrow in Direction.all {
-      var routine = in_first_beat(act, tick)
-      is_hit = arrow == routine.cues[0].arrow and first <= tick <= last
-      expect routine.answer(arrow) == not is_hit
-      expect routine.cues[0].outcome == if is_hit { :hit } else { :missed }
-      expect routine.cues[1..].all(cue => cue.outcome is :waiting)
+      var dance = in_first_beat(act, tick)
+      is_hit = arrow == dance.cues[0].arrow and first <= tick <= last
+      expect dance.answer(arrow) == not is_hit
+      expect dance.cues[0].outcome == if is_hit { :hit } else { :missed }
+      expect dance.cues[1..].all(cue => cue.outcome is :waiting)
     }
   }
 }
 
 test "the first arrow in a beat decides its cue, for good" {
-  var routine = in_first_beat(each(Act.churchyard, Act.belfry), 8)
-  right = routine.cues[0].arrow
+  var dance = in_first_beat(each(Act.churchyard, Act.belfry), 8)
+  right = dance.cues[0].arrow
   wrong = each(other_than(right))
   (first, second, outcome) =
     each((wrong, right, cues.Outcome.missed), (right, wrong, cues.Outcome.hit))
-  _ = routine.answer(first)
-  routine.tick()
-  expect not routine.answer(second)
-  while not routine.is_over() {
-    expect routine.cues[0].outcome == outcome
-    routine.tick()
+  _ = dance.answer(first)
+  dance.tick()
+  expect not dance.answer(second)
+  while not dance.is_over() {
+    expect dance.cues[0].outcome == outcome
+    dance.tick()
   }
 }
 
 test "arrows do nothing in the count-in, or once the dance is over" {
-  var routine = Dance.of(without([:ribs]), :churchyard, 1)
+  var dance = Dance.of(without([:ribs]), :churchyard, 1)
   for _ in 0..count_in_ticks + ticks_per_move + 5 {
-    if routine.is_counting_in() or routine.is_over() {
-      var answered = copy routine
-      expect not answered.answer(Direction.all[routine.ticks.floor_mod(4)])
-      expect answered == routine
+    if dance.is_counting_in() or dance.is_over() {
+      var answered = copy dance
+      expect not answered.answer(Direction.all[dance.ticks.floor_mod(4)])
+      expect answered == dance
     }
 
-    routine.tick()
+    dance.tick()
   }
 }

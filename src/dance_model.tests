@@ -72,8 +72,8 @@ test "whatever is pressed in a dance, it earns what the model does" (
 ) {
   var game = run_without(lost.first_items(3), act, seed), rng = random.new(seed)
   while game.phase is :rolling { game.tick() }
-  :dancing(shown) = copy game.phase else panic("a run ends in a dance")
-  var model = Model { act, routine: shown.routine, arrows: shown.cues.map(cue => cue.arrow) }
+  :dancing(dance) = copy game.phase else panic("a run ends in a dance")
+  var model = Model { act, routine: dance.routine, arrows: dance.cues.map(cue => cue.arrow) }
   while not model.is_over {
     right = model.arrows[max(model.ticks, 0) / 18]
     match rng.below(1000) {

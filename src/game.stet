@@ -56,8 +56,8 @@ pub type Game {
   // ---- The dance. It waits for the scenery and the bones, and starts with no tips.
   claim if @phase is :dancing(_) | :verdict(_) { @stage.puppet.skeleton.is_gathered() }
   claim if @phase is :dancing(_) | :verdict(_) { @has_finished_run() }
-  claim if @phase is :dancing(shown) | :verdict(shown) { @has_bones_for_just(shown.routine) }
-  claim if @phase is :dancing(shown) | :verdict(shown) { shown.act == @act }
+  claim if @phase is :dancing(dance) | :verdict(dance) { @has_bones_for_just(dance.routine) }
+  claim if @phase is :dancing(dance) | :verdict(dance) { dance.act == @act }
   claim every method {
     if (old @phase) is :playbill | :rolling { @tips() == 0 }
   }
@@ -100,7 +100,7 @@ fn new_try(act: Act, take rng: random.Rng) -> Game {
 pub fn Game.tips(self) -> Size {
   match @phase {
     :playbill | :rolling => 0
-    :dancing(routine) | :verdict(routine) => routine.tips()
+    :dancing(dance) | :verdict(dance) => dance.tips()
   }
 }
 
@@ -108,8 +108,8 @@ pub fn Game.tips(self) -> Size {
 pub fn Game.best_tips(self) -> Size {
   match @phase {
     :playbill | :rolling => full_tips(@stage.puppet.skeleton.gathered())
-    :dancing(routine) => routine.best_tips()
-    :verdict(routine) => routine.tips()
+    :dancing(dance) => dance.best_tips()
+    :verdict(dance) => dance.tips()
   }
 }
 
@@ -221,7 +221,7 @@ pub fn Game.steer(edit self, direction: Direction) {
   if @is_paused { return }
   match edit @phase {
     :playbill | :rolling => @stage.steer(direction)
-    :dancing(routine) => if routine.answer(direction) { @stage.puppet.stumble() }
+    :dancing(dance) => if dance.answer(direction) { @stage.puppet.stumble() }
     :verdict(_) => {}
   }
 }
@@ -274,10 +274,10 @@ pub fn Game.tick(edit self) {
         @phase = :dancing(Dance.of(@stage.puppet.skeleton, @act, @rng.next()))
       }
     }
-    :dancing(routine) => {
-      routine.tick()
-      @stage.puppet.perform(routine.pose())
-      if routine.is_over() { @phase = :verdict(routine) }
+    :dancing(dance) => {
+      dance.tick()
+      @stage.puppet.perform(dance.pose())
+      if dance.is_over() { @phase = :verdict(dance) }
     }
     :verdict(_) => {
       @verdict_ticks += 1
@@ -330,7 +330,7 @@ pub fn Game.proceed(edit self) {
   match @phase {
     :playbill => @phase = :rolling
     :rolling => {}
-    :dancing(routine) => @phase = :verdict(routine)
+    :dancing(dance) => @phase = :verdict(dance)
     :verdict(_) => if not @is_holding_final_score() { self = @after_verdict() }
   }
 }

@@ -1,4 +1,5 @@
 import ./autopilot { cue_on_mark, dance_until, drift, fumble_to_verdict, play_to_dance, play_well }
+import ./dance { count_in_ticks, ticks_per_move }
 import ./geometry
 import ./helpers { sunken }
 import ./presses { Press, press_due }
@@ -94,8 +95,8 @@ test "every try has cues of its own" {
     game.act = :churchyard
     game.stage = Stage.new(Scenery {}, 20.0, length: 1.0)
     play_to_dance(edit game)
-    :dancing(routine) = game.phase else panic("it's dancing")
-    arrows = routine.cues.map(cue => cue.arrow)
+    :dancing(dance) = game.phase else panic("it's dancing")
+    arrows = dance.cues.map(cue => cue.arrow)
     expect not drawn.has(arrows)
     drawn.push(arrows)
     game.proceed()
@@ -108,8 +109,8 @@ test "every try that's begun by a restart has heights and cues of its own" {
   for _ in 0..3 {
     layouts.push_unique(game.stage.scenery)
     play_to_dance(edit game)
-    :dancing(routine) = game.phase else panic("it's dancing")
-    drawn.add(routine.cues.map(cue => cue.arrow))
+    :dancing(dance) = game.phase else panic("it's dancing")
+    drawn.add(dance.cues.map(cue => cue.arrow))
     game.restart()
   }
 
@@ -144,10 +145,10 @@ test "the puppet dances every move to its end, if no arrow misses" {
   hits_cues = each(false, true)
   play_to_dance(edit game)
   var expected = Dance.of(game.stage.puppet.skeleton, game.act, 1), dancer = copy game.stage.puppet
-  for tick in 0..dance.count_in_ticks + Move.all.size * dance.ticks_per_move {
+  for tick in 0..count_in_ticks + Move.all.size * ticks_per_move {
     expect game.phase is :dancing(_)
     game.toggle()
-    if tick < dance.count_in_ticks { game.steer(Direction.all[tick % 4]) }
+    if tick < count_in_ticks { game.steer(Direction.all[tick % 4]) }
     if hits_cues and cue_on_mark(game) is some((_, arrow)) {
       game.steer(arrow)
       for later in Direction.all { game.steer(later) }
@@ -169,8 +170,8 @@ test "mashing misses every cue and trips the puppet, but it doesn't walk, jump o
   play_to_dance(edit game)
   aim = game.stage.puppet.aim
   var calm = copy game
-  while game.phase is :dancing(routine) {
-    expect routine.cues.all(cue => cue.outcome is :waiting | :missed)
+  while game.phase is :dancing(dance) {
+    expect dance.cues.all(cue => cue.outcome is :waiting | :missed)
     was_steady = game.skull() == calm.skull()
     game.steer(Direction.all[tick % 4])
     game.tick()
@@ -187,7 +188,7 @@ test "mashing misses every cue and trips the puppet, but it doesn't walk, jump o
 test "an arrow on the dance's last tick gets a whole stumble, which ends in the verdict" {
   var game = Game.new(7)
   play_to_dance(edit game)
-  for _ in 1..dance.count_in_ticks + Move.all.size * dance.ticks_per_move { game.tick() }
+  for _ in 1..count_in_ticks + Move.all.size * ticks_per_move { game.tick() }
   var calm = copy game
   game.steer(:left)
   for tick in 0..puppet.ticks_per_second {

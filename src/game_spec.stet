@@ -66,7 +66,7 @@ spec fn Game.loses_nothing_by_dancing(self, before: Game) -> Bool {
 }
 
 spec fn Game.has_hit_both(self, move: Move) -> Bool {
-  @phase is :dancing(shown) | :verdict(shown) and shown.has_hit_both(move)
+  @phase is :dancing(dance) | :verdict(dance) and dance.has_hit_both(move)
 }
 
 // ---- Pauses

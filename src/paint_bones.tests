@@ -103,10 +103,10 @@ fn expect_whole_skull(seen: Screen, center: geometry.Point) {
 }
 
 test "a pelvis with nothing to rejoin doesn't hide the jaw of a skull that nods" {
-  var dancer = bare_skull([]), routine = Dance.of(dancer.skeleton, :churchyard, 1)
-  while not routine.is_over() {
-    routine.tick()
-    dancer.perform(routine.pose())
+  var dancer = bare_skull([]), dance = Dance.of(dancer.skeleton, :churchyard, 1)
+  while not dance.is_over() {
+    dance.tick()
+    dancer.perform(dance.pose())
     seen = painted((edit canvas) => paint_puppet(edit canvas, dancer))
     expect_whole_skull(seen, dancer.body(:skull).at)
   }

@@ -18,11 +18,11 @@ test "every move visibly moves a bone, and stays on the stage" {
 }
 
 test "the dance takes each move's own pose, in turn" {
-  var routine = counted_in([])
+  var dance = counted_in([])
   for move in Move.all {
     for tick in 0..ticks_per_move {
-      expect routine.pose() == choreography(move, F64(tick) / F64(ticks_per_move))
-      routine.tick()
+      expect dance.pose() == choreography(move, F64(tick) / F64(ticks_per_move))
+      dance.tick()
     }
   }
 }

@@ -44,7 +44,7 @@ test "r gives up a dance, with its tips and its stumble" {
   seat.tick_directly(ticks_per_beat)
   _ = seat.press("w")
   seat.tick_directly(3)
-  expect seat.game.phase is :dancing(routine) and routine.current() == :sway
+  expect seat.game.phase is :dancing(dance) and dance.current() == :sway
   expect seat.game.stage.puppet.stumble_ticks > 0
 
   _ = seat.press("r")
