@@ -91,10 +91,7 @@ pub fn Game.new(seed: u64) -> Game {
   new_try(:churchyard, random.new(seed))
 }
 
-// Returns a game at the act's playbill, with no coins. Those are all that a try leaves to the next.
-fn new_try(act: Act, take rng: random.Rng) -> Game {
-  Game { act, stage: act.stage(rng.next()), rng }
-}
+// ---- Money
 
 // Returns the tips that have been earned in this try.
 pub fn Game.tips(self) -> Size {
@@ -187,10 +184,7 @@ pub fn Game.has_passed_act(self) -> Bool {
   @best_try() > 0
 }
 
-pub fn Game.way_on(self) -> WayOn {
-  if not @has_passed_act() { return :same_act }
-  if @act.next() is some(next) { :next_act(next) } else { :the_end }
-}
+// ---- Playing a try
 
 pub fn Game.toggle(edit self) {
   claim identical(@phase, old @phase)
@@ -286,6 +280,13 @@ pub fn Game.tick(edit self) {
   }
 }
 
+// ---- Going on, and trying again
+
+pub fn Game.way_on(self) -> WayOn {
+  if not @has_passed_act() { return :same_act }
+  if @act.next() is some(next) { :next_act(next) } else { :the_end }
+}
+
 // Goes on to whatever comes next. After the last act, that's a new show.
 pub fn Game.proceed(edit self) {
   // An act that has met its target in any try adds its best to the takings. Any other is played
@@ -357,10 +358,16 @@ pub fn Game.restart(edit self) {
   self = @another_try()
 }
 
+// Returns a new try at this act, with the takings as they are now.
 fn Game.another_try(self) -> Game {
   Game {
     ..new_try(@act, @rng),
     earlier_acts_coins: @earlier_acts_coins,
     best_earlier_try: @best_try(),
   }
+}
+
+// Returns a game at the act's playbill, with no coins. Every try is set up here.
+fn new_try(act: Act, take rng: random.Rng) -> Game {
+  Game { act, stage: act.stage(rng.next()), rng }
 }
