@@ -1,6 +1,6 @@
 // Types into the built program, PROGRAM, on a terminal of its own, and checks what it draws.
 //
-// Keep this to starting, a key or two and quitting. Test whole screens with a ui.Session.
+// Keep this to the first keys that README.md gives. Whole screens are tested in src/play.
 import exec
 import net
 import settings
@@ -29,6 +29,7 @@ fn main() {
   :started(child) = exec.start(program, options) else panic("it didn't start")
   terminal = Exec.stream(child, :input) else panic("it has no terminal")
   var screen = tui.Pane.new(80, 24, 0)
+  wait_for(terminal, edit screen, "Earn 25 coins to go on.")
   wait_for(terminal, edit screen, "press Enter to begin")
 
   terminal.add(" ".bytes)
