@@ -18,7 +18,7 @@ None.
 11. No bone sinks into the boards, from the playbill to the verdict, even on a low hook.
 12. No card ever hides a bone that's attached or dangling.
 13. A capital letter does just what its small letter does.
-14. While the stage is on the screen, no single key quits but Ctrl-C.
+14. While the stage is on the screen, no single key in README.md's tables quits. It takes two q's.
 
 ## Other rules
 **The run**

@@ -42,7 +42,7 @@ quit.
 
 | Key | What it does |
 |-|-|
-| Enter | It begins a run, skips a dance, ends a pause or goes on from a verdict. It waits for the first two seconds of "The End", so that you can read your score, and after that it starts a new show. |
+| Enter | It begins a run, skips a dance, ends a pause or goes on from a verdict. It's ignored for the first two seconds of "The End", so that you can read your score, and after that it starts a new show. |
 | `p` | It pauses a run or a dance, or ends the pause. |
 | `r` | It begins the act again, at any time. |
 | `q` | It asks whether to quit, and pauses a run or a dance. A second `q` quits. Any other key in these two tables takes the question down, and does its usual job. |
